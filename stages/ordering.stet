@@ -1,0 +1,54 @@
+// Lines the items up so that every group, at every density, is an unbroken run.
+//
+// Prim's algorithm always visits the item that's easiest to reach from those it has visited. So
+// whatever distance you pick, it finishes a group that's connected at that distance before it
+// leaves. Cutting its order at the gaps that are wider than that distance therefore gives exactly
+// those groups, and no tree needs to be built.
+
+// The gap is the reach to this item from the nearest earlier one. It's infinite if none reaches it.
+pub data Visit { item: Size, gap: F64 }
+
+// The "mutual reachability distance". Two items are linked once they're near enough to each other
+// and both are in a crowd, which keeps a thin trail of strays from joining two groups.
+pub fn reach(distance: F64, core: F64, other_core: F64) -> F64 {
+  larger(distance, larger(core, other_core))
+}
+
+// No distance is NaN by now, so this needn't take the time that `max` does to handle one.
+fn larger(a: F64, b: F64) -> F64 {
+  if a > b { a } else { b }
+}
+
+// Visits each item once. It asks for a pair's distance at most once, with the lower index first.
+pub fn visit_all<E>(cores: [F64], distance: fn(Size, Size) -> F64 fails E) -> List<Visit> fails E {
+  var visits = List.filled_by(cores.size, item => Visit { item, gap: F64.infinity() })
+  for next in 1..visits.size {
+    nearest = narrow_gaps(edit visits[next..], visits[next - 1].item, cores, distance)
+    visits.swap(next, next + nearest)
+  }
+
+  visits
+}
+
+// Lets the waiting items be reached from the newest visit, and returns where the nearest of them
+// is.
+fn narrow_gaps<E>(
+  edit waiting: [Visit],
+  newest: Size,
+  cores: [F64],
+  distance: fn(Size, Size) -> F64 fails E,
+) -> Size fails E {
+  core = cores[newest]
+  var nearest: Size = 0, narrowest = F64.infinity()
+  for at in 0..waiting.size {
+    edit visit = waiting[at]
+    between = distance(min(newest, visit.item), max(newest, visit.item))
+    if between < visit.gap {
+      visit.gap = min(visit.gap, reach(between, core, cores[visit.item]))
+    }
+
+    if visit.gap < narrowest { (nearest, narrowest) = (at, visit.gap) }
+  }
+
+  nearest
+}
