@@ -1,0 +1,111 @@
+// Follows groups as they shrink and split under rising density.
+//
+// Density is one over distance, so it rises as the distance falls. Everything here is a position in
+// the order that ordering.stet gives, and `gaps[at]` lies between positions `at - 1` and `at`.
+
+pub data Span { start: Size, end: Size }
+
+pub fn Span.size(self) -> Int { @end - @start }
+
+// A group lives from the split that made it until it splits in its turn, or dissolves. Losing
+// pieces that are too small to report doesn't end it.
+pub data Group {
+  // The items that it began with.
+  span: Span,
+  // It exists at distances below this one.
+  birth: F64,
+  // The distance at which it's densest. Exact duplicates are passed over, since beside their
+  // infinite density every other member would have no strength at all.
+  peak: F64,
+  // The range of density over which each item stayed in it, added up.
+  persistence: F64,
+}
+
+pub data Hierarchy {
+  // Each group comes straight after those that are inside it, and after those to its left.
+  groups: List<Group>,
+  // For each position, the least distance at which its item is still in some group.
+  exits: List<F64>,
+}
+
+data Newborn { span: Span, birth: F64 }
+
+pub fn build(gaps: [F64], min_size: Int) -> Hierarchy {
+  require min_size >= 2
+
+  var exits = List.filled(gaps.size, F64.infinity())
+  var groups = List<Group>()
+
+  // A hierarchy can be nearly as deep as it has items, which is too deep for recursion.
+  var pending = split(gaps, Span { start: 0, end: gaps.size }, F64.infinity(), min_size, edit exits)
+
+  // A group that has no rival stands for the whole collection, which isn't a finding.
+  if pending is [whole] { pending = follow(gaps, whole, min_size, edit exits).1 }
+  while pending.pop() is some(newborn) {
+    (group, children) = follow(gaps, newborn, min_size, edit exits)
+    groups.push(group)
+    pending.append(children)
+  }
+
+  groups.reverse()
+  Hierarchy { groups, exits }
+}
+
+// Follows one group to its end, and returns it with the groups that it splits into.
+fn follow(
+  gaps: [F64],
+  newborn: Newborn,
+  min_size: Int,
+  edit exits: [F64],
+) -> (Group, List<Newborn>) {
+  var group = Group {
+    span: newborn.span,
+    birth: newborn.birth,
+    peak: newborn.birth,
+    persistence: 0.0,
+  }
+
+  var remaining = newborn
+  loop {
+    cut = widest_gap(gaps, remaining.span)
+    group.persistence += F64(remaining.span.size()) * density_gained(remaining.birth, cut)
+    if cut > 0.0 { group.peak = cut }
+    pieces = split(gaps, remaining.span, cut, min_size, edit exits)
+    [survivor] = pieces else return (group, pieces)
+    remaining = survivor
+  }
+}
+
+fn widest_gap(gaps: [F64], span: Span) -> F64 {
+  var widest = 0.0
+  for gap in gaps[span.start + 1..span.end] {
+    if gap > widest { widest = gap }
+  }
+
+  widest
+}
+
+// Cuts a span at each gap that's at least `cut` wide. It returns the pieces that are large enough,
+// and records the exit of the items in the rest.
+//
+// Equal gaps are common, and are all cut at once. Cutting them one by one would make up groups that
+// exist at no density, and that depend on the order of the items.
+fn split(gaps: [F64], span: Span, cut: F64, min_size: Int, edit exits: [F64]) -> List<Newborn> {
+  var pieces = List<Newborn>(), start = span.start
+  while start < span.end {
+    var end = start + 1
+    while end < span.end and gaps[end] < cut { end += 1 }
+    if end - start >= min_size {
+      pieces.push(Newborn { span: Span { start, end }, birth: cut })
+    } else {
+      exits[start..end].fill(cut)
+    }
+
+    start = end
+  }
+
+  pieces
+}
+
+// This is 1 / near - 1 / far, in a form that isn't NaN when both of those overflow.
+fn density_gained(far: F64, near: F64) -> F64 { (1.0 - near / far) / near }
