@@ -1,0 +1,35 @@
+// Chooses the groups whose total persistence is greatest, with none inside another.
+import ./hierarchy { Group }
+
+// The most persistence that can be had from a group and those inside it.
+data Branch { start: Size, best: F64 }
+
+// The groups have to be in a Hierarchy's order. A group that ties with its parts is kept whole.
+pub fn most_persistent(groups: [Group]) -> List<Group> {
+  var chosen = List<Group>(), branches = List<Branch>()
+  for group in groups {
+    parts = pop_parts(edit branches, group.span.start)
+    branches.push(Branch { start: group.span.start, best: max(group.persistence, parts) })
+    if group.persistence >= parts {
+      while chosen.last() is some(last) and last.span.end > group.span.start { _ = chosen.pop() }
+      chosen.push(group)
+    }
+  }
+
+  chosen
+}
+
+// Removes the branches from `start` on, and returns their total.
+fn pop_parts(edit branches: List<Branch>, start: Size) -> F64 {
+  var parts = List<F64>()
+  while branches.last() is some(last) and last.start >= start {
+    parts.push(last.best)
+    _ = branches.pop()
+  }
+
+  // They're sorted so that the sum's rounding doesn't depend on the order of the items.
+  parts.sort_by(part => part)
+  var total = 0.0
+  for part in parts { total += part }
+  total
+}
