@@ -77,6 +77,7 @@ fn follow(
 }
 
 fn widest_gap(gaps: [F64], span: Span) -> F64 {
+  // Starting from 0.0 keeps out -0.0, whose density would have the wrong sign.
   var widest = 0.0
   for gap in gaps[span.start + 1..span.end] {
     if gap > widest { widest = gap }

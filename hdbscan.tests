@@ -1,0 +1,83 @@
+fn apart(a: F64, b: F64) -> F64 { (a - b).abs() }
+
+fn members<Item: Owned>(clustering: Clustering<Item>) -> List<List<Size>> {
+  clustering.clusters.map(found => found.members)
+}
+
+fn strengths<Item: Owned>(clustering: Clustering<Item>) -> List<F64> {
+  clustering.memberships.map(membership => membership?.strength else 0.0)
+}
+
+test "a tight clump and a loose cloud are both found, and a stray is left out" {
+  clustering = cluster([0.0, 100.0, 0.1, 110.0, 900.0, 0.2, 120.0], apart, min_cluster_size: 3)
+  expect members(clustering) == [[0, 2, 5], [1, 3, 6]]
+  expect clustering.noise == [4]
+  expect clustering.memberships.map(membership => membership?.cluster) == [0, 1, 0, 1, none, 0, 1]
+}
+
+test "strength falls toward a cluster's fringe" {
+  clustering = cluster([0.0, 1.0, 3.0, 7.0, 23.0, 25.0], apart, 2)
+  expect strengths(clustering) == [1.0, 1.0, 0.5, 0.25, 1.0, 1.0]
+  expect clustering.clusters[0]
+    == Cluster { members: [0, 1, 2, 3], persistence: 2.5, birth_distance: 16.0, peak_distance: 1.0 }
+}
+
+test "a short-lived split doesn't break up a cluster, but a lasting one does" {
+  expect members(cluster([0.0, 4.0, 9.0, 13.0, 100.0, 104.0], apart, 2)) == [[0, 1, 2, 3], [4, 5]]
+  expect members(cluster([0.0, 1.0, 9.0, 10.0, 100.0, 104.0], apart, 2)) == [[0, 1], [2, 3], [4, 5]]
+}
+
+test "min_samples decides how many items make a crowd" {
+  points: List<F64> = [0.0, 1.0, 2.0, 20.0, 21.0, 22.0, 90.0, 91.0]
+  expect members(cluster(points, apart, 2)) == [[0, 1, 2], [3, 4, 5], [6, 7]]
+  expect cluster(points, apart, 2, min_samples: 3).noise == [6, 7]
+}
+
+test "too few items are all noise" {
+  count = each(0..4)
+  clustering = cluster(List.filled_by(count, at => F64(at)), apart, each(4, Int.max_value()))
+  expect clustering.clusters.is_empty() and clustering.noise.size == count
+}
+
+test "a collection that never splits is all noise" {
+  expect cluster([0.0, 1.0, 2.0, 3.0, 50.0], apart, 3).noise.size == 5
+  expect cluster([7.0, 7.0, 7.0, 7.0], apart, 2).noise.size == 4
+}
+
+test "duplicates don't take away the other members' strength" {
+  clustering = cluster([0.0, 0.0, 1.0, 3.0, 50.0, 50.0], apart, 2)
+  expect members(clustering) == [[0, 1, 2, 3], [4, 5]]
+  expect strengths(clustering) == [1.0, 1.0, 1.0, 0.5, 1.0, 1.0]
+}
+
+fn apart_or(a: F64, b: F64, limit: F64, beyond: F64) -> F64 {
+  if apart(a, b) > limit { beyond } else { apart(a, b) }
+}
+
+test "items at an infinite distance are never linked" {
+  clustering = cluster([0.0, 1.0, 50.0, 90.0, 92.0], apart_or(_, _, 5.0, F64.infinity()), 2)
+  expect members(clustering) == [[0, 1], [3, 4]] and clustering.noise == [2]
+}
+
+test "a bad distance is reported, even if only one pair has it" {
+  distance = apart_or(_, _, 8.0, each(-1.0, -F64.infinity(), F64.nan()))
+  expect cluster([4.0, 0.0, 5.0, 9.0], distance, 2, min_samples: each(1, 2, 9)) fails BadDistance {
+    first: 1,
+    second: 3,
+    ..,
+  }
+}
+
+test "a bad distance's message names the pair" {
+  expect "{BadDistance { first: 1, second: 3, distance: -2.5 }}"
+    == "the distance between items 1 and 3 is -2.5, but it must be 0 or more"
+}
+
+fn apart_with_signed_zero(a: F64, b: F64) -> F64 {
+  if a == b { -0.0 } else { apart(a, b) }
+}
+
+test "a distance of minus zero is zero" {
+  points: List<F64> = [0.0, 0.0, 3.0, 3.0, 50.0, 50.0]
+  expect cluster(points, apart_with_signed_zero, 2).clusters == cluster(points, apart, 2).clusters
+}
