@@ -1,0 +1,93 @@
+// Tries the package's rules on generated collections.
+import hdbscan { Clustering }
+import random
+import ./model
+import ./worlds { World, as_float, look_up }
+
+const worlds_per_seed = 5
+
+fn cluster(world: World, items: [Size]) -> Clustering<Size> {
+  hdbscan.cluster(items, look_up(_, _, world), world.min_size, world.min_samples)
+}
+
+fn strength_at(exit: Int, group: model.Group) -> F64 {
+  if exit <= group.peak() { 1.0 } else { F64(group.peak()) / F64(exit) }
+}
+
+test "the clusters are the most persistent groups, by the definition" (seed: Int) {
+  var rng = random.new(seed)
+  for _ in 0..worlds_per_seed {
+    world = worlds.generate(edit rng)
+    clustering = cluster(world, world.items())
+    findings = model.findings(world)
+
+    var total = 0, memberships = List<hdbscan.Membership?>.filled(world.distances.size, none)
+    for index, found in clustering.clusters {
+      group = findings.groups.first_where(each_one => each_one.members == found.members)
+        else panic("{found.members} is not a group at any density")
+      total += group.persistence
+      expect found.birth_distance == as_float(group.birth)
+      expect found.peak_distance == as_float(group.peak())
+      if group.exits.values().has(0) {
+        expect found.persistence == F64.infinity()
+      } else {
+        expect found.persistence.is_near(F64(group.persistence) / F64(model.parts), 1e-12)
+      }
+
+      for item, exit in group.exits {
+        expect memberships[item] is none
+        memberships[item] = hdbscan.Membership {
+          cluster: index,
+          strength: strength_at(exit, group),
+        }
+      }
+    }
+
+    expect total == findings.best
+    expect clustering.memberships == memberships
+    expect clustering.noise == world.items().filter(item => memberships[item] is none)
+    expect clustering.clusters.map(found => found.members[0]).is_sorted()
+  }
+}
+
+// Lists each item with the least item in its cluster, its strength and its cluster's persistence.
+fn without_order(clustering: Clustering<Size>) -> List<(Size, Size, F64, F64)> {
+  var rows = List<(Size, Size, F64, F64)>()
+  for at, item in clustering.items {
+    membership = clustering.memberships[at] else continue
+    found = clustering.clusters[membership.cluster]
+    least = found.members.map(member => clustering.items[member]).sorted()[0]
+    rows.push((item, least, membership.strength, found.persistence))
+  }
+
+  rows.sorted_by(row => row.0)
+}
+
+test "shuffling the items changes nothing but the numbering" (seed: Int) {
+  var rng = random.new(seed)
+  for _ in 0..worlds_per_seed {
+    world = worlds.generate(edit rng)
+    var shuffled = world.items()
+    rng.shuffle(edit shuffled)
+    expect without_order(cluster(world, shuffled)) == without_order(cluster(world, world.items()))
+  }
+}
+
+test "the generated collections often have clusters, noise and a choice to make" {
+  var rng = random.new(1), with_noise = 0, with_whole_kept = 0, with_whole_dropped = 0
+  for _ in 0..100 {
+    world = worlds.generate(edit rng)
+    clustering = cluster(world, world.items())
+    groups = model.findings(world).groups.map(group => group.members)
+    chosen = clustering.clusters.map(found => found.members)
+    with_noise += Int(chosen.size > 0 and clustering.noise.size > 0)
+    with_whole_kept += Int(chosen.any(outer => groups.any(inner => is_inside(inner, outer))))
+    with_whole_dropped += Int(groups.any(outer => chosen.any(inner => is_inside(inner, outer))))
+  }
+
+  expect with_noise >= 10 and with_whole_kept >= 5 and with_whole_dropped >= 5
+}
+
+fn is_inside(inner: [Size], outer: [Size]) -> Bool {
+  inner.size < outer.size and outer.has(inner[0])
+}

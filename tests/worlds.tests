@@ -1,0 +1,47 @@
+// Makes small collections with whole-number distances, so that ties and duplicates are common.
+import random
+
+// Two items that are farther apart than this are at an infinite distance.
+pub const farthest = 12
+
+// The items are the indexes of a table of distances.
+pub data World { distances: List<List<Int>>, min_size: Int, min_samples: Int }
+
+pub fn World.items(self) -> List<Size> { List.filled_by(@distances.size, item => item) }
+
+pub fn as_float(distance: Int) -> F64 {
+  if distance > farthest { F64.infinity() } else { F64(distance) }
+}
+
+pub fn look_up(a: Size, b: Size, world: World) -> F64 { as_float(world.distances[a][b]) }
+
+pub fn generate(edit rng: random.Rng) -> World {
+  count = rng.below(36)
+  distances = if rng.chance(0.7) { on_a_grid(count, edit rng) } else { arbitrary(count, edit rng) }
+  World { distances, min_size: 2 + rng.below(3), min_samples: 1 + rng.below(4) }
+}
+
+// Scatters the items over a few patches, which may overlap.
+fn on_a_grid(count: Int, edit rng: random.Rng) -> List<List<Int>> {
+  (patches, spacing) = (2 + rng.below(2), 12 + rng.below(14))
+  (width, height) = (4 + rng.below(8), 1 + rng.below(12))
+  points = List.filled_by(count, item => {
+    ((item % patches) * spacing + rng.below(width), rng.below(height))
+  })
+
+  points.map(a => points.map(b => (a.0 - b.0).abs() + (a.1 - b.1).abs()))
+}
+
+// These don't obey the triangle inequality.
+fn arbitrary(count: Int, edit rng: random.Rng) -> List<List<Int>> {
+  spread = 1 + rng.below(150)
+  var distances = List.filled(count, List.filled(count, 0))
+  for a in 0..count {
+    for b in 0..a {
+      distances[a][b] = rng.below(spread)
+      distances[b][a] = distances[a][b]
+    }
+  }
+
+  distances
+}
