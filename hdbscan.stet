@@ -8,6 +8,7 @@ import ./stages/density
 import ./stages/hierarchy
 import ./stages/labeling
 import ./stages/ordering
+import ./stages/placement
 import ./stages/selection
 
 pub type Cluster = labeling.Cluster
@@ -17,7 +18,8 @@ pub type Membership = labeling.Membership
 pub type MinClusterSize = Int where it >= 2
 pub type MinSamples = Int where it >= 1
 
-// The distance function gave a negative number or NaN for the items at these indexes.
+// The distance function gave a negative number or NaN for the items at these indexes. An item
+// that's being placed counts as coming after all the others.
 pub data BadDistance { first: Size, second: Size, distance: F64 }
 
 BadDistance is Shown {
@@ -35,6 +37,10 @@ pub type Clustering<Item: Owned> {
   pub readonly memberships: List<Membership?>,
   // The items that are in no cluster, in ascending order.
   pub readonly noise: List<Size>,
+  distance: fn(Item, Item) -> F64,
+  min_samples: MinSamples,
+  // For each item, the least distance at which it's still in some group.
+  exits: List<F64>,
 }
 
 // Finds the most persistent groups of at least `min_cluster_size` items.
@@ -60,8 +66,24 @@ pub fn cluster<Item: Owned>(
   visits = ordering.visit_all(cores, (first, second) => distance(items[first], items[second]))
   tree = hierarchy.build(visits.map(visit => visit.gap), min_cluster_size)
   clusters = labeling.clusters(selection.most_persistent(tree.groups), visits)
-  memberships = labeling.memberships(clusters, labeling.by_item(tree.exits, visits))
-  Clustering { items, clusters, noise: labeling.noise(memberships), memberships }
+  exits = labeling.by_item(tree.exits, visits)
+  memberships = labeling.memberships(clusters, exits)
+  noise = labeling.noise(memberships)
+  Clustering { items, clusters, memberships, noise, distance, min_samples: crowd, exits }
+}
+
+// Returns the membership that a new item would have, or none if it would be noise. It measures the
+// distance to each item once, and changes nothing, so the new item isn't remembered.
+//
+// If the item is within reach of several clusters, it goes to the one that holds it to the highest
+// density. A tie goes to the nearer member, and then to the earlier cluster.
+pub fn Clustering.place(self, item: Item) -> Membership? fails BadDistance {
+  var distances = List<F64>()
+  for index, known in @items {
+    distances.push(checked(index, @items.size, @distance(known, item)))
+  }
+
+  placement.place(@clusters, @exits, @min_samples, distances)
 }
 
 fn checked(first: Size, second: Size, distance: F64) -> F64 fails BadDistance {

@@ -81,3 +81,32 @@ test "a distance of minus zero is zero" {
   points: List<F64> = [0.0, 0.0, 3.0, 3.0, 50.0, 50.0]
   expect cluster(points, apart_with_signed_zero, 2).clusters == cluster(points, apart, 2).clusters
 }
+
+test "a new item is placed by how near it is to a cluster's heart" {
+  clustering = cluster([0.0, 1.0, 2.0, 40.0, 41.0, 42.0], apart, 3, min_samples: 1)
+  expect clustering.place(1.5) == Membership { cluster: 0, strength: 1.0 }
+  expect clustering.place(46.0) == Membership { cluster: 1, strength: 0.25 }
+
+  // The clusters are 38 apart, so anything that far out is no part of either.
+  expect clustering.place(79.0)?.cluster == 1
+  expect clustering.place(each(80.0, -38.0, F64.infinity())) is none
+}
+
+test "a new item between two clusters goes to the one that holds it longer" {
+  // The item at 8 is nearer, but it has left its cluster by a distance of 7.
+  fringed = cluster([0.0, 1.0, 8.0, 18.0, 19.0], apart, 2, min_samples: 1)
+  expect fringed.place(12.0)?.cluster == 1 and fringed.place(10.0)?.cluster == 0
+
+  // Both clusters hold these down to their core distance, so the nearer member decides.
+  even = cluster([0.0, 1.0, 2.0, 12.0, 13.0, 14.0], apart, 3)
+  expect [6.9, 7.0, 7.1].map(item => even.place(item)?.cluster) == [0, 0, 1]
+}
+
+test "a new item is noise if there are no clusters" {
+  expect cluster(List<F64>(), apart, 2).place(1.0) is none
+}
+
+test "a bad distance to a new item is reported" {
+  clustering = cluster([0.0, 1.0, 8.0, 9.0], apart, 2)
+  expect clustering.place(F64.nan()) fails BadDistance { first: 0, second: 4, .. }
+}

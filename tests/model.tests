@@ -54,7 +54,20 @@ fn density(distance: Int) -> Int {
   if distance == 0 { endless } else if distance == infinite { 0 } else { parts / distance }
 }
 
-pub fn is_crowded(world: World, item: Size, distance: Int) -> Bool {
+// The least distance at which a new item is in a crowd, and next to an item that's still in the
+// group. It's none if the group doesn't exist at any such distance.
+pub fn Group.exit_of_new(self, distances: [Int], min_samples: Int) -> Int? {
+  for distance in 0..@birth {
+    if distances.count(between => between <= distance) >= min_samples
+        and @exits.any((item, exit) => exit <= distance and distances[item] <= distance) {
+      return distance
+    }
+  }
+
+  none
+}
+
+fn is_crowded(world: World, item: Size, distance: Int) -> Bool {
   world.distances[item].count(between => between <= distance) >= world.min_samples
 }
 

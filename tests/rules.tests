@@ -10,6 +10,11 @@ fn cluster(world: World, items: [Size]) -> Clustering<Size> {
   hdbscan.cluster(items, look_up(_, _, world), world.min_size, world.min_samples)
 }
 
+fn group_of(found: hdbscan.Cluster, groups: [model.Group]) -> model.Group {
+  groups.first_where(group => group.members == found.members)
+    else panic("{found.members} is not a group at any density")
+}
+
 fn strength_at(exit: Int, group: model.Group) -> F64 {
   if exit <= group.peak() { 1.0 } else { F64(group.peak()) / F64(exit) }
 }
@@ -23,8 +28,7 @@ test "the clusters are the most persistent groups, by the definition" (seed: Int
 
     var total = 0, memberships = List<hdbscan.Membership?>.filled(world.distances.size, none)
     for index, found in clustering.clusters {
-      group = findings.groups.first_where(each_one => each_one.members == found.members)
-        else panic("{found.members} is not a group at any density")
+      group = group_of(found, findings.groups)
       total += group.persistence
       expect found.birth_distance == as_float(group.birth)
       expect found.peak_distance == as_float(group.peak())
@@ -70,6 +74,42 @@ test "shuffling the items changes nothing but the numbering" (seed: Int) {
     var shuffled = world.items()
     rng.shuffle(edit shuffled)
     expect without_order(cluster(world, shuffled)) == without_order(cluster(world, world.items()))
+  }
+}
+
+test "placing an item that was clustered gives its own membership" (seed: Int) {
+  var rng = random.new(seed)
+  for _ in 0..worlds_per_seed {
+    world = worlds.generate(edit rng)
+    clustering = cluster(world, world.items())
+    expect world.items().map(item => clustering.place(item)) == clustering.memberships
+  }
+}
+
+test "a new item joins a cluster exactly when it's within reach of one" (seed: Int) {
+  var rng = random.new(seed)
+  for _ in 0..worlds_per_seed {
+    world = worlds.generate(edit rng)
+    count = world.distances.size * 2 / 3
+    known = World { ..world, distances: world.distances[..count].map(row => copy row[..count]) }
+    clustering = cluster(world, known.items())
+    groups = model.findings(known).groups
+
+    for item in count..world.distances.size {
+      var possible = List<hdbscan.Membership>()
+      for index, found in clustering.clusters {
+        group = group_of(found, groups)
+        exit = group.exit_of_new(world.distances[item][..count], world.min_samples) else continue
+        possible.push(hdbscan.Membership { cluster: index, strength: strength_at(exit, group) })
+      }
+
+      match clustering.place(item) {
+        some(placed) => expect possible.has(placed)
+        none => expect possible.is_empty()
+      }
+    }
+
+    expect clustering.memberships == cluster(known, known.items()).memberships
   }
 }
 
