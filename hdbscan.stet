@@ -51,11 +51,16 @@ pub type Clustering<Item: Owned> {
 //
 // `min_samples` is how many items make a crowd, counting the one at its center. A larger number
 // treats more items as noise. It's `min_cluster_size` if you leave it out.
+//
+// `allow_single_cluster` lets the whole collection be chosen, if it outlasts its parts. That
+// cluster has every item that's at a finite distance, so strays show as weak members and not as
+// noise.
 pub fn cluster<Item: Owned>(
   take items: List<Item>,
   take distance: fn(Item, Item) -> F64,
   min_cluster_size: MinClusterSize,
   min_samples: MinSamples? = none,
+  allow_single_cluster: Bool = false,
 ) -> Clustering<Item> fails BadDistance {
   crowd = min_samples else min_cluster_size
   cores = density.core_distances(items.size, crowd, (first, second) => {
@@ -64,7 +69,7 @@ pub fn cluster<Item: Owned>(
 
   // Every pair has been checked by now, and a stored function always gives the same answer.
   visits = ordering.visit_all(cores, (first, second) => distance(items[first], items[second]))
-  tree = hierarchy.build(visits.map(visit => visit.gap), min_cluster_size)
+  tree = hierarchy.build(visits.map(visit => visit.gap), min_cluster_size, allow_single_cluster)
   clusters = labeling.clusters(selection.most_persistent(tree.groups), visits)
   exits = labeling.by_item(tree.exits, visits)
   memberships = labeling.memberships(clusters, exits)

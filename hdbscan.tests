@@ -44,6 +44,17 @@ test "a collection that never splits is all noise" {
   expect cluster([7.0, 7.0, 7.0, 7.0], apart, 2).noise.size == 4
 }
 
+test "if a single cluster is allowed, its strays are weak members" {
+  clustering = cluster([0.0, 1.0, 2.0, 3.0, 67.0], apart, 2, allow_single_cluster: true)
+  expect members(clustering) == [[0, 1, 2, 3, 4]]
+  expect strengths(clustering) == [1.0, 1.0, 1.0, 1.0, 1.0 / 64.0]
+}
+
+test "allowing a single cluster doesn't force one" {
+  expect cluster([0.0, 1.0, 50.0, 51.0], apart, 2, allow_single_cluster: true).clusters.size == 2
+  expect cluster([0.0, 1.0], apart, 3, min_samples: 1, allow_single_cluster: true).noise == [0, 1]
+}
+
 test "duplicates don't take away the other members' strength" {
   clustering = cluster([0.0, 0.0, 1.0, 3.0, 50.0, 50.0], apart, 2)
   expect members(clustering) == [[0, 1, 2, 3], [4, 5]]

@@ -30,7 +30,7 @@ pub data Hierarchy {
 
 data Newborn { span: Span, birth: F64 }
 
-pub fn build(gaps: [F64], min_size: Int) -> Hierarchy {
+pub fn build(gaps: [F64], min_size: Int, include_whole: Bool = false) -> Hierarchy {
   require min_size >= 2
 
   var exits = List.filled(gaps.size, F64.infinity())
@@ -39,8 +39,11 @@ pub fn build(gaps: [F64], min_size: Int) -> Hierarchy {
   // A hierarchy can be nearly as deep as it has items, which is too deep for recursion.
   var pending = split(gaps, Span { start: 0, end: gaps.size }, F64.infinity(), min_size, edit exits)
 
-  // A group that has no rival stands for the whole collection, which isn't a finding.
-  if pending is [whole] { pending = follow(gaps, whole, min_size, edit exits).1 }
+  // A group that has no rival stands for the whole collection, which usually isn't a finding.
+  if not include_whole and pending is [whole] {
+    pending = follow(gaps, whole, min_size, edit exits).1
+  }
+
   while pending.pop() is some(newborn) {
     (group, children) = follow(gaps, newborn, min_size, edit exits)
     groups.push(group)

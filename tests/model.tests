@@ -23,7 +23,10 @@ pub data Findings { groups: List<Group> = [], best: Int = 0 }
 
 pub fn findings(world: World) -> Findings {
   tops = large_components(world, world.items(), farthest)
-  if tops is [whole] { return explore(world, whole, infinite, is_eligible: false) }
+  if tops is [whole] {
+    return explore(world, whole, infinite, is_eligible: world.allows_whole)
+  }
+
   explore_all(world, tops, infinite)
 }
 

@@ -7,7 +7,13 @@ import ./worlds { World, as_float, look_up }
 const worlds_per_seed = 5
 
 fn cluster(world: World, items: [Size]) -> Clustering<Size> {
-  hdbscan.cluster(items, look_up(_, _, world), world.min_size, world.min_samples)
+  hdbscan.cluster(
+    items,
+    look_up(_, _, world),
+    world.min_size,
+    world.min_samples,
+    world.allows_whole,
+  )
 }
 
 fn group_of(found: hdbscan.Cluster, groups: [model.Group]) -> model.Group {

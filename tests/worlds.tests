@@ -5,7 +5,7 @@ import random
 pub const farthest = 12
 
 // The items are the indexes of a table of distances.
-pub data World { distances: List<List<Int>>, min_size: Int, min_samples: Int }
+pub data World { distances: List<List<Int>>, min_size: Int, min_samples: Int, allows_whole: Bool }
 
 pub fn World.items(self) -> List<Size> { List.filled_by(@distances.size, item => item) }
 
@@ -18,7 +18,12 @@ pub fn look_up(a: Size, b: Size, world: World) -> F64 { as_float(world.distances
 pub fn generate(edit rng: random.Rng) -> World {
   count = rng.below(36)
   distances = if rng.chance(0.7) { on_a_grid(count, edit rng) } else { arbitrary(count, edit rng) }
-  World { distances, min_size: 2 + rng.below(3), min_samples: 1 + rng.below(4) }
+  World {
+    distances,
+    min_size: 2 + rng.below(3),
+    min_samples: 1 + rng.below(4),
+    allows_whole: rng.chance(0.25),
+  }
 }
 
 // Scatters the items over a few patches, which may overlap.
