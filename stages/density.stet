@@ -2,33 +2,46 @@
 //
 // An item's core distance is the radius of the smallest ball around it that holds `min_samples`
 // items, counting itself. It's small in a crowd, and infinite if too few items are within reach.
+import sorted
 
-// The most distances that are held at once, which comes to about 32 MB. It limits no input.
+// How many nearest distances may be wanted at once. They take up to 32 bytes each, with their
+// runners-up and spare room. This limits memory, and not the input.
 const default_budget = 4_000_000
 
 // Finds one item's core distance, from its distances to the items, which may come in any order.
-pub type Neighborhood { min_samples: Int, nearest: Heap<F64>, pub readonly core_distance: F64 }
-  where min_samples >= 1
+pub type Neighborhood {
+  min_samples: Int,
+  // The nearest distances so far, and at most as many runners-up. Dropping those in bulk is several
+  // times faster than keeping a heap, if `min_samples` is large.
+  candidates: List<F64>,
+  // The core distance is known to be no more than this.
+  limit: F64,
+} where min_samples >= 1
 
 pub fn Neighborhood.new(min_samples: Int) -> Neighborhood {
   require min_samples >= 1
 
-  Neighborhood { min_samples, nearest: Heap(), core_distance: F64.infinity() }
+  Neighborhood { min_samples, candidates: [], limit: F64.infinity() }
 }
 
 pub inline fn Neighborhood.add(edit self, distance: F64) {
-  if distance < @core_distance { @keep(distance) }
-}
-
-fn Neighborhood.keep(edit self, distance: F64) {
-  @nearest.push(distance, is_farther)
-  if @nearest.size > @min_samples { @nearest.pop(is_farther) }
-  if @nearest.size == @min_samples and @nearest.peek() is some(farthest) {
-    @core_distance = farthest
+  if distance < @limit {
+    @candidates.push(distance)
+    if @candidates.size / 2 >= @min_samples { @drop_runners_up() }
   }
 }
 
-fn is_farther(a: F64, b: F64) -> Bool { a > b }
+pub fn Neighborhood.core_distance(edit self) -> F64 {
+  @drop_runners_up()
+  @limit
+}
+
+fn Neighborhood.drop_runners_up(edit self) {
+  if @candidates.size < @min_samples { return }
+  sorted.select_nth(edit @candidates, @min_samples - 1, (a, b) => a < b)
+  @limit = @candidates[@min_samples - 1]
+  @candidates.truncate(@min_samples)
+}
 
 // Returns the core distance of each of `count` items. It asks for the distance of every pair, with
 // the lower index first.
@@ -63,7 +76,7 @@ pub fn core_distances<E>(
       }
 
       for other in end..count { own.add(distance(item, other)) }
-      cores.push(own.core_distance)
+      cores.push(own.core_distance())
     }
   }
 

@@ -13,13 +13,14 @@ pub fn place(clusters: [Cluster], exits: [F64], min_samples: Int, distances: [F6
   // counts the original, so the copy gets the same membership.
   var neighborhood = Neighborhood(min_samples)
   for distance in distances { neighborhood.add(distance) }
+  core = neighborhood.core_distance()
 
   var best: Link? = none
   for index, cluster in clusters {
     for member in cluster.members {
       // A member leads into the cluster only until its own exit, which is never below its core
       // distance.
-      exit = ordering.reach(distances[member], neighborhood.core_distance, exits[member])
+      exit = ordering.reach(distances[member], core, exits[member])
       link = Link { cluster: index, exit, distance: distances[member] }
       if exit < cluster.birth_distance and link.beats(best) { best = link }
     }
