@@ -7,6 +7,10 @@ pub data Span { start: Size, end: Size }
 
 pub fn Span.size(self) -> Int { @end - @start }
 
+pub spec fn Span.fits(self, min_size: Int, count: Int) -> Bool {
+  @start + min_size <= @end <= count
+}
+
 // A group lives from the split that made it until it splits in its turn, or dissolves. Losing
 // pieces that are too small to report doesn't end it.
 pub data Group {
@@ -32,6 +36,7 @@ data Newborn { span: Span, birth: F64 }
 
 pub fn build(gaps: [F64], min_size: Int, include_whole: Bool = false) -> Hierarchy {
   require min_size >= 2
+  claim every group in result.groups { group.span.fits(min_size, gaps.size) }
 
   var exits = List.filled(gaps.size, F64.infinity())
   var groups = List<Group>()
@@ -45,6 +50,9 @@ pub fn build(gaps: [F64], min_size: Int, include_whole: Bool = false) -> Hierarc
   }
 
   while pending.pop() is some(newborn) {
+    invariant every waiting in pending { waiting.span.fits(min_size, gaps.size) }
+    invariant every group in groups { group.span.fits(min_size, gaps.size) }
+
     (group, children) = follow(gaps, newborn, min_size, edit exits)
     groups.push(group)
     pending.append(children)
@@ -61,6 +69,10 @@ fn follow(
   min_size: Int,
   edit exits: [F64],
 ) -> (Group, List<Newborn>) {
+  proved require newborn.span.fits(min_size, gaps.size)
+  claim result.0.span == newborn.span
+  claim every child in result.1 { child.span.fits(min_size, gaps.size) }
+
   var group = Group {
     span: newborn.span,
     birth: newborn.birth,
@@ -95,6 +107,8 @@ fn widest_gap(gaps: [F64], span: Span) -> F64 {
 // Equal gaps are common, and are all cut at once. Cutting them one by one would make up groups that
 // exist at no density, and that depend on the order of the items.
 fn split(gaps: [F64], span: Span, cut: F64, min_size: Int, edit exits: [F64]) -> List<Newborn> {
+  claim every piece in result { piece.span.fits(min_size, span.end) }
+
   var pieces = List<Newborn>(), start = span.start
   while start < span.end {
     var end = start + 1

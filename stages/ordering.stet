@@ -19,10 +19,21 @@ fn larger(a: F64, b: F64) -> F64 {
   if a > b { a } else { b }
 }
 
+// No item is visited twice, and each is one of the items.
+pub spec fn is_tour(visits: [Visit]) -> Bool {
+  every j in 0..visits.size {
+    visits[j].item < visits.size and every i in 0..j { visits[i].item != visits[j].item }
+  }
+}
+
 // Visits each item once. It asks for a pair's distance at most once, with the lower index first.
 pub fn visit_all<E>(cores: [F64], distance: fn(Size, Size) -> F64 fails E) -> List<Visit> fails E {
+  claim if succeeds { result.size == cores.size and is_tour(result) }
+
   var visits = List.filled_by(cores.size, item => Visit { item, gap: F64.infinity() })
   for next in 1..visits.size {
+    invariant visits.size == cores.size and is_tour(visits)
+
     nearest = narrow_gaps(edit visits[next..], visits[next - 1].item, cores, distance)
     visits.swap(next, next + nearest)
   }
@@ -38,6 +49,8 @@ fn narrow_gaps<E>(
   cores: [F64],
   distance: fn(Size, Size) -> F64 fails E,
 ) -> Size fails E {
+  claim every at in 0..waiting.size { waiting[at].item == (old waiting)[at].item }
+
   core = cores[newest]
   var nearest: Size = 0, narrowest = F64.infinity()
   for at in 0..waiting.size {

@@ -4,8 +4,21 @@ import ./hierarchy { Group }
 // The most persistence that can be had from a group and those inside it.
 data Branch { start: Size, best: F64 }
 
+// Each group ends before the next ones start, so none overlaps or contains another.
+pub spec fn are_apart(groups: [Group]) -> Bool {
+  every j in 0..groups.size {
+    every i in 0..j { groups[i].span.end <= groups[j].span.start }
+  }
+}
+
 // The groups have to be in a Hierarchy's order. A group that ties with its parts is kept whole.
 pub fn most_persistent(groups: [Group]) -> List<Group> {
+  proved require every group in groups { group.span.start <= group.span.end }
+  claim are_apart(result)
+  claim every kept in result {
+    any group in groups { kept.span == group.span }
+  }
+
   var chosen = List<Group>(), branches = List<Branch>()
   for group in groups {
     parts = pop_parts(edit branches, group.span.start)
