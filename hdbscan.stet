@@ -37,11 +37,24 @@ pub type Clustering<Item: Owned> {
   pub readonly memberships: List<Membership?>,
   // The items that are in no cluster, in ascending order.
   pub readonly noise: List<Size>,
+  pub readonly min_cluster_size: MinClusterSize,
+  pub readonly min_samples: MinSamples,
   distance: fn(Item, Item) -> F64,
-  min_samples: MinSamples,
   // For each item, the least distance at which it's still in some group.
   exits: List<F64>,
 }
+  // Each item is in the one cluster that its membership names, or else is noise.
+  claim @memberships.size == @items.size and labeling.agree(@clusters, @memberships)
+  claim labeling.lists_items(@noise, @items.size)
+  claim every item in 0..@memberships.size { @noise.has(item) == (@memberships[item] is none) }
+
+  // No cluster has fewer than the minimum of different items.
+  claim every found in @clusters {
+    found.members.size >= @min_cluster_size and labeling.lists_items(found.members, @items.size)
+  }
+
+  // No cluster contains another, or even shares an item with it.
+  claim labeling.are_disjoint(@clusters)
 
 // Finds the most persistent groups of at least `min_cluster_size` items.
 //
@@ -62,6 +75,10 @@ pub fn cluster<Item: Owned>(
   min_samples: MinSamples? = none,
   allow_single_cluster: Bool = false,
 ) -> Clustering<Item> fails BadDistance {
+  claim if succeeds {
+    identical(result.items, old items) and result.min_cluster_size == min_cluster_size
+  }
+
   crowd = min_samples else min_cluster_size
   cores = density.core_distances(items.size, crowd, (first, second) => {
     checked(first, second, distance(items[first], items[second]))
@@ -74,7 +91,16 @@ pub fn cluster<Item: Owned>(
   exits = labeling.by_item(tree.exits, visits)
   memberships = labeling.memberships(clusters, exits)
   noise = labeling.noise(memberships)
-  Clustering { items, clusters, memberships, noise, distance, min_samples: crowd, exits }
+  Clustering {
+    items,
+    clusters,
+    memberships,
+    noise,
+    min_cluster_size,
+    min_samples: crowd,
+    distance,
+    exits,
+  }
 }
 
 // Returns the membership that a new item would have, or none if it would be noise. It measures the

@@ -56,6 +56,7 @@ pub fn core_distances<E>(
   budget: Size = default_budget,
 ) -> List<F64> fails E {
   require min_samples >= 1
+  claim if succeeds { result.size == count }
 
   batch_size = max(budget / min_samples, 1)
   var cores = List<F64>()

@@ -1,6 +1,7 @@
 // Turns the chosen groups back into the caller's items, and says how strongly each one belongs.
-import ./hierarchy { Group }
-import ./ordering { Visit }
+import ./hierarchy { Group, Span }
+import ./ordering { Visit, is_tour }
+import ./selection { are_apart }
 
 pub data Cluster {
   // The indexes of its items, in ascending order.
@@ -23,19 +24,50 @@ pub data Membership {
 
 // The clusters are numbered in the order of their first members.
 pub fn clusters(chosen: [Group], visits: [Visit]) -> List<Cluster> {
-  var found = chosen.map(group => Cluster {
-    members: visits[group.span.start..group.span.end].map(visit => visit.item).sorted(),
-    persistence: group.persistence,
-    birth_distance: group.birth,
-    peak_distance: group.peak,
-  })
+  proved require is_tour(visits), are_apart(chosen)
+  proved require every group in chosen { group.span.fits(1, visits.size) }
+  claim every cluster in result {
+    lists_items(cluster.members, visits.size)
+      and any group in chosen { cluster.members.size == group.span.size() }
+  }
+
+  claim are_disjoint(result)
+
+  var found = List<Cluster>()
+  for at, group in chosen {
+    invariant found.size == at
+    invariant every cluster in found { lists_items(cluster.members, visits.size) }
+    invariant every i in 0..at {
+      found[i].members.size == chosen[i].span.size()
+        and comes_from(found[i].members, chosen[i].span, visits)
+    }
+
+    invariant are_disjoint(found)
+
+    found.push(Cluster {
+      members: members(group.span, visits),
+      persistence: group.persistence,
+      birth_distance: group.birth,
+      peak_distance: group.peak,
+    })
+  }
 
   found.sort_by(cluster => cluster.members[0])
   found
 }
 
+fn members(span: Span, visits: [Visit]) -> List<Size> {
+  proved require is_tour(visits), span.start <= span.end <= visits.size
+  claim result.size == span.size() and lists_items(result, visits.size)
+  claim comes_from(result, span, visits)
+
+  visits[span.start..span.end].map(visit => visit.item).sorted()
+}
+
 // Rearranges a list that's in the order of the visits into the order of the items.
 pub fn by_item(values: [F64], visits: [Visit]) -> List<F64> {
+  claim result.size == visits.size
+
   var rearranged = List.filled(visits.size, 0.0)
   for at, visit in visits { rearranged[visit.item] = values[at] }
   rearranged
@@ -43,9 +75,24 @@ pub fn by_item(values: [F64], visits: [Visit]) -> List<F64> {
 
 // Returns each item's membership, or none if it's noise.
 pub fn memberships(clusters: [Cluster], exits: [F64]) -> List<Membership?> {
+  proved require are_disjoint(clusters)
+  proved require every cluster in clusters { lists_items(cluster.members, exits.size) }
+  claim result.size == exits.size and agree(clusters, result)
+
   var found = List<Membership?>.filled(exits.size, none)
   for index, cluster in clusters {
-    for item in cluster.members {
+    invariant agree(clusters[..index], found)
+
+    spec before = found
+    for at, item in cluster.members {
+      invariant every other in 0..found.size {
+        if cluster.members[..at].has(other) {
+          found[other]?.cluster == index
+        } else {
+          identical(found[other], before[other])
+        }
+      }
+
       found[item] = Membership { cluster: index, strength: strength(cluster, exits[item]) }
     }
   }
@@ -54,8 +101,14 @@ pub fn memberships(clusters: [Cluster], exits: [F64]) -> List<Membership?> {
 }
 
 pub fn noise(memberships: [Membership?]) -> List<Size> {
+  claim lists_items(result, memberships.size)
+  claim every item in 0..memberships.size { result.has(item) == (memberships[item] is none) }
+
   var strays = List<Size>()
   for item, membership in memberships {
+    invariant lists_items(strays, item)
+    invariant every other in 0..item { strays.has(other) == (memberships[other] is none) }
+
     if membership is none { strays.push(item) }
   }
 
@@ -65,4 +118,41 @@ pub fn noise(memberships: [Membership?]) -> List<Size> {
 // The density at which an item leaves its cluster, as a share of the cluster's peak density.
 pub fn strength(cluster: Cluster, exit: F64) -> F64 {
   if exit <= cluster.peak_distance { 1.0 } else { cluster.peak_distance / exit }
+}
+
+// The claims are written in terms of these definitions.
+
+// These are indexes of items, in ascending order and with no repeats.
+pub spec fn lists_items(indexes: [Size], count: Int) -> Bool {
+  every j in 0..indexes.size {
+    indexes[j] < count and every i in 0..j { indexes[i] < indexes[j] }
+  }
+}
+
+pub spec fn are_disjoint(clusters: [Cluster]) -> Bool {
+  every j in 0..clusters.size {
+    every i in 0..j { share_nothing(clusters[i], clusters[j]) }
+  }
+}
+
+spec fn share_nothing(one: Cluster, other: Cluster) -> Bool {
+  every a in one.members {
+    every b in other.members { a != b }
+  }
+}
+
+// A membership names a cluster that exists, and a cluster lists just the items that name it.
+pub spec fn agree(clusters: [Cluster], memberships: [Membership?]) -> Bool {
+  every item in 0..memberships.size {
+    (if memberships[item] is some(membership) { membership.cluster < clusters.size })
+      and every index in 0..clusters.size {
+        clusters[index].members.has(item) == (memberships[item]?.cluster == index)
+      }
+  }
+}
+
+spec fn comes_from(members: [Size], span: Span, visits: [Visit]) -> Bool {
+  span.end <= visits.size and every item in members {
+    any at in span.start..span.end { visits[at].item == item }
+  }
 }
