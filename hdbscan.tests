@@ -113,6 +113,12 @@ test "a new item between two clusters goes to the one that holds it longer" {
   expect [6.9, 7.0, 7.1].map(item => even.place(item)?.cluster) == [0, 0, 1]
 }
 
+test "only another duplicate is a strong member of a cluster of duplicates" {
+  clustering = cluster([0.0, 0.0, 1000.0, 1000.0], apart, 2)
+  expect clustering.place(0.0) == Membership { cluster: 0, strength: 1.0 }
+  expect clustering.place(-999.0) == Membership { cluster: 0, strength: 0.0 }
+}
+
 test "a new item is noise if there are no clusters" {
   expect cluster(List<F64>(), apart, 2).place(1.0) is none
 }

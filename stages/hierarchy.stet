@@ -19,7 +19,8 @@ pub data Group {
   // It exists at distances below this one.
   birth: F64,
   // The distance at which it's densest. Exact duplicates are passed over, since beside their
-  // infinite density every other member would have no strength at all.
+  // infinite density every other member would have no strength at all. So it's 0 only if the group
+  // has nothing but duplicates.
   peak: F64,
   // The range of density over which each item stayed in it, added up.
   persistence: F64,
@@ -73,12 +74,7 @@ fn follow(
   claim result.0.span == newborn.span
   claim every child in result.1 { child.span.fits(min_size, gaps.size) }
 
-  var group = Group {
-    span: newborn.span,
-    birth: newborn.birth,
-    peak: newborn.birth,
-    persistence: 0.0,
-  }
+  var group = Group { span: newborn.span, birth: newborn.birth, peak: 0.0, persistence: 0.0 }
 
   var remaining = newborn
   loop {

@@ -25,9 +25,9 @@ test "equal gaps are cut at once" {
   expect spans([far, 1.0, 1.0, 1.0, 1.0, 1.0], 2) == []
 }
 
-test "duplicates last forever, but aren't their group's peak" {
+test "duplicates last forever, but are their group's peak only if it has nothing else" {
   groups = build([far, 0.0, 2.0, 8.0, 0.0], 2).groups
-  expect groups.map(group => (group.peak, group.persistence)) == [(2.0, far), (8.0, far)]
+  expect groups.map(group => (group.peak, group.persistence)) == [(2.0, far), (0.0, far)]
 }
 
 test "parts that can't reach each other are groups from the start" {

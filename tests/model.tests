@@ -50,8 +50,8 @@ fn explore(world: World, members: [Size], birth: Int, is_eligible: Bool) -> Find
   Findings { groups: inner.groups + [group], best: max(inner.best, persistence) }
 }
 
-// The least distance other than 0 at which a member leaves.
-pub fn Group.peak(self) -> Int { @exits.values().filter(exit => exit > 0).min() else @birth }
+// The least distance other than 0 at which a member leaves, or 0 if there is none.
+pub fn Group.peak(self) -> Int { @exits.values().filter(exit => exit > 0).min() else 0 }
 
 fn density(distance: Int) -> Int {
   if distance == 0 { endless } else if distance == infinite { 0 } else { parts / distance }
