@@ -75,6 +75,7 @@ pub fn cluster<Item: Owned>(
   min_samples: MinSamples? = none,
   allow_single_cluster: Bool = false,
 ) -> Clustering<Item> fails BadDistance {
+  claim terminates
   claim if succeeds {
     identical(result.items, old items) and result.min_cluster_size == min_cluster_size
   }

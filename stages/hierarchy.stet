@@ -35,6 +35,9 @@ pub data Hierarchy {
 
 data Newborn { span: Span, birth: F64 }
 
+// The gaps that are still to be cut. Following a group cuts at least one, so the work ends.
+spec fn gap_count(newborns: [Newborn]) -> Int { newborns.sum(newborn => newborn.span.size() - 1) }
+
 pub fn build(gaps: [F64], min_size: Int, include_whole: Bool = false) -> Hierarchy {
   require min_size >= 2
   claim every group in result.groups { group.span.fits(min_size, gaps.size) }
@@ -53,6 +56,7 @@ pub fn build(gaps: [F64], min_size: Int, include_whole: Bool = false) -> Hierarc
   while pending.pop() is some(newborn) {
     invariant every waiting in pending { waiting.span.fits(min_size, gaps.size) }
     invariant every group in groups { group.span.fits(min_size, gaps.size) }
+    decreases gap_count(pending)
 
     (group, children) = follow(gaps, newborn, min_size, edit exits)
     groups.push(group)
@@ -70,14 +74,19 @@ fn follow(
   min_size: Int,
   edit exits: [F64],
 ) -> (Group, List<Newborn>) {
-  proved require newborn.span.fits(min_size, gaps.size)
+  proved require min_size >= 2, newborn.span.fits(min_size, gaps.size)
   claim result.0.span == newborn.span
   claim every child in result.1 { child.span.fits(min_size, gaps.size) }
+  claim gap_count(result.1) < newborn.span.size() - 1
 
   var group = Group { span: newborn.span, birth: newborn.birth, peak: 0.0, persistence: 0.0 }
 
   var remaining = newborn
   loop {
+    invariant remaining.span.fits(min_size, gaps.size)
+      and remaining.span.size() <= newborn.span.size()
+    decreases remaining.span.size()
+
     cut = widest_gap(gaps, remaining.span)
     group.persistence += F64(remaining.span.size()) * density_gained(remaining.birth, cut)
     if cut > 0.0 { group.peak = cut }
@@ -88,10 +97,16 @@ fn follow(
 }
 
 fn widest_gap(gaps: [F64], span: Span) -> F64 {
-  // Starting from 0.0 keeps out -0.0, whose density would have the wrong sign.
-  var widest = 0.0
-  for gap in gaps[span.start + 1..span.end] {
-    if gap > widest { widest = gap }
+  proved require span.fits(2, gaps.size)
+
+  // A cut at this width splits the span somewhere.
+  claim any at in span.start + 1..span.end { not (gaps[at] < result) }
+
+  var widest = gaps[span.start + 1]
+  for at in span.start + 2..span.end {
+    invariant any seen in span.start + 1..at { not (gaps[seen] < widest) }
+
+    if gaps[at] > widest { widest = gaps[at] }
   }
 
   widest
@@ -103,10 +118,22 @@ fn widest_gap(gaps: [F64], span: Span) -> F64 {
 // Equal gaps are common, and are all cut at once. Cutting them one by one would make up groups that
 // exist at no density, and that depend on the order of the items.
 fn split(gaps: [F64], span: Span, cut: F64, min_size: Int, edit exits: [F64]) -> List<Newborn> {
-  claim every piece in result { piece.span.fits(min_size, span.end) }
+  proved require span.start <= span.end <= gaps.size
+  claim every piece in result {
+    span.start <= piece.span.start and piece.span.fits(min_size, span.end)
+  }
+
+  claim every piece in result {
+    every at in piece.span.start + 1..piece.span.end { gaps[at] < cut }
+  }
+
+  claim gap_count(result) <= span.size() - result.size
 
   var pieces = List<Newborn>(), start = span.start
   while start < span.end {
+    invariant span.start <= start <= span.end
+    invariant gap_count(pieces) <= start - span.start - pieces.size
+
     var end = start + 1
     while end < span.end and gaps[end] < cut { end += 1 }
     if end - start >= min_size {
@@ -121,5 +148,8 @@ fn split(gaps: [F64], span: Span, cut: F64, min_size: Int, edit exits: [F64]) ->
   pieces
 }
 
-// This is 1 / near - 1 / far, in a form that isn't NaN when both of those overflow.
-fn density_gained(far: F64, near: F64) -> F64 { (1.0 - near / far) / near }
+// This is 1 / near - 1 / far, in a form that isn't NaN when both of those overflow. A caller's
+// distance may be -0.0, and dividing by that would give the wrong sign.
+fn density_gained(far: F64, near: F64) -> F64 {
+  if near == 0.0 { F64.infinity() } else { (1.0 - near / far) / near }
+}
