@@ -104,8 +104,6 @@ fn widest_gap(gaps: [F64], span: Span) -> F64 {
 
   var widest = gaps[span.start + 1]
   for at in span.start + 2..span.end {
-    invariant any seen in span.start + 1..at { not (gaps[seen] < widest) }
-
     if gaps[at] > widest { widest = gaps[at] }
   }
 

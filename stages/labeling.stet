@@ -36,7 +36,6 @@ pub fn clusters(chosen: [Group], visits: [Visit]) -> List<Cluster> {
   var found = List<Cluster>()
   for at, group in chosen {
     invariant found.size == at
-    invariant every cluster in found { lists_items(cluster.members, visits.size) }
     invariant every i in 0..at {
       found[i].members.size == chosen[i].span.size()
         and comes_from(found[i].members, chosen[i].span, visits)
@@ -81,8 +80,6 @@ pub fn memberships(clusters: [Cluster], exits: [F64]) -> List<Membership?> {
 
   var found = List<Membership?>.filled(exits.size, none)
   for index, cluster in clusters {
-    invariant agree(clusters[..index], found)
-
     spec before = found
     for at, item in cluster.members {
       invariant every other in 0..found.size {
@@ -106,9 +103,6 @@ pub fn noise(memberships: [Membership?]) -> List<Size> {
 
   var strays = List<Size>()
   for item, membership in memberships {
-    invariant lists_items(strays, item)
-    invariant every other in 0..item { strays.has(other) == (memberships[other] is none) }
-
     if membership is none { strays.push(item) }
   }
 

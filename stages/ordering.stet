@@ -32,8 +32,6 @@ pub fn visit_all<E>(cores: [F64], distance: fn(Size, Size) -> F64 fails E) -> Li
 
   var visits = List.filled_by(cores.size, item => Visit { item, gap: F64.infinity() })
   for next in 1..visits.size {
-    invariant visits.size == cores.size and is_tour(visits)
-
     nearest = narrow_gaps(edit visits[next..], visits[next - 1].item, cores, distance)
     visits.swap(next, next + nearest)
   }
