@@ -45,7 +45,7 @@ pub fn build(gaps: [F64], min_size: Int, include_whole: Bool = false) -> Hierarc
   var exits = List.filled(gaps.size, F64.infinity())
   var groups = List<Group>()
 
-  // A hierarchy can be nearly as deep as it has items, which is too deep for recursion.
+  // A hierarchy can have a level for every two items, which is too deep for recursion.
   var pending = split(gaps, Span { start: 0, end: gaps.size }, F64.infinity(), min_size, edit exits)
 
   // A group that has no rival stands for the whole collection, which usually isn't a finding.
