@@ -27,6 +27,27 @@ test "a short-lived split doesn't break up a cluster, but a lasting one does" {
   expect members(cluster([0.0, 1.0, 9.0, 10.0, 100.0, 104.0], apart, 2)) == [[0, 1], [2, 3], [4, 5]]
 }
 
+test "a group that ties with its parts is kept whole, in any unit" {
+  // The first four items last from density 1/6 to 1/3, and their two pairs from 1/3 to 1/2.
+  unit = each(1.0, 3.0, 7.0, 1e9, 2.0.powi(-900), 2.0.powi(900))
+  points = [0.0, 2.0, 5.0, 7.0, 13.0, 15.0].map(point => point * unit)
+  expect members(cluster(points, apart, 2)) == [[0, 1, 2, 3], [4, 5]]
+}
+
+test "a tie is seen even if the groups are very short-lived" {
+  // These three distances are nearly equal, and their densities are evenly spaced.
+  n = F64(each(10_000..10_020))
+  (near, middle, far) = (n * (n - 1.0), n * n - 1.0, n * (n + 1.0))
+  gaps = [0.0, near, middle, near, far, near]
+  points = List.filled_by(gaps.size, item => gaps[..=item].sum())
+  expect members(cluster(points, apart, 2)) == [[0, 1, 2, 3], [4, 5]]
+}
+
+test "parts that only just outlast their group are chosen" {
+  points: List<F64> = [1e-12, 2.0, 5.0, 7.0, 13.0, 15.0]
+  expect members(cluster(points, apart, 2)) == [[0, 1], [2, 3], [4, 5]]
+}
+
 test "min_samples decides how many items make a crowd" {
   points: List<F64> = [0.0, 1.0, 2.0, 20.0, 21.0, 22.0, 90.0, 91.0]
   expect members(cluster(points, apart, 2)) == [[0, 1, 2], [3, 4, 5], [6, 7]]

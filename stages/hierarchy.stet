@@ -146,8 +146,11 @@ fn split(gaps: [F64], span: Span, cut: F64, min_size: Int, edit exits: [F64]) ->
   pieces
 }
 
-// This is 1 / near - 1 / far, in a form that isn't NaN when both of those overflow. A caller's
-// distance may be -0.0, and dividing by that would give the wrong sign.
+// This is 1 / near - 1 / far, in a form that isn't NaN when both of those overflow, and keeps its
+// precision when they're nearly equal. A caller's distance may be -0.0, and dividing by that would
+// give the wrong sign.
 fn density_gained(far: F64, near: F64) -> F64 {
-  if near == 0.0 { F64.infinity() } else { (1.0 - near / far) / near }
+  if near == 0.0 { return F64.infinity() }
+  share = if far == F64.infinity() { 1.0 } else { (far - near) / far }
+  share / near
 }

@@ -23,13 +23,20 @@ pub fn most_persistent(groups: [Group]) -> List<Group> {
   for group in groups {
     parts = pop_parts(edit branches, group.span.start)
     branches.push(Branch { start: group.span.start, best: max(group.persistence, parts) })
-    if group.persistence >= parts {
+    if parts <= tie_limit(group) {
       while chosen.last() is some(last) and last.span.end > group.span.start { _ = chosen.pop() }
       chosen.push(group)
     }
   }
 
   chosen
+}
+
+// The most that a group's parts can add up to, and still only tie with it. Totals that are really
+// equal can differ by their rounding, which happens a few times in each term, and at most once for
+// each item as the terms are added.
+fn tie_limit(group: Group) -> F64 {
+  group.persistence * (1.0 + F64(group.span.size() + 8) * F64.epsilon())
 }
 
 // Removes the branches from `start` on, and returns their total.

@@ -24,8 +24,17 @@ test "a group doesn't compete with its neighbor" {
   expect choose([(0, 2, 9.0), (2, 4, 1.0), (4, 6, 1.0), (2, 6, 3.0)]) == [(0, 2), (2, 6)]
 }
 
-test "the order of the parts can't tip a tie" {
+test "rounding can't tip a tie" {
   for (a, b, c) in [(0.1, 0.2, 0.3), (0.3, 0.2, 0.1)] {
-    expect choose([(0, 2, a), (2, 4, b), (4, 6, c), (0, 6, 0.6)]).size == 3
+    expect choose([(0, 2, a), (2, 4, b), (4, 6, c), (0, 6, 0.6)]) == [(0, 6)]
+  }
+}
+
+test "the order of the parts can't move the edge of a tie" {
+  steps_below = each(0..40)
+  whole = F64.from_bits(0.6.bits() - u64(steps_below))
+  for (a, b, c) in [(0.1, 0.2, 0.3), (0.3, 0.2, 0.1)] {
+    expect choose([(0, 2, a), (2, 4, b), (4, 6, c), (0, 6, whole)]).size
+      == if steps_below <= 16 { 1 } else { 3 }
   }
 }

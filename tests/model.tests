@@ -16,10 +16,17 @@ pub data Group {
   // For each member, the least distance at which it's still in this group.
   exits: Map<Size, Int>,
   persistence: Int,
+  // The most persistence that any choice of the groups inside it has.
+  best_inside: Int,
 }
 
-// Every group that could be chosen, and the most persistence that any choice of them has.
-pub data Findings { groups: List<Group> = [], best: Int = 0 }
+// Every group that could be chosen, the most persistence that any choice of them has, and the
+// choice that has it. A group that ties with its parts is kept whole.
+pub data Findings { groups: List<Group>, best: Int, chosen: List<Group> }
+
+pub fn Findings.chosen_members(self) -> List<List<Size>> {
+  @chosen.map(group => group.members).sorted()
+}
 
 pub fn findings(world: World) -> Findings {
   tops = large_components(world, world.items(), farthest)
@@ -32,7 +39,11 @@ pub fn findings(world: World) -> Findings {
 
 fn explore_all(world: World, groups: [List<Size>], birth: Int) -> Findings {
   each_one = groups.map(members => explore(world, members, birth, is_eligible: true))
-  Findings { groups: each_one.flat_map(one => one.groups), best: each_one.sum(one => one.best) }
+  Findings {
+    groups: each_one.flat_map(one => one.groups),
+    best: each_one.sum(one => one.best),
+    chosen: each_one.flat_map(one => one.chosen),
+  }
 }
 
 fn explore(world: World, members: [Size], birth: Int, is_eligible: Bool) -> Findings {
@@ -46,8 +57,12 @@ fn explore(world: World, members: [Size], birth: Int, is_eligible: Bool) -> Find
   inner = explore_all(world, pieces, distance)
   if not is_eligible { return inner }
   persistence = members.sum(item => density(exits[item]) - density(birth))
-  group = Group { members, birth, exits, persistence }
-  Findings { groups: inner.groups + [group], best: max(inner.best, persistence) }
+  group = Group { members, birth, exits, persistence, best_inside: inner.best }
+  Findings {
+    groups: inner.groups + [group],
+    best: max(inner.best, persistence),
+    chosen: if persistence >= inner.best { [group] } else { inner.chosen },
+  }
 }
 
 // The least distance other than 0 at which a member leaves, or 0 if there is none.

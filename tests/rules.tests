@@ -54,10 +54,27 @@ test "the clusters are the most persistent groups, by the definition" (seed: Int
     }
 
     expect total == findings.best
+    expect clustering.clusters.map(found => found.members) == findings.chosen_members()
     expect clustering.memberships == memberships
     expect clustering.noise == world.items().filter(item => memberships[item] is none)
     expect clustering.clusters.map(found => found.members[0]).is_sorted()
   }
+}
+
+// Few collections have such a tie, so the test above could miss them all.
+test "a group that ties with its parts is kept whole, however the sums round" {
+  set_time_limit(120s)
+
+  var rng = random.new(1), ties = 0
+  for _ in 0..4000 {
+    world = worlds.on_a_line(edit rng)
+    findings = model.findings(world)
+    ties += findings.chosen.count(group => group.persistence == group.best_inside)
+    expect cluster(world, world.items()).clusters.map(found => found.members)
+      == findings.chosen_members()
+  }
+
+  expect ties >= 20
 }
 
 // Lists each item with the least item in its cluster, its strength and its cluster's persistence.

@@ -26,6 +26,18 @@ pub fn generate(edit rng: random.Rng) -> World {
   }
 }
 
+// A short row of items with small gaps, in which a group quite often ties with its parts.
+pub fn on_a_line(edit rng: random.Rng) -> World {
+  gaps = List.filled_by(6 + rng.below(6), _ => 2 + rng.below(5))
+  points = List.filled_by(gaps.size, item => gaps[..item].sum())
+  World {
+    distances: points.map(a => points.map(b => (a - b).abs())),
+    min_size: 2,
+    min_samples: 1 + rng.below(2),
+    allows_whole: rng.chance(0.5),
+  }
+}
+
 // Scatters the items over a few patches, which may overlap.
 fn on_a_grid(count: Int, edit rng: random.Rng) -> List<List<Int>> {
   (patches, spacing) = (2 + rng.below(2), 12 + rng.below(14))
