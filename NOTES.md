@@ -30,4 +30,5 @@
   is at distance 0 from itself without being measured.
 - A new item joins a cluster if it's in a crowd of the old items, and linked to a member, at a
   distance below the one where that cluster split off. Among several, it joins the one that holds it
-  to the highest density, then the one with the nearer such member, then the earlier one.
+  to the highest density, then the one with the nearer such member, then the earlier one. A cluster
+  that was kept whole still holds an item while any group inside it does.

@@ -134,6 +134,14 @@ test "a new item between two clusters goes to the one that holds it longer" {
   expect [6.9, 7.0, 7.1].map(item => even.place(item)?.cluster) == [0, 0, 1]
 }
 
+test "a cluster that was kept whole holds a new item for as long as its parts do" {
+  // The first cluster splits at 7, but its part holds the new item down to 5.5, and the other
+  // cluster only to 6.5.
+  clustering = cluster([0.0, 5.5, 12.5, 17.5, 29.5, 30.5], apart, 2, min_samples: 1)
+  expect members(clustering) == [[0, 1, 2, 3], [4, 5]]
+  expect clustering.place(23.0) == Membership { cluster: 0, strength: 1.0 }
+}
+
 test "only another duplicate is a strong member of a cluster of duplicates" {
   clustering = cluster([0.0, 0.0, 1000.0, 1000.0], apart, 2)
   expect clustering.place(0.0) == Membership { cluster: 0, strength: 1.0 }

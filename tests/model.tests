@@ -15,6 +15,8 @@ pub data Group {
   birth: Int,
   // For each member, the least distance at which it's still in this group.
   exits: Map<Size, Int>,
+  // The same, but counting the groups inside this one too.
+  last_exits: Map<Size, Int>,
   persistence: Int,
   // The most persistence that any choice of the groups inside it has.
   best_inside: Int,
@@ -57,7 +59,12 @@ fn explore(world: World, members: [Size], birth: Int, is_eligible: Bool) -> Find
   inner = explore_all(world, pieces, distance)
   if not is_eligible { return inner }
   persistence = members.sum(item => density(exits[item]) - density(birth))
-  group = Group { members, birth, exits, persistence, best_inside: inner.best }
+  var last_exits = copy exits
+  for part in inner.groups {
+    for item, exit in part.exits { last_exits[item] = min(last_exits[item], exit) }
+  }
+
+  group = Group { members, birth, exits, last_exits, persistence, best_inside: inner.best }
   Findings {
     groups: inner.groups + [group],
     best: max(inner.best, persistence),
@@ -72,17 +79,29 @@ fn density(distance: Int) -> Int {
   if distance == 0 { endless } else if distance == infinite { 0 } else { parts / distance }
 }
 
-// The least distance at which a new item is in a crowd, and next to an item that's still in the
-// group. It's none if the group doesn't exist at any such distance.
-pub fn Group.exit_of_new(self, distances: [Int], min_samples: Int) -> Int? {
-  for distance in 0..@birth {
-    if distances.count(between => between <= distance) >= min_samples
-        and @exits.any((item, exit) => exit <= distance and distances[item] <= distance) {
-      return distance
+// A new item is in this cluster down to a distance of `exit`, by a member that's `distance` away.
+pub data Entry { cluster: Size, exit: Int, distance: Int }
+
+// The ways for a new item to join these clusters, with the best first. It has to be in a crowd, and
+// next to an item that's still in the cluster or a group inside it, below the cluster's birth.
+pub fn entries(clusters: [Group], distances: [Int], min_samples: Int) -> List<Entry> {
+  var found = List<Entry>()
+  for exit in 0..=farthest {
+    if distances.count(between => between <= exit) < min_samples { continue }
+    for distance in 0..=exit {
+      for cluster, group in clusters {
+        if exit < group.birth
+            and not found.any(entry => entry.cluster == cluster)
+            and group.last_exits.any(
+              (item, leaves) => leaves <= exit and distances[item] == distance
+            ) {
+          found.push(Entry { cluster, exit, distance })
+        }
+      }
     }
   }
 
-  none
+  found
 }
 
 fn is_crowded(world: World, item: Size, distance: Int) -> Bool {

@@ -109,31 +109,52 @@ test "placing an item that was clustered gives its own membership" (seed: Int) {
   }
 }
 
-test "a new item joins a cluster exactly when it's within reach of one" (seed: Int) {
-  var rng = random.new(seed)
-  for _ in 0..worlds_per_seed {
-    world = worlds.generate(edit rng)
-    count = world.distances.size * 2 / 3
-    known = World { ..world, distances: world.distances[..count].map(row => copy row[..count]) }
-    clustering = cluster(world, known.items())
-    groups = model.findings(known).groups
+// Clusters two thirds of the items, and expects each of the rest to be placed as the model says.
+// Returns the ways into the clusters that each one had.
+fn check_placements(world: World) -> List<List<model.Entry>> {
+  count = world.distances.size * 2 / 3
+  known = World { ..world, distances: world.distances[..count].map(row => copy row[..count]) }
+  clustering = cluster(world, known.items())
+  groups = model.findings(known).chosen.sorted_by(group => group.members[0])
 
-    for item in count..world.distances.size {
-      var possible = List<hdbscan.Membership>()
-      for index, found in clustering.clusters {
-        group = group_of(found, groups)
-        exit = group.exit_of_new(world.distances[item][..count], world.min_samples) else continue
-        possible.push(hdbscan.Membership { cluster: index, strength: strength_at(exit, group) })
+  var choices = List<List<model.Entry>>()
+  for item in count..world.distances.size {
+    entries = model.entries(groups, world.distances[item][..count], world.min_samples)
+    expect clustering.place(item) == entries.first().map(best => {
+      hdbscan.Membership {
+        cluster: best.cluster,
+        strength: strength_at(best.exit, groups[best.cluster]),
       }
+    })
 
-      match clustering.place(item) {
-        some(placed) => expect possible.has(placed)
-        none => expect possible.is_empty()
-      }
-    }
-
-    expect clustering.memberships == cluster(known, known.items()).memberships
+    choices.push(entries)
   }
+
+  expect clustering.memberships == cluster(known, known.items()).memberships
+  choices
+}
+
+test "a new item joins the best cluster that's within reach, if there is one" (seed: Int) {
+  var rng = random.new(seed)
+  for _ in 0..worlds_per_seed { _ = check_placements(worlds.generate(edit rng)) }
+}
+
+test "each rule for choosing among clusters often decides where a new item goes" {
+  set_time_limit(120s)
+
+  var rng = random.new(1), by_density = 0, by_nearness = 0, by_number = 0
+  for _ in 0..1500 {
+    for entries in check_placements(worlds.generate(edit rng)) {
+      [best, next, ..] = entries else continue
+
+      // A rule only counts where the one after it would have chosen otherwise.
+      by_density += Int(best.distance > next.distance)
+      by_nearness += Int(best.exit == next.exit and best.cluster > next.cluster)
+      by_number += Int(best.exit == next.exit and best.distance == next.distance)
+    }
+  }
+
+  expect by_density >= 10 and by_nearness >= 10 and by_number >= 10
 }
 
 test "the generated collections often have clusters, noise and a choice to make" {
