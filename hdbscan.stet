@@ -4,6 +4,10 @@
 
 pub module
 
+// This covers the stages too, but not a caller's distance function.
+must not panic
+must terminate
+
 import ./stages/density
 import ./stages/hierarchy
 import ./stages/labeling
@@ -42,7 +46,7 @@ pub type Clustering<Item: Owned> {
   distance: fn(Item, Item) -> F64,
   // For each item, the least distance at which it's still in some group.
   exits: List<F64>,
-}
+} where exits.size == items.size
   // Each item is in the one cluster that its membership names, or else is noise.
   claim @memberships.size == @items.size and labeling.agree(@clusters, @memberships)
   claim labeling.lists_items(@noise, @items.size)

@@ -49,7 +49,7 @@ fn Neighborhood.drop_runners_up(edit self) {
 // Measuring a pair only once means keeping every item's nearest distances at the same time, which
 // could take gigabytes if `min_samples` is large. So the items go in batches that fit the budget,
 // and only a pair that spans two batches is measured twice.
-pub fn core_distances<E>(
+pub inline fn core_distances<E>(
   count: Size,
   min_samples: Int,
   distance: fn(Size, Size) -> F64 fails E,

@@ -7,9 +7,7 @@ pub data Span { start: Size, end: Size }
 
 pub fn Span.size(self) -> Int { @end - @start }
 
-pub spec fn Span.fits(self, min_size: Int, count: Int) -> Bool {
-  @start + min_size <= @end <= count
-}
+pub fn Span.fits(self, min_size: Int, count: Int) -> Bool { @size() >= min_size and @end <= count }
 
 // A group lives from the split that made it until it splits in its turn, or dissolves. Losing
 // pieces that are too small to report doesn't end it.
@@ -35,11 +33,12 @@ pub data Hierarchy {
 
 data Newborn { span: Span, birth: F64 }
 
-// The gaps that are still to be cut. Following a group cuts at least one, so the work ends.
+// The gaps that are still to be cut. Following a group cuts at least one.
 spec fn gap_count(newborns: [Newborn]) -> Int { newborns.sum(newborn => newborn.span.size() - 1) }
 
 pub fn build(gaps: [F64], min_size: Int, include_whole: Bool = false) -> Hierarchy {
   require min_size >= 2
+  claim result.exits.size == gaps.size
   claim every group in result.groups { group.span.fits(min_size, gaps.size) }
 
   var exits = List.filled(gaps.size, F64.infinity())
@@ -53,15 +52,20 @@ pub fn build(gaps: [F64], min_size: Int, include_whole: Bool = false) -> Hierarc
     pending = follow(gaps, whole, min_size, edit exits).1
   }
 
-  while pending.pop() is some(newborn) {
+  // There are fewer groups than items.
+  for done in 0..gaps.size {
     invariant every waiting in pending { waiting.span.fits(min_size, gaps.size) }
     invariant every group in groups { group.span.fits(min_size, gaps.size) }
-    decreases gap_count(pending)
+    invariant gap_count(pending) <= gaps.size - done
 
+    newborn = pending.pop() else break
     (group, children) = follow(gaps, newborn, min_size, edit exits)
     groups.push(group)
     pending.append(children)
   }
+
+  // The loop's bound never cuts the work short.
+  prove pending.is_empty()
 
   groups.reverse()
   Hierarchy { groups, exits }
@@ -74,7 +78,7 @@ fn follow(
   min_size: Int,
   edit exits: [F64],
 ) -> (Group, List<Newborn>) {
-  proved require min_size >= 2, newborn.span.fits(min_size, gaps.size)
+  require min_size >= 2, newborn.span.fits(min_size, gaps.size), exits.size == gaps.size
   claim result.0.span == newborn.span
   claim every child in result.1 { child.span.fits(min_size, gaps.size) }
   claim gap_count(result.1) < newborn.span.size() - 1
@@ -97,7 +101,7 @@ fn follow(
 }
 
 fn widest_gap(gaps: [F64], span: Span) -> F64 {
-  proved require span.fits(2, gaps.size)
+  require span.start + 2 <= span.end <= gaps.size
 
   // A cut at this width splits the span somewhere.
   claim any at in span.start + 1..span.end { not (gaps[at] < result) }
@@ -116,7 +120,7 @@ fn widest_gap(gaps: [F64], span: Span) -> F64 {
 // Equal gaps are common, and are all cut at once. Cutting them one by one would make up groups that
 // exist at no density, and that depend on the order of the items.
 fn split(gaps: [F64], span: Span, cut: F64, min_size: Int, edit exits: [F64]) -> List<Newborn> {
-  proved require span.start <= span.end <= gaps.size
+  require span.start <= span.end <= gaps.size, exits.size == gaps.size
   claim every piece in result {
     span.start <= piece.span.start and piece.span.fits(min_size, span.end)
   }

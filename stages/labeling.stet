@@ -25,7 +25,7 @@ pub data Membership {
 // The clusters are numbered in the order of their first members.
 pub fn clusters(chosen: [Group], visits: [Visit]) -> List<Cluster> {
   proved require is_tour(visits), are_apart(chosen)
-  proved require every group in chosen { group.span.fits(1, visits.size) }
+  require every group in chosen { group.span.fits(1, visits.size) }
   claim every cluster in result {
     lists_items(cluster.members, visits.size)
       and any group in chosen { cluster.members.size == group.span.size() }
@@ -56,7 +56,8 @@ pub fn clusters(chosen: [Group], visits: [Visit]) -> List<Cluster> {
 }
 
 fn members(span: Span, visits: [Visit]) -> List<Size> {
-  proved require is_tour(visits), span.start <= span.end <= visits.size
+  require span.start <= span.end <= visits.size
+  proved require is_tour(visits)
   claim result.size == span.size() and lists_items(result, visits.size)
   claim comes_from(result, span, visits)
 
@@ -65,6 +66,7 @@ fn members(span: Span, visits: [Visit]) -> List<Size> {
 
 // Rearranges a list that's in the order of the visits into the order of the items.
 pub fn by_item(values: [F64], visits: [Visit]) -> List<F64> {
+  require values.size == visits.size, visits.all(visit => visit.item < visits.size)
   claim result.size == visits.size
 
   var rearranged = List.filled(visits.size, 0.0)

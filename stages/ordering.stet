@@ -27,11 +27,15 @@ pub spec fn is_tour(visits: [Visit]) -> Bool {
 }
 
 // Visits each item once. It asks for a pair's distance at most once, with the lower index first.
-pub fn visit_all<E>(cores: [F64], distance: fn(Size, Size) -> F64 fails E) -> List<Visit> fails E {
+pub inline fn visit_all<E>(cores: [F64], distance: fn(Size, Size) -> F64 fails E) -> List<Visit>
+    fails E {
   claim if succeeds { result.size == cores.size and is_tour(result) }
+  claim if succeeds { result.all(visit => visit.item < cores.size) }
 
   var visits = List.filled_by(cores.size, item => Visit { item, gap: F64.infinity() })
   for next in 1..visits.size {
+    invariant visits.all(visit => visit.item < cores.size)
+
     nearest = narrow_gaps(edit visits[next..], visits[next - 1].item, cores, distance)
     visits.swap(next, next + nearest)
   }
@@ -41,7 +45,7 @@ pub fn visit_all<E>(cores: [F64], distance: fn(Size, Size) -> F64 fails E) -> Li
 
 // Lets the waiting items be reached from the newest visit, and returns where the nearest of them
 // is.
-fn narrow_gaps<E>(
+inline fn narrow_gaps<E>(
   edit waiting: [Visit],
   newest: Size,
   cores: [F64],

@@ -1,0 +1,29 @@
+#!/bin/sh
+# Adds the package to a new project, as a user would. They must be told of no guard or loop, and be
+# able to release a program whose own distance function could panic.
+set -eu
+
+package=$PWD
+folder=$(mktemp -d)
+trap 'rm -rf "$folder"' EXIT
+
+stet new "$folder/user" tool empty
+cd "$folder/user"
+stet add "$package" local/hdbscan > ../added 2>&1 || { cat ../added; exit 1; }
+if grep -E 'guard|panic|terminate' ../added; then exit 1; fi
+
+cat > src/main.stet <<'END'
+import local/hdbscan
+
+fn apart(a: List<Int>, b: List<Int>) -> F64 { F64((a[0] - b[0]).abs()) }
+
+fn main() {
+  rows: List<List<Int>> = [[0], [1], [2], [100], [110], [120], [900]]
+  clustering = hdbscan.cluster(rows, apart, min_cluster_size: 3)
+  member = clustering.place([140]) else panic("it wasn't placed")
+  Console.print("{clustering.noise} {member.cluster} {member.strength}")
+}
+END
+
+stet release
+test "$(out/main)" = "[6] 1 0.5"
