@@ -84,6 +84,17 @@ pub fn cluster<Item: Owned>(
     identical(result.items, old items) and result.min_cluster_size == min_cluster_size
   }
 
+  // It fails just when some pair's distance is negative or NaN, and then names such a pair.
+  claim succeeds == every second in 0..items.size {
+    every first in 0..second { distance(items[first], items[second]) >= 0.0 }
+  }
+
+  claim if fails bad {
+    bad.first < bad.second < items.size
+      and identical(bad.distance, distance(items[bad.first], items[bad.second]))
+      and not (bad.distance >= 0.0)
+  }
+
   crowd = min_samples else min_cluster_size
   cores = density.core_distances(items.size, crowd, (first, second) => {
     checked(first, second, distance(items[first], items[second]))
@@ -114,6 +125,15 @@ pub fn cluster<Item: Owned>(
 // If the item is within reach of several clusters, it goes to the one that holds it to the highest
 // density. A tie goes to the nearer member, and then to the earlier cluster.
 pub fn Clustering.place(self, item: Item) -> Membership? fails BadDistance {
+  // It fails just when some item's distance is negative or NaN, and then names such an item.
+  claim succeeds == every known in @items { @distance(known, item) >= 0.0 }
+  claim if fails bad {
+    bad.first < bad.second
+      and bad.second == @items.size
+      and identical(bad.distance, @distance(@items[bad.first], item))
+      and not (bad.distance >= 0.0)
+  }
+
   var distances = List<F64>()
   for index, known in @items {
     distances.push(checked(index, @items.size, @distance(known, item)))

@@ -57,16 +57,30 @@ pub inline fn core_distances<E>(
 ) -> List<F64> fails E {
   require min_samples >= 1
   claim if succeeds { result.size == count }
+  claim if succeeds {
+    every second in 0..count {
+      every first in 0..second { distance(first, second) succeeds }
+    }
+  }
 
   batch_size = max(budget / min_samples, 1)
   var cores = List<F64>()
   while cores.size < count {
+    invariant every first in 0..cores.size {
+      every second in first + 1..count { distance(first, second) succeeds }
+    }
+
     decreases count - cores.size
 
     start = cores.size
     end = min(start + batch_size, count)
     var batch = List.filled(end - start, Neighborhood(min_samples))
     for item in start..end {
+      invariant cores.size == item
+      invariant every first in 0..item {
+        every second in first + 1..count { distance(first, second) succeeds }
+      }
+
       var own = replace(edit batch[item - start], Neighborhood(min_samples))
       own.add(0.0)
       for other in 0..start { own.add(distance(other, item)) }
