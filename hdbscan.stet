@@ -60,6 +60,13 @@ pub type Clustering<Item: Owned> {
   // No cluster contains another, or even shares an item with it.
   claim labeling.are_disjoint(@clusters)
 
+  // A strength is from 0 to 1, and no other number is negative. So none is NaN.
+  claim every membership in @memberships {
+    if membership is some(member) { 0.0 <= member.strength <= 1.0 }
+  }
+  claim every found in @clusters { found.has_sound_numbers() }
+  claim every exit in @exits { exit >= 0.0 }
+
 // Finds the most persistent groups of at least `min_cluster_size` items.
 //
 // `distance` should give the same answer whichever way round a pair is. It may be infinite, for
@@ -125,6 +132,11 @@ pub fn cluster<Item: Owned>(
 // If the item is within reach of several clusters, it goes to the one that holds it to the highest
 // density. A tie goes to the nearer member, and then to the earlier cluster.
 pub fn Clustering.place(self, item: Item) -> Membership? fails BadDistance {
+  // The cluster that it names exists, and the strength is from 0 to 1.
+  claim if succeeds and result is some(member) {
+    member.cluster < @clusters.size and 0.0 <= member.strength <= 1.0
+  }
+
   // It fails just when some item's distance is negative or NaN, and then names such an item.
   claim succeeds == every known in @items { @distance(known, item) >= 0.0 }
   claim if fails bad {

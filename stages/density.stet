@@ -8,14 +8,16 @@ import sorted
 // runners-up and spare room. This limits memory, and not the input.
 const default_budget = 4_000_000
 
+type Distance = F64 where it >= 0.0
+
 // Finds one item's core distance, from its distances to the items, which may come in any order.
 pub type Neighborhood {
   min_samples: Int,
   // The nearest distances so far, and at most as many runners-up. Dropping those in bulk is several
   // times faster than keeping a heap, if `min_samples` is large.
-  candidates: List<F64>,
+  candidates: List<Distance>,
   // The core distance is known to be no more than this.
-  limit: F64,
+  limit: Distance,
 } where min_samples >= 1
 
 pub fn Neighborhood.new(min_samples: Int) -> Neighborhood {
@@ -25,6 +27,8 @@ pub fn Neighborhood.new(min_samples: Int) -> Neighborhood {
 }
 
 pub inline fn Neighborhood.add(edit self, distance: F64) {
+  proved require distance >= 0.0
+
   if distance < @limit {
     @candidates.push(distance)
     if @candidates.size / 2 >= @min_samples { @drop_runners_up() }
@@ -32,6 +36,8 @@ pub inline fn Neighborhood.add(edit self, distance: F64) {
 }
 
 pub fn Neighborhood.core_distance(edit self) -> F64 {
+  claim result >= 0.0
+
   @drop_runners_up()
   @limit
 }
@@ -56,7 +62,10 @@ pub inline fn core_distances<E>(
   budget: Size = default_budget,
 ) -> List<F64> fails E {
   require min_samples >= 1
-  claim if succeeds { result.size == count }
+  claim if succeeds {
+    result.size == count and every core in result { core >= 0.0 }
+  }
+
   claim if succeeds {
     every second in 0..count {
       every first in 0..second { distance(first, second) succeeds }

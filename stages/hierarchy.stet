@@ -24,6 +24,8 @@ pub data Group {
   persistence: F64,
 }
 
+pub spec fn Group.has_sound_numbers(self) -> Bool { 0.0 <= @peak < @birth and @persistence >= 0.0 }
+
 pub data Hierarchy {
   // Each group comes straight after those that are inside it, and after those to its left.
   groups: List<Group>,
@@ -33,12 +35,19 @@ pub data Hierarchy {
 
 data Newborn { span: Span, birth: F64 }
 
+spec fn holds_together(gaps: [F64], span: Span, cut: F64) -> Bool {
+  span.end <= gaps.size and every at in span.start + 1..span.end { gaps[at] < cut }
+}
+
 // The gaps that are still to be cut. Following a group cuts at least one.
 spec fn gap_count(newborns: [Newborn]) -> Int { newborns.sum(newborn => newborn.span.size() - 1) }
 
 pub fn build(gaps: [F64], min_size: Int, include_whole: Bool = false) -> Hierarchy {
   require min_size >= 2
+  proved require every gap in gaps { gap >= 0.0 }
   claim result.exits.size == gaps.size
+  claim every exit in result.exits { exit >= 0.0 }
+  claim every group in result.groups { group.has_sound_numbers() }
   claim every group in result.groups { group.span.fits(min_size, gaps.size) }
 
   var exits = List.filled(gaps.size, F64.infinity())
@@ -56,6 +65,7 @@ pub fn build(gaps: [F64], min_size: Int, include_whole: Bool = false) -> Hierarc
   for done in 0..gaps.size {
     invariant every waiting in pending { waiting.span.fits(min_size, gaps.size) }
     invariant every group in groups { group.span.fits(min_size, gaps.size) }
+    invariant every waiting in pending { holds_together(gaps, waiting.span, waiting.birth) }
     invariant gap_count(pending) <= gaps.size - done
 
     newborn = pending.pop() else break
@@ -79,7 +89,12 @@ fn follow(
   edit exits: [F64],
 ) -> (Group, List<Newborn>) {
   require min_size >= 2, newborn.span.fits(min_size, gaps.size), exits.size == gaps.size
-  claim result.0.span == newborn.span
+  proved require holds_together(gaps, newborn.span, newborn.birth)
+  proved require every gap in gaps { gap >= 0.0 }
+  proved require every exit in exits { exit >= 0.0 }
+  claim every exit in exits { exit >= 0.0 }
+  claim result.0.span == newborn.span and result.0.has_sound_numbers()
+  claim every child in result.1 { holds_together(gaps, child.span, child.birth) }
   claim every child in result.1 { child.span.fits(min_size, gaps.size) }
   claim gap_count(result.1) < newborn.span.size() - 1
 
@@ -89,6 +104,8 @@ fn follow(
   loop {
     invariant remaining.span.fits(min_size, gaps.size)
       and remaining.span.size() <= newborn.span.size()
+    invariant holds_together(gaps, remaining.span, remaining.birth)
+    invariant remaining.birth <= group.birth and group.has_sound_numbers()
     decreases remaining.span.size()
 
     cut = widest_gap(gaps, remaining.span)
@@ -102,6 +119,8 @@ fn follow(
 
 fn widest_gap(gaps: [F64], span: Span) -> F64 {
   require span.start + 2 <= span.end <= gaps.size
+
+  claim any at in span.start + 1..span.end { identical(gaps[at], result) }
 
   // A cut at this width splits the span somewhere.
   claim any at in span.start + 1..span.end { not (gaps[at] < result) }
@@ -129,6 +148,10 @@ fn split(gaps: [F64], span: Span, cut: F64, min_size: Int, edit exits: [F64]) ->
     every at in piece.span.start + 1..piece.span.end { gaps[at] < cut }
   }
 
+  claim every at in 0..exits.size {
+    identical(exits[at], (old exits)[at]) or identical(exits[at], cut)
+  }
+
   claim gap_count(result) <= span.size() - result.size
 
   var pieces = List<Newborn>(), start = span.start
@@ -154,6 +177,9 @@ fn split(gaps: [F64], span: Span, cut: F64, min_size: Int, edit exits: [F64]) ->
 // precision when they're nearly equal. A caller's distance may be -0.0, and dividing by that would
 // give the wrong sign.
 fn density_gained(far: F64, near: F64) -> F64 {
+  proved require 0.0 <= near < far
+  claim result >= 0.0
+
   if near == 0.0 { return F64.infinity() }
   share = if far == F64.infinity() { 1.0 } else { (far - near) / far }
   share / near

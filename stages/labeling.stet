@@ -26,6 +26,8 @@ pub data Membership {
 pub fn clusters(chosen: [Group], visits: [Visit]) -> List<Cluster> {
   proved require is_tour(visits), are_apart(chosen)
   require every group in chosen { group.span.fits(1, visits.size) }
+  proved require every group in chosen { group.has_sound_numbers() }
+  claim every cluster in result { cluster.has_sound_numbers() }
   claim every cluster in result {
     lists_items(cluster.members, visits.size)
       and any group in chosen { cluster.members.size == group.span.size() }
@@ -67,7 +69,9 @@ fn members(span: Span, visits: [Visit]) -> List<Size> {
 // Rearranges a list that's in the order of the visits into the order of the items.
 pub fn by_item(values: [F64], visits: [Visit]) -> List<F64> {
   require values.size == visits.size, visits.all(visit => visit.item < visits.size)
+  proved require every value in values { value >= 0.0 }
   claim result.size == visits.size
+  claim every value in result { value >= 0.0 }
 
   var rearranged = List.filled(visits.size, 0.0)
   for at, visit in visits { rearranged[visit.item] = values[at] }
@@ -78,7 +82,12 @@ pub fn by_item(values: [F64], visits: [Visit]) -> List<F64> {
 pub fn memberships(clusters: [Cluster], exits: [F64]) -> List<Membership?> {
   proved require are_disjoint(clusters)
   proved require every cluster in clusters { lists_items(cluster.members, exits.size) }
+  proved require every cluster in clusters { cluster.has_sound_numbers() }
+  proved require every exit in exits { exit >= 0.0 }
   claim result.size == exits.size and agree(clusters, result)
+  claim every membership in result {
+    if membership is some(member) { 0.0 <= member.strength <= 1.0 }
+  }
 
   var found = List<Membership?>.filled(exits.size, none)
   for index, cluster in clusters {
@@ -113,10 +122,17 @@ pub fn noise(memberships: [Membership?]) -> List<Size> {
 
 // The density at which an item leaves its cluster, as a share of the cluster's peak density.
 pub fn strength(cluster: Cluster, exit: F64) -> F64 {
+  proved require cluster.has_sound_numbers(), exit >= 0.0
+  claim 0.0 <= result <= 1.0
+
   if exit <= cluster.peak_distance { 1.0 } else { cluster.peak_distance / exit }
 }
 
 // The claims are written in terms of these definitions.
+
+pub spec fn Cluster.has_sound_numbers(self) -> Bool {
+  0.0 <= @peak_distance < @birth_distance and @persistence >= 0.0
+}
 
 // These are indexes of items, in ascending order and with no repeats.
 pub spec fn lists_items(indexes: [Size], count: Int) -> Bool {

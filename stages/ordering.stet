@@ -29,6 +29,11 @@ pub spec fn is_tour(visits: [Visit]) -> Bool {
 // Visits each item once. It asks for a pair's distance at most once, with the lower index first.
 pub inline fn visit_all<E>(cores: [F64], distance: fn(Size, Size) -> F64 fails E) -> List<Visit>
     fails E {
+  proved require every core in cores { core >= 0.0 }
+  claim if succeeds {
+    every visit in result { visit.gap >= 0.0 }
+  }
+
   claim if succeeds { result.size == cores.size and is_tour(result) }
   claim if succeeds { result.all(visit => visit.item < cores.size) }
 
@@ -51,6 +56,9 @@ inline fn narrow_gaps<E>(
   cores: [F64],
   distance: fn(Size, Size) -> F64 fails E,
 ) -> Size fails E {
+  proved require every core in cores { core >= 0.0 }
+  proved require every visit in waiting { visit.gap >= 0.0 }
+  claim every visit in waiting { visit.gap >= 0.0 }
   claim every at in 0..waiting.size { waiting[at].item == (old waiting)[at].item }
 
   core = cores[newest]

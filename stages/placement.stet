@@ -10,7 +10,12 @@ data Link { cluster: Size, exit: F64, distance: F64 }
 // `distances` runs from the new item to each of the old ones, and `exits` has the old ones' exits.
 pub fn place(clusters: [Cluster], exits: [F64], min_samples: Int, distances: [F64]) -> Membership? {
   require min_samples >= 1, distances.size == exits.size
-  proved require every cluster in clusters { labeling.lists_items(cluster.members, exits.size) }
+  proved require every cluster in clusters {
+    labeling.lists_items(cluster.members, exits.size) and cluster.has_sound_numbers()
+  }
+
+  proved require every exit in exits { exit >= 0.0 }
+  proved require every distance in distances { distance >= 0.0 }
 
   // The new item isn't counted in its own crowd. An old item counted itself, and here its copy
   // counts the original, so the copy gets the same membership.

@@ -16,7 +16,7 @@ pub fn most_persistent(groups: [Group]) -> List<Group> {
   proved require every group in groups { group.span.start <= group.span.end }
   claim are_apart(result)
   claim every kept in result {
-    any group in groups { kept.span == group.span }
+    any group in groups { identical(kept, group) }
   }
 
   var chosen = List<Group>(), branches = List<Branch>()
