@@ -132,9 +132,17 @@ pub fn cluster<Item: Owned>(
 // If the item is within reach of several clusters, it goes to the one that holds it to the highest
 // density. A tie goes to the nearer member, and then to the earlier cluster.
 pub fn Clustering.place(self, item: Item) -> Membership? fails BadDistance {
+  spec measured = @items.map(known => @distance(known, item))
+
   // The cluster that it names exists, and the strength is from 0 to 1.
   claim if succeeds and result is some(member) {
     member.cluster < @clusters.size and 0.0 <= member.strength <= 1.0
+  }
+
+  // It joins the best cluster that's within reach, and is noise only if none is.
+  claim if succeeds {
+    core = density.core_distance(measured, @min_samples)
+    placement.Arrival { distances: measured, core, exits: @exits }.gets(result, @clusters)
   }
 
   // It fails just when some item's distance is negative or NaN, and then names such an item.
@@ -148,9 +156,12 @@ pub fn Clustering.place(self, item: Item) -> Membership? fails BadDistance {
 
   var distances = List<F64>()
   for index, known in @items {
+    invariant identical(distances, measured[..index])
+
     distances.push(checked(index, @items.size, @distance(known, item)))
   }
 
+  prove identical(distances, measured)
   placement.place(@clusters, @exits, @min_samples, distances)
 }
 

@@ -11,7 +11,7 @@ const default_budget = 4_000_000
 type Distance = F64 where it >= 0.0
 
 // Finds one item's core distance, from its distances to the items, which may come in any order.
-pub type Neighborhood {
+type Neighborhood {
   min_samples: Int,
   // The nearest distances so far, and at most as many runners-up. Dropping those in bulk is several
   // times faster than keeping a heap, if `min_samples` is large.
@@ -20,13 +20,13 @@ pub type Neighborhood {
   limit: Distance,
 } where min_samples >= 1
 
-pub fn Neighborhood.new(min_samples: Int) -> Neighborhood {
+fn Neighborhood.new(min_samples: Int) -> Neighborhood {
   require min_samples >= 1
 
   Neighborhood { min_samples, candidates: [], limit: F64.infinity() }
 }
 
-pub inline fn Neighborhood.add(edit self, distance: F64) {
+inline fn Neighborhood.add(edit self, distance: F64) {
   proved require distance >= 0.0
 
   if distance < @limit {
@@ -35,7 +35,7 @@ pub inline fn Neighborhood.add(edit self, distance: F64) {
   }
 }
 
-pub fn Neighborhood.core_distance(edit self) -> F64 {
+fn Neighborhood.core_distance(edit self) -> F64 {
   claim result >= 0.0
 
   @drop_runners_up()
@@ -47,6 +47,21 @@ fn Neighborhood.drop_runners_up(edit self) {
   sorted.select_nth(edit @candidates, @min_samples - 1, (a, b) => a < b)
   @limit = @candidates[@min_samples - 1]
   @candidates.truncate(@min_samples)
+}
+
+// Returns the core distance of an item that's at these distances from the items.
+pub fn core_distance(distances: [F64], min_samples: Int) -> F64 {
+  require min_samples >= 1
+  proved require every distance in distances { distance >= 0.0 }
+  claim result >= 0.0
+
+  // It's the least distance that takes in a crowd. A proof can't tell what `select_nth` selects.
+  tested claim distances.count(distance => distance < result) < min_samples
+    and (result == F64.infinity() or distances.count(distance => distance <= result) >= min_samples)
+
+  var neighborhood = Neighborhood(min_samples)
+  for distance in distances { neighborhood.add(distance) }
+  neighborhood.core_distance()
 }
 
 // Returns the core distance of each of `count` items. It asks for the distance of every pair, with

@@ -123,7 +123,7 @@ pub fn noise(memberships: [Membership?]) -> List<Size> {
 // The density at which an item leaves its cluster, as a share of the cluster's peak density.
 pub fn strength(cluster: Cluster, exit: F64) -> F64 {
   proved require cluster.has_sound_numbers(), exit >= 0.0
-  claim 0.0 <= result <= 1.0
+  claim 0.0 <= result <= 1.0 and result == cluster.share_of_peak(exit)
 
   if exit <= cluster.peak_distance { 1.0 } else { cluster.peak_distance / exit }
 }
@@ -132,6 +132,10 @@ pub fn strength(cluster: Cluster, exit: F64) -> F64 {
 
 pub spec fn Cluster.has_sound_numbers(self) -> Bool {
   0.0 <= @peak_distance < @birth_distance and @persistence >= 0.0
+}
+
+pub spec fn Cluster.share_of_peak(self, exit: F64) -> F64 {
+  if exit > @peak_distance { @peak_distance / exit } else { 1.0 }
 }
 
 // These are indexes of items, in ascending order and with no repeats.

@@ -1,5 +1,5 @@
 // Finds where a new item would attach to clusters that stay as they are.
-import ./density { Neighborhood }
+import ./density
 import ./labeling { Cluster, Membership }
 import ./ordering
 
@@ -16,16 +16,26 @@ pub fn place(clusters: [Cluster], exits: [F64], min_samples: Int, distances: [F6
 
   proved require every exit in exits { exit >= 0.0 }
   proved require every distance in distances { distance >= 0.0 }
+  claim Arrival { distances, core: density.core_distance(distances, min_samples), exits }.gets(
+    result, clusters,
+  )
 
   // The new item isn't counted in its own crowd. An old item counted itself, and here its copy
   // counts the original, so the copy gets the same membership.
-  var neighborhood = Neighborhood(min_samples)
-  for distance in distances { neighborhood.add(distance) }
-  core = neighborhood.core_distance()
+  core = density.core_distance(distances, min_samples)
+  spec arrival = Arrival { distances, core, exits }
 
   var best: Link? = none
   for index, cluster in clusters {
-    for member in cluster.members {
+    invariant arrival.is_offered(best, clusters)
+    invariant every i in 0..index { arrival.prefers(best, clusters, i, clusters[i].members.size) }
+    invariant if best is some(link) { link.cluster < index }
+
+    for at, member in cluster.members {
+      invariant arrival.is_offered(best, clusters) and arrival.prefers(best, clusters, index, at)
+      invariant every i in 0..index { arrival.prefers(best, clusters, i, clusters[i].members.size) }
+      invariant if best is some(link) { link.cluster <= index }
+
       // A member leads into the cluster only until its own exit, which is never below its core
       // distance.
       exit = ordering.reach(distances[member], core, exits[member])
@@ -44,4 +54,65 @@ pub fn place(clusters: [Cluster], exits: [F64], min_samples: Int, distances: [F6
 fn Link.beats(self, rival: Link?) -> Bool {
   other = rival else return true
   @exit < other.exit or (@exit == other.exit and @distance < other.distance)
+}
+
+// The claims are written in terms of these definitions.
+
+// A new item's distances to the old items, its core distance, and the old items' exits.
+pub spec data Arrival { distances: List<F64>, core: F64, exits: List<F64> }
+
+// The new item is noise just if no member leads it into a cluster. Otherwise it comes in through
+// the best one that does, and has the strength that goes with that.
+pub spec fn Arrival.gets(self, placed: Membership?, clusters: [Cluster]) -> Bool {
+  match placed {
+    none => every cluster in clusters {
+      every member in cluster.members { not @can_enter(cluster, member) }
+    }
+    some(joined) => clusters.get(joined.cluster) is some(cluster)
+      and any member in cluster.members {
+        @can_enter(cluster, member)
+          and joined.strength == cluster.share_of_peak(@exit_through(member))
+          and every index, rival in clusters {
+            every other in rival.members {
+              if @can_enter(rival, other) { @rank(joined.cluster, member) <= @rank(index, other) }
+            }
+          }
+      }
+  }
+}
+
+spec fn Arrival.can_enter(self, cluster: Cluster, member: Size) -> Bool {
+  @exit_through(member) < cluster.birth_distance
+}
+
+// The highest density comes first, then the nearest member, and then the earliest cluster.
+spec fn Arrival.rank(self, cluster: Int, member: Size) -> (F64, F64, Int) {
+  (@exit_through(member), @distance_to(member), cluster)
+}
+
+spec fn Arrival.exit_through(self, member: Size) -> F64 {
+  max(@distance_to(member), max(@core, @exits.get(member) else F64.infinity()))
+}
+
+spec fn Arrival.distance_to(self, member: Size) -> F64 {
+  @distances.get(member) else F64.infinity()
+}
+
+// The link, if there is one, is a real way into its cluster.
+spec fn Arrival.is_offered(self, best: Link?, clusters: [Cluster]) -> Bool {
+  link = best else return true
+  clusters.get(link.cluster) is some(cluster) and any member in cluster.members {
+    @can_enter(cluster, member)
+      and link.exit == @exit_through(member)
+      and link.distance == @distance_to(member)
+  }
+}
+
+// None of the first `count` members of this cluster is a better way in.
+spec fn Arrival.prefers(self, best: Link?, clusters: [Cluster], index: Int, count: Int) -> Bool {
+  clusters.get(index) is some(cluster) and every at, member in cluster.members {
+    if at < count and @can_enter(cluster, member) {
+      best is some(link) and (link.exit, link.distance, link.cluster) <= @rank(index, member)
+    }
+  }
 }
