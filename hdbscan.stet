@@ -8,7 +8,7 @@ pub module
 must not panic
 must terminate
 
-import ./stages/density
+import ./stages/density { Distance }
 import ./stages/hierarchy
 import ./stages/labeling
 import ./stages/ordering
@@ -45,7 +45,7 @@ pub type Clustering<Item: Owned> {
   pub readonly min_samples: MinSamples,
   distance: fn(Item, Item) -> F64,
   // For each item, the least distance at which it's still in some group.
-  exits: List<F64>,
+  exits: List<Distance>,
 } where exits.size == items.size
   // Each item is in the one cluster that its membership names, or else is noise.
   claim @memberships.size == @items.size and labeling.agree(@clusters, @memberships)
@@ -65,7 +65,6 @@ pub type Clustering<Item: Owned> {
     if membership is some(member) { 0.0 <= member.strength <= 1.0 }
   }
   claim every found in @clusters { found.has_sound_numbers() }
-  claim every exit in @exits { exit >= 0.0 }
 
 // Finds the most persistent groups of at least `min_cluster_size` items.
 //
@@ -154,7 +153,7 @@ pub fn Clustering.place(self, item: Item) -> Membership? fails BadDistance {
       and not (bad.distance >= 0.0)
   }
 
-  var distances = List<F64>()
+  var distances = List<Distance>()
   for index, known in @items {
     invariant identical(distances, measured[..index])
 
@@ -165,7 +164,6 @@ pub fn Clustering.place(self, item: Item) -> Membership? fails BadDistance {
   placement.place(@clusters, @exits, @min_samples, distances)
 }
 
-fn checked(first: Size, second: Size, distance: F64) -> F64 fails BadDistance {
-  if distance.is_nan() or distance < 0.0 { fail BadDistance { first, second, distance } }
-  distance
+fn checked(first: Size, second: Size, distance: F64) -> Distance fails BadDistance {
+  Distance.of(distance) else fail BadDistance { first, second, distance }
 }

@@ -8,7 +8,10 @@ import sorted
 // runners-up and spare room. This limits memory, and not the input.
 const default_budget = 4_000_000
 
-type Distance = F64 where it >= 0.0
+// It may be infinite, but not NaN.
+pub type Distance = F64 where it >= 0.0
+
+pub const out_of_reach: Distance = F64.infinity()
 
 // Finds one item's core distance, from its distances to the items, which may come in any order.
 type Neighborhood {
@@ -23,21 +26,17 @@ type Neighborhood {
 fn Neighborhood.new(min_samples: Int) -> Neighborhood {
   require min_samples >= 1
 
-  Neighborhood { min_samples, candidates: [], limit: F64.infinity() }
+  Neighborhood { min_samples, candidates: [], limit: out_of_reach }
 }
 
-inline fn Neighborhood.add(edit self, distance: F64) {
-  proved require distance >= 0.0
-
+inline fn Neighborhood.add(edit self, distance: Distance) {
   if distance < @limit {
     @candidates.push(distance)
     if @candidates.size / 2 >= @min_samples { @drop_runners_up() }
   }
 }
 
-fn Neighborhood.core_distance(edit self) -> F64 {
-  claim result >= 0.0
-
+fn Neighborhood.core_distance(edit self) -> Distance {
   @drop_runners_up()
   @limit
 }
@@ -50,14 +49,12 @@ fn Neighborhood.drop_runners_up(edit self) {
 }
 
 // Returns the core distance of an item that's at these distances from the items.
-pub fn core_distance(distances: [F64], min_samples: Int) -> F64 {
+pub fn core_distance(distances: [Distance], min_samples: Int) -> Distance {
   require min_samples >= 1
-  proved require every distance in distances { distance >= 0.0 }
-  claim result >= 0.0
 
   // It's the least distance that takes in a crowd. A proof can't tell what `select_nth` selects.
-  tested claim distances.count(distance => distance < result) < min_samples
-    and (result == F64.infinity() or distances.count(distance => distance <= result) >= min_samples)
+  tested claim result
+    == (distances.sorted_by(distance => distance).get(min_samples - 1) else out_of_reach)
 
   var neighborhood = Neighborhood(min_samples)
   for distance in distances { neighborhood.add(distance) }
@@ -73,14 +70,11 @@ pub fn core_distance(distances: [F64], min_samples: Int) -> F64 {
 pub inline fn core_distances<E>(
   count: Size,
   min_samples: Int,
-  distance: fn(Size, Size) -> F64 fails E,
+  distance: fn(Size, Size) -> Distance fails E,
   budget: Size = default_budget,
-) -> List<F64> fails E {
+) -> List<Distance> fails E {
   require min_samples >= 1
-  claim if succeeds {
-    result.size == count and every core in result { core >= 0.0 }
-  }
-
+  claim if succeeds { result.size == count }
   claim if succeeds {
     every second in 0..count {
       every first in 0..second { distance(first, second) succeeds }
@@ -88,7 +82,7 @@ pub inline fn core_distances<E>(
   }
 
   batch_size = max(budget / min_samples, 1)
-  var cores = List<F64>()
+  var cores = List<Distance>()
   while cores.size < count {
     invariant every first in 0..cores.size {
       every second in first + 1..count { distance(first, second) succeeds }

@@ -2,6 +2,7 @@
 //
 // Density is one over distance, so it rises as the distance falls. Everything here is a position in
 // the order that ordering.stet gives, and `gaps[at]` lies between positions `at - 1` and `at`.
+import ./density { Distance, out_of_reach }
 
 pub data Span { start: Size, end: Size }
 
@@ -15,11 +16,11 @@ pub data Group {
   // The items that it began with.
   span: Span,
   // It exists at distances below this one.
-  birth: F64,
+  birth: Distance,
   // The distance at which it's densest. Exact duplicates are passed over, since beside their
   // infinite density every other member would have no strength at all. So it's 0 only if the group
   // has nothing but duplicates.
-  peak: F64,
+  peak: Distance,
   // The range of density over which each item stayed in it, added up.
   persistence: F64,
 }
@@ -30,31 +31,29 @@ pub data Hierarchy {
   // Each group comes straight after those that are inside it, and after those to its left.
   groups: List<Group>,
   // For each position, the least distance at which its item is still in some group.
-  exits: List<F64>,
+  exits: List<Distance>,
 }
 
-data Newborn { span: Span, birth: F64 }
+data Newborn { span: Span, birth: Distance }
 
-spec fn holds_together(gaps: [F64], span: Span, cut: F64) -> Bool {
+spec fn holds_together(gaps: [Distance], span: Span, cut: Distance) -> Bool {
   span.end <= gaps.size and every at in span.start + 1..span.end { gaps[at] < cut }
 }
 
 // The gaps that are still to be cut. Following a group cuts at least one.
 spec fn gap_count(newborns: [Newborn]) -> Int { newborns.sum(newborn => newborn.span.size() - 1) }
 
-pub fn build(gaps: [F64], min_size: Int, include_whole: Bool = false) -> Hierarchy {
+pub fn build(gaps: [Distance], min_size: Int, include_whole: Bool = false) -> Hierarchy {
   require min_size >= 2
-  proved require every gap in gaps { gap >= 0.0 }
   claim result.exits.size == gaps.size
-  claim every exit in result.exits { exit >= 0.0 }
   claim every group in result.groups { group.has_sound_numbers() }
   claim every group in result.groups { group.span.fits(min_size, gaps.size) }
 
-  var exits = List.filled(gaps.size, F64.infinity())
+  var exits = List.filled(gaps.size, out_of_reach)
   var groups = List<Group>()
 
   // A hierarchy can have a level for every two items, which is too deep for recursion.
-  var pending = split(gaps, Span { start: 0, end: gaps.size }, F64.infinity(), min_size, edit exits)
+  var pending = split(gaps, Span { start: 0, end: gaps.size }, out_of_reach, min_size, edit exits)
 
   // A group that has no rival stands for the whole collection, which usually isn't a finding.
   if not include_whole and pending is [whole] {
@@ -83,16 +82,13 @@ pub fn build(gaps: [F64], min_size: Int, include_whole: Bool = false) -> Hierarc
 
 // Follows one group to its end, and returns it with the groups that it splits into.
 fn follow(
-  gaps: [F64],
+  gaps: [Distance],
   newborn: Newborn,
   min_size: Int,
-  edit exits: [F64],
+  edit exits: [Distance],
 ) -> (Group, List<Newborn>) {
   require min_size >= 2, newborn.span.fits(min_size, gaps.size), exits.size == gaps.size
   proved require holds_together(gaps, newborn.span, newborn.birth)
-  proved require every gap in gaps { gap >= 0.0 }
-  proved require every exit in exits { exit >= 0.0 }
-  claim every exit in exits { exit >= 0.0 }
   claim result.0.span == newborn.span and result.0.has_sound_numbers()
   claim every child in result.1 { holds_together(gaps, child.span, child.birth) }
   claim every child in result.1 { child.span.fits(min_size, gaps.size) }
@@ -117,10 +113,8 @@ fn follow(
   }
 }
 
-fn widest_gap(gaps: [F64], span: Span) -> F64 {
+fn widest_gap(gaps: [Distance], span: Span) -> Distance {
   require span.start + 2 <= span.end <= gaps.size
-
-  claim any at in span.start + 1..span.end { identical(gaps[at], result) }
 
   // A cut at this width splits the span somewhere.
   claim any at in span.start + 1..span.end { not (gaps[at] < result) }
@@ -138,7 +132,13 @@ fn widest_gap(gaps: [F64], span: Span) -> F64 {
 //
 // Equal gaps are common, and are all cut at once. Cutting them one by one would make up groups that
 // exist at no density, and that depend on the order of the items.
-fn split(gaps: [F64], span: Span, cut: F64, min_size: Int, edit exits: [F64]) -> List<Newborn> {
+fn split(
+  gaps: [Distance],
+  span: Span,
+  cut: Distance,
+  min_size: Int,
+  edit exits: [Distance],
+) -> List<Newborn> {
   require span.start <= span.end <= gaps.size, exits.size == gaps.size
   claim every piece in result {
     span.start <= piece.span.start and piece.span.fits(min_size, span.end)
@@ -146,10 +146,6 @@ fn split(gaps: [F64], span: Span, cut: F64, min_size: Int, edit exits: [F64]) ->
 
   claim every piece in result {
     every at in piece.span.start + 1..piece.span.end { gaps[at] < cut }
-  }
-
-  claim every at in 0..exits.size {
-    identical(exits[at], (old exits)[at]) or identical(exits[at], cut)
   }
 
   claim gap_count(result) <= span.size() - result.size
@@ -176,11 +172,11 @@ fn split(gaps: [F64], span: Span, cut: F64, min_size: Int, edit exits: [F64]) ->
 // This is 1 / near - 1 / far, in a form that isn't NaN when both of those overflow, and keeps its
 // precision when they're nearly equal. A caller's distance may be -0.0, and dividing by that would
 // give the wrong sign.
-fn density_gained(far: F64, near: F64) -> F64 {
-  proved require 0.0 <= near < far
+fn density_gained(far: Distance, near: Distance) -> F64 {
+  proved require near < far
   claim result >= 0.0
 
   if near == 0.0 { return F64.infinity() }
-  share = if far == F64.infinity() { 1.0 } else { (far - near) / far }
+  share = if far == out_of_reach { 1.0 } else { (far - near) / far }
   share / near
 }

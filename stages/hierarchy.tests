@@ -1,6 +1,6 @@
-const far = F64.infinity()
+const far = out_of_reach
 
-fn spans(gaps: [F64], min_size: Int) -> List<(Size, Size)> {
+fn spans(gaps: [Distance], min_size: Int) -> List<(Size, Size)> {
   build(gaps, min_size).groups.map(group => (group.span.start, group.span.end))
 }
 

@@ -1,4 +1,5 @@
 // Turns the chosen groups back into the caller's items, and says how strongly each one belongs.
+import ./density { Distance }
 import ./hierarchy { Group, Span }
 import ./ordering { Visit, is_tour }
 import ./selection { are_apart }
@@ -53,7 +54,7 @@ pub fn clusters(chosen: [Group], visits: [Visit]) -> List<Cluster> {
     })
   }
 
-  found.sort_by(cluster => cluster.members[0])
+  found.sort_by(cluster => cluster.members[..])
   found
 }
 
@@ -67,23 +68,20 @@ fn members(span: Span, visits: [Visit]) -> List<Size> {
 }
 
 // Rearranges a list that's in the order of the visits into the order of the items.
-pub fn by_item(values: [F64], visits: [Visit]) -> List<F64> {
+pub fn by_item(values: [Distance], visits: [Visit]) -> List<Distance> {
   require values.size == visits.size, visits.all(visit => visit.item < visits.size)
-  proved require every value in values { value >= 0.0 }
   claim result.size == visits.size
-  claim every value in result { value >= 0.0 }
 
-  var rearranged = List.filled(visits.size, 0.0)
+  var rearranged = List<Distance>.filled(visits.size, 0.0)
   for at, visit in visits { rearranged[visit.item] = values[at] }
   rearranged
 }
 
 // Returns each item's membership, or none if it's noise.
-pub fn memberships(clusters: [Cluster], exits: [F64]) -> List<Membership?> {
+pub fn memberships(clusters: [Cluster], exits: [Distance]) -> List<Membership?> {
   proved require are_disjoint(clusters)
   proved require every cluster in clusters { lists_items(cluster.members, exits.size) }
   proved require every cluster in clusters { cluster.has_sound_numbers() }
-  proved require every exit in exits { exit >= 0.0 }
   claim result.size == exits.size and agree(clusters, result)
   claim every membership in result {
     if membership is some(member) { 0.0 <= member.strength <= 1.0 }
@@ -121,8 +119,8 @@ pub fn noise(memberships: [Membership?]) -> List<Size> {
 }
 
 // The density at which an item leaves its cluster, as a share of the cluster's peak density.
-pub fn strength(cluster: Cluster, exit: F64) -> F64 {
-  proved require cluster.has_sound_numbers(), exit >= 0.0
+pub fn strength(cluster: Cluster, exit: Distance) -> F64 {
+  proved require cluster.has_sound_numbers()
   claim 0.0 <= result <= 1.0 and result == cluster.share_of_peak(exit)
 
   if exit <= cluster.peak_distance { 1.0 } else { cluster.peak_distance / exit }

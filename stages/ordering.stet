@@ -4,19 +4,17 @@
 // whatever distance you pick, it finishes a group that's connected at that distance before it
 // leaves. Cutting its order at the gaps that are wider than that distance therefore gives exactly
 // those groups, and no tree needs to be built.
+import ./density { Distance, out_of_reach }
 
 // The gap is the reach to this item from the nearest earlier one. It's infinite if none reaches it.
-pub data Visit { item: Size, gap: F64 }
+pub data Visit { item: Size, gap: Distance }
 
 // The "mutual reachability distance". Two items are linked once they're near enough to each other
 // and both are in a crowd, which keeps a thin trail of strays from joining two groups.
-pub fn reach(distance: F64, core: F64, other_core: F64) -> F64 {
-  larger(distance, larger(core, other_core))
-}
-
-// No distance is NaN by now, so this needn't take the time that `max` does to handle one.
-fn larger(a: F64, b: F64) -> F64 {
-  if a > b { a } else { b }
+pub fn reach(distance: F64, core: Distance, other_core: Distance) -> Distance {
+  // No distance is NaN by now, so this needn't take the time that `max` does to handle one.
+  wider_core = if core > other_core { core } else { other_core }
+  if Distance.of(distance) is some(between) and between > wider_core { between } else { wider_core }
 }
 
 // No item is visited twice, and each is one of the items.
@@ -27,17 +25,14 @@ pub spec fn is_tour(visits: [Visit]) -> Bool {
 }
 
 // Visits each item once. It asks for a pair's distance at most once, with the lower index first.
-pub inline fn visit_all<E>(cores: [F64], distance: fn(Size, Size) -> F64 fails E) -> List<Visit>
-    fails E {
-  proved require every core in cores { core >= 0.0 }
-  claim if succeeds {
-    every visit in result { visit.gap >= 0.0 }
-  }
-
+pub inline fn visit_all<E>(
+  cores: [Distance],
+  distance: fn(Size, Size) -> F64 fails E,
+) -> List<Visit> fails E {
   claim if succeeds { result.size == cores.size and is_tour(result) }
   claim if succeeds { result.all(visit => visit.item < cores.size) }
 
-  var visits = List.filled_by(cores.size, item => Visit { item, gap: F64.infinity() })
+  var visits = List.filled_by(cores.size, item => Visit { item, gap: out_of_reach })
   for next in 1..visits.size {
     invariant visits.all(visit => visit.item < cores.size)
 
@@ -53,21 +48,19 @@ pub inline fn visit_all<E>(cores: [F64], distance: fn(Size, Size) -> F64 fails E
 inline fn narrow_gaps<E>(
   edit waiting: [Visit],
   newest: Size,
-  cores: [F64],
+  cores: [Distance],
   distance: fn(Size, Size) -> F64 fails E,
 ) -> Size fails E {
-  proved require every core in cores { core >= 0.0 }
-  proved require every visit in waiting { visit.gap >= 0.0 }
-  claim every visit in waiting { visit.gap >= 0.0 }
   claim every at in 0..waiting.size { waiting[at].item == (old waiting)[at].item }
 
   core = cores[newest]
-  var nearest: Size = 0, narrowest = F64.infinity()
+  var nearest: Size = 0, narrowest = out_of_reach
   for at in 0..waiting.size {
     edit visit = waiting[at]
     between = distance(min(newest, visit.item), max(newest, visit.item))
     if between < visit.gap {
-      visit.gap = min(visit.gap, reach(between, core, cores[visit.item]))
+      gap = reach(between, core, cores[visit.item])
+      if gap < visit.gap { visit.gap = gap }
     }
 
     if visit.gap < narrowest { (nearest, narrowest) = (at, visit.gap) }

@@ -1,4 +1,4 @@
-fn visit_line(points: [F64], cores: [F64]) -> List<Visit> {
+fn visit_line(points: [F64], cores: [Distance]) -> List<Visit> {
   visit_all(cores, (a, b) => (points[a] - points[b]).abs())
 }
 
@@ -16,7 +16,7 @@ test "no gap is narrower than the core distance at either end" {
 data Spot { position: u8, core: u8 }
 
 test "the runs between wide gaps are the connected groups" (spots: List<Spot>, limit: u8) {
-  visits = visit_line(spots.map(spot => F64(spot.position)), spots.map(spot => F64(spot.core)))
+  visits = visit_line(spots.map(spot => F64(spot.position)), spots.map(spot => Distance(spot.core)))
   expect visits.map(visit => visit.item).sorted() == List.filled_by(spots.size, item => item)
 
   var groups = List.filled_by(spots.size, item => item)

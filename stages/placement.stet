@@ -1,5 +1,5 @@
 // Finds where a new item would attach to clusters that stay as they are.
-import ./density
+import ./density { Distance }
 import ./labeling { Cluster, Membership }
 import ./ordering
 
@@ -8,14 +8,17 @@ import ./ordering
 data Link { cluster: Size, exit: F64, distance: F64 }
 
 // `distances` runs from the new item to each of the old ones, and `exits` has the old ones' exits.
-pub fn place(clusters: [Cluster], exits: [F64], min_samples: Int, distances: [F64]) -> Membership? {
+pub fn place(
+  clusters: [Cluster],
+  exits: [Distance],
+  min_samples: Int,
+  distances: [Distance],
+) -> Membership? {
   require min_samples >= 1, distances.size == exits.size
   proved require every cluster in clusters {
     labeling.lists_items(cluster.members, exits.size) and cluster.has_sound_numbers()
   }
 
-  proved require every exit in exits { exit >= 0.0 }
-  proved require every distance in distances { distance >= 0.0 }
   claim Arrival { distances, core: density.core_distance(distances, min_samples), exits }.gets(
     result, clusters,
   )
