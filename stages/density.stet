@@ -52,13 +52,18 @@ fn Neighborhood.drop_runners_up(edit self) {
 pub fn core_distance(distances: [Distance], min_samples: Int) -> Distance {
   require min_samples >= 1
 
-  // It's the least distance that takes in a crowd. A proof can't tell what `select_nth` selects.
-  tested claim result
-    == (distances.sorted_by(distance => distance).get(min_samples - 1) else out_of_reach)
+  // A proof can't tell what `select_nth` selects.
+  tested claim result == core_distance_by_sorting(distances, min_samples)
 
   var neighborhood = Neighborhood(min_samples)
   for distance in distances { neighborhood.add(distance) }
   neighborhood.core_distance()
+}
+
+fn core_distance_by_sorting(distances: [Distance], min_samples: Int) -> Distance {
+  require min_samples >= 1
+
+  distances.sorted_by(distance => distance).get(min_samples - 1) else out_of_reach
 }
 
 // Returns the core distance of each of `count` items. It asks for the distance of every pair, with
