@@ -25,8 +25,6 @@ pub data Group {
   persistence: F64,
 }
 
-pub spec fn Group.has_sound_numbers(self) -> Bool { 0.0 <= @peak < @birth and @persistence >= 0.0 }
-
 pub data Hierarchy {
   // Each group comes straight after those that are inside it, and after those to its left.
   groups: List<Group>,
@@ -36,18 +34,12 @@ pub data Hierarchy {
 
 data Newborn { span: Span, birth: Distance }
 
-spec fn holds_together(gaps: [Distance], span: Span, cut: Distance) -> Bool {
-  span.end <= gaps.size and every at in span.start + 1..span.end { gaps[at] < cut }
-}
-
-// The gaps that are still to be cut. Following a group cuts at least one.
-spec fn gap_count(newborns: [Newborn]) -> Int { newborns.sum(newborn => newborn.span.size() - 1) }
-
 pub fn build(gaps: [Distance], min_size: Int, include_whole: Bool = false) -> Hierarchy {
   require min_size >= 2
   claim result.exits.size == gaps.size
   claim every group in result.groups { group.has_sound_numbers() }
   claim every group in result.groups { group.span.fits(min_size, gaps.size) }
+  claim are_nested(result.groups)
 
   var exits = List.filled(gaps.size, out_of_reach)
   var groups = List<Group>()
@@ -66,6 +58,18 @@ pub fn build(gaps: [Distance], min_size: Int, include_whole: Bool = false) -> Hi
     invariant every group in groups { group.span.fits(min_size, gaps.size) }
     invariant every waiting in pending { holds_together(gaps, waiting.span, waiting.birth) }
     invariant gap_count(pending) <= gaps.size - done
+    invariant are_in_a_row(pending)
+    invariant every group in groups {
+      every waiting in pending {
+        group.span.contains(waiting.span) or waiting.span.precedes(group.span)
+      }
+    }
+
+    invariant every j in 0..groups.size {
+      every i in 0..j {
+        groups[i].span.contains(groups[j].span) or groups[j].span.precedes(groups[i].span)
+      }
+    }
 
     newborn = pending.pop() else break
     (group, children) = follow(gaps, newborn, min_size, edit exits)
@@ -92,14 +96,14 @@ fn follow(
   claim result.0.span == newborn.span and result.0.has_sound_numbers()
   claim every child in result.1 { holds_together(gaps, child.span, child.birth) }
   claim every child in result.1 { child.span.fits(min_size, gaps.size) }
+  claim are_in_a_row(result.1) and every child in result.1 { newborn.span.contains(child.span) }
   claim gap_count(result.1) < newborn.span.size() - 1
 
   var group = Group { span: newborn.span, birth: newborn.birth, peak: 0.0, persistence: 0.0 }
 
   var remaining = newborn
   loop {
-    invariant remaining.span.fits(min_size, gaps.size)
-      and remaining.span.size() <= newborn.span.size()
+    invariant remaining.span.fits(min_size, gaps.size) and newborn.span.contains(remaining.span)
     invariant holds_together(gaps, remaining.span, remaining.birth)
     invariant remaining.birth <= group.birth and group.has_sound_numbers()
     decreases remaining.span.size()
@@ -149,6 +153,7 @@ fn split(
   }
 
   claim gap_count(result) <= span.size() - result.size
+  claim are_in_a_row(result)
 
   var pieces = List<Newborn>(), start = span.start
   while start < span.end {
@@ -180,3 +185,33 @@ fn density_gained(far: Distance, near: Distance) -> F64 {
   share = if far == out_of_reach { 1.0 } else { (far - near) / far }
   share / near
 }
+
+// The claims are written in terms of these definitions.
+
+pub spec fn Span.contains(self, other: Span) -> Bool { @start <= other.start and other.end <= @end }
+
+pub spec fn Span.precedes(self, other: Span) -> Bool { @end <= other.start }
+
+pub spec fn Group.has_sound_numbers(self) -> Bool { @peak < @birth and @persistence >= 0.0 }
+
+// Whatever comes before a group is inside it, or else wholly to its left.
+pub spec fn are_nested(groups: [Group]) -> Bool {
+  every j in 0..groups.size {
+    every i in 0..j {
+      groups[j].span.contains(groups[i].span) or groups[i].span.precedes(groups[j].span)
+    }
+  }
+}
+
+spec fn holds_together(gaps: [Distance], span: Span, cut: Distance) -> Bool {
+  span.end <= gaps.size and every at in span.start + 1..span.end { gaps[at] < cut }
+}
+
+spec fn are_in_a_row(newborns: [Newborn]) -> Bool {
+  every j in 0..newborns.size {
+    every i in 0..j { newborns[i].span.precedes(newborns[j].span) }
+  }
+}
+
+// The gaps that are still to be cut. Following a group cuts at least one.
+spec fn gap_count(newborns: [Newborn]) -> Int { newborns.sum(newborn => newborn.span.size() - 1) }
