@@ -8,6 +8,7 @@ pub module
 must not panic
 must terminate
 
+import ./stages/choice
 import ./stages/density { Distance }
 import ./stages/hierarchy
 import ./stages/labeling
@@ -46,6 +47,7 @@ pub type Clustering<Item: Owned> {
   distance: fn(Item, Item) -> F64,
   // For each item, the least distance at which it's still in some group.
   exits: List<Distance>,
+  stages: ProofOnly<Stages>,
 } where exits.size == items.size
   // Each item is in the one cluster that its membership names, or else is noise.
   claim @memberships.size == @items.size and labeling.agree(@clusters, @memberships)
@@ -65,6 +67,13 @@ pub type Clustering<Item: Owned> {
     if membership is some(member) { 0.0 <= member.strength <= 1.0 }
   }
   claim every found in @clusters { found.has_sound_numbers() }
+
+// What each stage found, for the claims of `cluster`.
+spec data Stages {
+  visits: List<ordering.Visit>,
+  groups: List<hierarchy.Group>,
+  chosen: List<hierarchy.Group>,
+}
 
 // Finds the most persistent groups of at least `min_cluster_size` items.
 //
@@ -90,6 +99,13 @@ pub fn cluster<Item: Owned>(
     identical(result.items, old items) and result.min_cluster_size == min_cluster_size
   }
 
+  // The clusters are the most persistent of the groups.
+  claim if succeeds {
+    stages = result.stages
+    choice.are_most_persistent(stages.chosen, stages.groups)
+      and labeling.stand_for(result.clusters, stages.chosen, stages.visits)
+  }
+
   // It fails just when some pair's distance is negative or NaN, and then names such a pair.
   claim succeeds == every second in 0..items.size {
     every first in 0..second { distance(items[first], items[second]) >= 0.0 }
@@ -109,7 +125,8 @@ pub fn cluster<Item: Owned>(
   // Every pair has been checked by now, and a stored function always gives the same answer.
   visits = ordering.visit_all(cores, (first, second) => distance(items[first], items[second]))
   tree = hierarchy.build(visits.map(visit => visit.gap), min_cluster_size, allow_single_cluster)
-  clusters = labeling.clusters(selection.most_persistent(tree.groups), visits)
+  chosen = selection.most_persistent(tree.groups)
+  clusters = labeling.clusters(chosen, visits)
   exits = labeling.by_item(tree.exits, visits)
   memberships = labeling.memberships(clusters, exits)
   noise = labeling.noise(memberships)
@@ -122,6 +139,7 @@ pub fn cluster<Item: Owned>(
     min_samples: crowd,
     distance,
     exits,
+    stages: proof_only(Stages { visits, groups: tree.groups, chosen }),
   }
 }
 

@@ -194,10 +194,10 @@ pub spec fn Span.precedes(self, other: Span) -> Bool { @end <= other.start }
 
 pub spec fn Group.has_sound_numbers(self) -> Bool { @peak < @birth and @persistence >= 0.0 }
 
-// Whatever comes before a group is inside it, or else wholly to its left.
+// No group is empty, and whatever comes before one is inside it, or else wholly to its left.
 pub spec fn are_nested(groups: [Group]) -> Bool {
   every j in 0..groups.size {
-    every i in 0..j {
+    groups[j].span.start < groups[j].span.end and every i in 0..j {
       groups[j].span.contains(groups[i].span) or groups[i].span.precedes(groups[j].span)
     }
   }

@@ -35,15 +35,12 @@ pub fn clusters(chosen: [Group], visits: [Visit]) -> List<Cluster> {
   }
 
   claim are_disjoint(result)
+  claim stand_for(result, chosen, visits)
 
   var found = List<Cluster>()
   for at, group in chosen {
     invariant found.size == at
-    invariant every i in 0..at {
-      found[i].members.size == chosen[i].span.size()
-        and comes_from(found[i].members, chosen[i].span, visits)
-    }
-
+    invariant every i in 0..at { found[i].stands_for(chosen[i], visits) }
     invariant are_disjoint(found)
 
     found.push(Cluster {
@@ -163,6 +160,24 @@ pub spec fn agree(clusters: [Cluster], memberships: [Membership?]) -> Bool {
         clusters[index].members.has(item) == (memberships[item]?.cluster == index)
       }
   }
+}
+
+// There's a cluster for each group, and no other.
+pub spec fn stand_for(clusters: [Cluster], groups: [Group], visits: [Visit]) -> Bool {
+  (every cluster in clusters {
+    any group in groups { cluster.stands_for(group, visits) }
+  })
+    and every group in groups {
+      any cluster in clusters { cluster.stands_for(group, visits) }
+    }
+}
+
+spec fn Cluster.stands_for(self, group: Group, visits: [Visit]) -> Bool {
+  @members.size == group.span.size()
+    and comes_from(@members, group.span, visits)
+    and identical(@persistence, group.persistence)
+    and @birth_distance == group.birth
+    and @peak_distance == group.peak
 }
 
 spec fn comes_from(members: [Size], span: Span, visits: [Visit]) -> Bool {

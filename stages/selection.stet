@@ -1,5 +1,8 @@
 // Chooses the groups whose total persistence is greatest, with none inside another.
-import ./hierarchy { Group }
+import ./choice { best_inside, is_inside, is_unbeaten, outermost }
+import ./hierarchy { Group, are_nested }
+
+part proofs/selection
 
 // The most persistence that can be had from a group and those inside it.
 data Branch { start: Size, best: F64 }
@@ -19,17 +22,74 @@ pub fn most_persistent(groups: [Group]) -> List<Group> {
     any group in groups { identical(kept, group) }
   }
 
-  var chosen = List<Group>(), branches = List<Branch>()
-  for group in groups {
-    parts = pop_parts(edit branches, group.span.start)
-    branches.push(Branch { start: group.span.start, best: max(group.persistence, parts) })
-    if parts <= tie_limit(group) {
-      while chosen.last() is some(last) and last.span.end > group.span.start { _ = chosen.pop() }
+  claim if are_nested(groups) { choice.are_most_persistent(result, groups) }
+
+  rivals = best_inside_each(groups)
+  var chosen = List<Group>()
+  spec var indexes: [Int] = []
+  for at, group in groups {
+    invariant are_apart(chosen)
+    invariant indexes.size == chosen.size and every k in 0..chosen.size {
+      0 <= indexes[k] < at and identical(chosen[k], groups[indexes[k]])
+    }
+
+    invariant if are_nested(groups) {
+      every index in indexes { stands(groups, index, at) }
+    }
+
+    invariant if are_nested(groups) {
+      every index in 0..at {
+        if stands(groups, index, at) { indexes.has(index) }
+      }
+    }
+
+    prove if are_nested(groups) { is_unbeaten(groups, at) == (rivals[at] <= tie_limit(group)) }
+    if rivals[at] <= tie_limit(group) {
+      count = count_before(chosen, group.span.start)
+      chosen.truncate(count)
       chosen.push(group)
+      spec indexes = indexes[..count] + [at]
     }
   }
 
   chosen
+}
+
+// How many of the groups end by `start`.
+fn count_before(chosen: [Group], start: Size) -> Size {
+  claim result <= chosen.size and (result == 0 or chosen[result - 1].span.end <= start)
+  claim every at in result..chosen.size { chosen[at].span.end > start }
+
+  (chosen.find_last_where(group => group.span.end <= start) else -1) + 1
+}
+
+// For each group, the most persistence that can be had from those inside it.
+fn best_inside_each(groups: [Group]) -> List<F64> {
+  claim result.size == groups.size
+  claim if are_nested(groups) {
+    every at in 0..groups.size { identical(result[at], best_inside(groups, at)) }
+  }
+
+  var totals = List<F64>(), branches = List<Branch>()
+  for at, group in groups {
+    invariant totals.size == at
+    invariant if are_nested(groups) {
+      identical(branches, branches_of(groups, outermost(groups, at)))
+    }
+
+    invariant if are_nested(groups) {
+      every i in 0..at { identical(totals[i], best_inside(groups, i)) }
+    }
+
+    first = (branches.find_last_where(branch => branch.start < group.span.start) else -1) + 1
+    proof if are_nested(groups) { parts_come_last(groups, at, first) }
+    parts = add_up(branches[first..].map(branch => branch.best))
+    branches.truncate(first)
+    branches.push(Branch { start: group.span.start, best: max(group.persistence, parts) })
+    totals.push(parts)
+  }
+
+  totals
 }
 
 // The most that a group's parts can add up to, and still only tie with it. Totals that are really
@@ -39,17 +99,11 @@ fn tie_limit(group: Group) -> F64 {
   group.persistence * (1.0 + F64(group.span.size() + 8) * F64.epsilon())
 }
 
-// Removes the branches from `start` on, and returns their total.
-fn pop_parts(edit branches: List<Branch>, start: Size) -> F64 {
-  var parts = List<F64>()
-  while branches.last() is some(last) and last.start >= start {
-    parts.push(last.best)
-    _ = branches.pop()
-  }
+// The parts are sorted so that the sum's rounding doesn't depend on the order of the items.
+fn add_up(parts: [F64]) -> F64 {
+  claim identical(result, choice.total(parts))
 
-  // They're sorted so that the sum's rounding doesn't depend on the order of the items.
-  parts.sort_by(part => part)
   var total = 0.0
-  for part in parts { total += part }
+  for part in parts.sorted() { total += part }
   total
 }
