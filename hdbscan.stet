@@ -106,6 +106,16 @@ pub fn cluster<Item: Owned>(
       and labeling.stand_for(result.clusters, stages.chosen, stages.visits)
   }
 
+  // No group is left as nothing but noise, so if there's a group, there's a cluster.
+  claim if succeeds {
+    stages = result.stages
+    result.clusters.is_empty() == stages.groups.is_empty() and every group in stages.groups {
+      any kept in stages.chosen { kept.span.overlaps(group.span) }
+    }
+  } by {
+    choice.no_group_is_lost(result.stages.chosen, result.stages.groups)
+  }
+
   // It fails just when some pair's distance is negative or NaN, and then names such a pair.
   claim succeeds == every second in 0..items.size {
     every first in 0..second { distance(items[first], items[second]) >= 0.0 }

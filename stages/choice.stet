@@ -1,7 +1,9 @@
 // Defines which groups are the most persistent, for the claims. None of this runs.
 //
 // A group is known by its index in a Hierarchy's groups, where it comes after those inside it.
-import ./hierarchy { Group }
+import ./hierarchy { Group, are_nested }
+
+part proofs/choice
 
 // These are just the unbeaten groups that aren't inside another unbeaten one.
 pub spec fn are_most_persistent(chosen: [Group], groups: [Group]) -> Bool {
@@ -57,7 +59,7 @@ pub spec fn parts(groups: [Group], at: Int) -> [Int] {
 
 // Those of the first `count` groups that aren't inside another of them.
 pub spec fn outermost(groups: [Group], count: Int) -> [Int] {
-  claim every at in result { 0 <= at < count }
+  claim result.size <= max(count, 0) and every at in result { 0 <= at < count }
   claim every at in 0..count {
     result.has(at) == every outer in 0..count { not is_inside(groups, at, outer) }
   }
@@ -75,10 +77,91 @@ pub spec fn total(amounts: [F64]) -> F64 { sum_in_order(ascending(amounts)) }
 
 // A proof's list may be too long to sort, but no program's is.
 pub spec fn ascending(amounts: [F64]) -> [F64] {
+  claim result.size == amounts.size
+
   if amounts.size <= Size.max_items() { amounts.sorted() } else { amounts }
 }
 
 pub spec fn sum_in_order(amounts: [F64]) -> F64 {
   last = amounts.last() else return 0.0
   sum_in_order(amounts[..amounts.size - 1]) + last
+}
+
+// The laws below check the definition against what it's meant to say.
+
+// No group is left as nothing but noise. It shares items with one that's chosen.
+pub proof fn no_group_is_lost(chosen: [Group], groups: [Group]) {
+  require are_nested(groups), every group in groups { group.persistence >= 0.0 }
+  require are_most_persistent(chosen, groups)
+  claim every group in groups {
+    any kept in chosen { kept.span.overlaps(group.span) }
+  }
+
+  prove every at in 0..groups.size {
+    any kept in chosen { kept.span.overlaps(groups[at].span) }
+  } by {
+    overlaps_a_chosen_group(chosen, groups, at)
+  }
+}
+
+// The persistence that a group's inside has, if the picked groups are kept whole and the others are
+// broken up. It's added up part by part.
+pub spec fn picked_inside(groups: [Group], picks: [Int], at: Int) -> F64 {
+  decreases (at, 1)
+
+  amounts = picked_of_each(groups, picks, at)
+  total(parts(groups, at).map(part => amounts.get(part) else 0.0))
+}
+
+spec fn picked_of_each(groups: [Group], picks: [Int], count: Int) -> [F64] {
+  decreases (count, 0)
+
+  last = groups.get(count - 1) else return []
+  amount = if picks.has(count - 1) {
+    last.persistence
+  } else {
+    picked_inside(groups, picks, count - 1)
+  }
+
+  picked_of_each(groups, picks, count - 1) + [amount]
+}
+
+// No choice of groups, at any depths, has more persistence than `best_inside` says.
+pub proof fn no_choice_beats_the_best(groups: [Group], picks: [Int], at: Int) {
+  require 0 <= at < groups.size <= Size.max_items(),
+    every group in groups { group.persistence >= 0.0 }
+  claim picked_inside(groups, picks, at) <= best_inside(groups, at)
+
+  each_is_at_most_its_best(groups, picks, at)
+  total_of_parts_grows(groups, at, picked_of_each(groups, picks, at), best_of_each(groups, at))
+}
+
+// Those of the first `count` groups that are worth at least as much whole as broken up.
+pub spec fn best_picks(groups: [Group], count: Int) -> [Int] {
+  claim every at in 0..groups.size {
+    result.has(at) == (at < count and groups[at].persistence >= best_inside(groups, at))
+  }
+
+  if count <= 0 { return [] }
+  earlier = best_picks(groups, count - 1)
+  if groups.get(count - 1) is some(last) and last.persistence >= best_inside(groups, count - 1) {
+    earlier + [count - 1]
+  } else {
+    earlier
+  }
+}
+
+// Some choice has that much.
+pub proof fn some_choice_is_the_best(groups: [Group], at: Int) {
+  require 0 <= at < groups.size <= Size.max_items(),
+    every group in groups { group.persistence >= 0.0 }
+  claim picked_inside(groups, best_picks(groups, groups.size), at) >= best_inside(groups, at)
+
+  each_reaches_its_best(groups, at)
+  total_of_parts_grows(
+    groups,
+    at,
+    best_of_each(groups, at),
+    picked_of_each(groups, best_picks(groups, groups.size), at),
+  )
 }

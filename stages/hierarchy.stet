@@ -192,6 +192,10 @@ pub spec fn Span.contains(self, other: Span) -> Bool { @start <= other.start and
 
 pub spec fn Span.precedes(self, other: Span) -> Bool { @end <= other.start }
 
+pub spec fn Span.overlaps(self, other: Span) -> Bool {
+  max(@start, other.start) < min(@end, other.end)
+}
+
 pub spec fn Group.has_sound_numbers(self) -> Bool { @peak < @birth and @persistence >= 0.0 }
 
 // No group is empty, and whatever comes before one is inside it, or else wholly to its left.
