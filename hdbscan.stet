@@ -14,6 +14,7 @@ import ./stages/hierarchy
 import ./stages/labeling
 import ./stages/ordering
 import ./stages/placement
+import ./stages/runs
 import ./stages/selection
 
 pub type Cluster = labeling.Cluster
@@ -97,6 +98,12 @@ pub fn cluster<Item: Owned>(
   claim terminates
   claim if succeeds {
     identical(result.items, old items) and result.min_cluster_size == min_cluster_size
+  }
+
+  // The groups are all the large enough runs that split off from another, and no others.
+  claim if succeeds {
+    gaps = result.stages.visits.map(visit => visit.gap)
+    runs.are_the_groups(result.stages.groups, gaps, min_cluster_size, allow_single_cluster)
   }
 
   // The clusters are the most persistent of the groups.

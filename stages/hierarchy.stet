@@ -3,6 +3,9 @@
 // Density is one over distance, so it rises as the distance falls. Everything here is a position in
 // the order that ordering.stet gives, and `gaps[at]` lies between positions `at - 1` and `at`.
 import ./density { Distance, out_of_reach }
+import ./runs { are_rivals, holds_together, is_born, is_large_run, splits_off }
+
+part proofs/hierarchy
 
 pub data Span { start: Size, end: Size }
 
@@ -40,12 +43,16 @@ pub fn build(gaps: [Distance], min_size: Int, include_whole: Bool = false) -> Hi
   claim every group in result.groups { group.has_sound_numbers() }
   claim every group in result.groups { group.span.fits(min_size, gaps.size) }
   claim are_nested(result.groups)
+  claim runs.are_the_groups(result.groups, gaps, min_size, include_whole)
 
   var exits = List.filled(gaps.size, out_of_reach)
   var groups = List<Group>()
 
   // A hierarchy can have a level for every two items, which is too deep for recursion.
-  var pending = split(gaps, Span { start: 0, end: gaps.size }, out_of_reach, min_size, edit exits)
+  all = Span { start: 0, end: gaps.size }
+  var pending = split(gaps, all, out_of_reach, min_size, edit exits)
+  proof first_cut_loses_nothing(pending, gaps, min_size, all)
+  proof pieces_split_off(pending, gaps, min_size, all, out_of_reach)
 
   // A group that has no rival stands for the whole collection, which usually isn't a finding.
   if not include_whole and pending is [whole] {
@@ -56,7 +63,22 @@ pub fn build(gaps: [Distance], min_size: Int, include_whole: Bool = false) -> Hi
   for done in 0..gaps.size {
     invariant every waiting in pending { waiting.span.fits(min_size, gaps.size) }
     invariant every group in groups { group.span.fits(min_size, gaps.size) }
-    invariant every waiting in pending { holds_together(gaps, waiting.span, waiting.birth) }
+    invariant every waiting in pending { is_large_run(gaps, min_size, waiting.span, waiting.birth) }
+    invariant every waiting in pending {
+      is_born(gaps, min_size, include_whole, waiting.span, waiting.birth)
+    }
+
+    invariant every group in groups {
+      is_born(gaps, min_size, include_whole, group.span, group.birth)
+    }
+
+    invariant every span: Span, birth: Distance {
+      if is_born(gaps, min_size, include_whole, span, birth) {
+        lead_to(pending, span, birth)
+          or any group in groups { group.span == span and group.birth == birth }
+      }
+    }
+
     invariant gap_count(pending) <= gaps.size - done
     invariant are_in_a_row(pending)
     invariant every group in groups {
@@ -92,9 +114,18 @@ fn follow(
   edit exits: [Distance],
 ) -> (Group, List<Newborn>) {
   require min_size >= 2, newborn.span.fits(min_size, gaps.size), exits.size == gaps.size
-  proved require holds_together(gaps, newborn.span, newborn.birth)
-  claim result.0.span == newborn.span and result.0.has_sound_numbers()
-  claim every child in result.1 { holds_together(gaps, child.span, child.birth) }
+  proved require is_large_run(gaps, min_size, newborn.span, newborn.birth)
+  claim result.0.span == newborn.span
+    and identical(result.0.birth, newborn.birth)
+    and result.0.has_sound_numbers()
+  claim every child in result.1 { is_large_run(gaps, min_size, child.span, child.birth) }
+  claim every child in result.1 { splits_off(gaps, min_size, child.span, child.birth) }
+  claim every span: Span, birth: Distance {
+    if splits_off(gaps, min_size, span, birth) and newborn.comes_before(span, birth) {
+      lead_to(result.1, span, birth)
+    }
+  }
+
   claim every child in result.1 { child.span.fits(min_size, gaps.size) }
   claim are_in_a_row(result.1) and every child in result.1 { newborn.span.contains(child.span) }
   claim gap_count(result.1) < newborn.span.size() - 1
@@ -104,7 +135,13 @@ fn follow(
   var remaining = newborn
   loop {
     invariant remaining.span.fits(min_size, gaps.size) and newborn.span.contains(remaining.span)
-    invariant holds_together(gaps, remaining.span, remaining.birth)
+    invariant is_large_run(gaps, min_size, remaining.span, remaining.birth)
+    invariant every span: Span, birth: Distance {
+      if splits_off(gaps, min_size, span, birth) and newborn.comes_before(span, birth) {
+        remaining.comes_before(span, birth)
+      }
+    }
+
     invariant remaining.birth <= group.birth and group.has_sound_numbers()
     decreases remaining.span.size()
 
@@ -112,6 +149,8 @@ fn follow(
     group.persistence += F64(remaining.span.size()) * density_gained(remaining.birth, cut)
     if cut > 0.0 { group.peak = cut }
     pieces = split(gaps, remaining.span, cut, min_size, edit exits)
+    proof cut_loses_nothing(gaps, min_size, remaining, cut, pieces)
+    proof pieces_split_off(pieces, gaps, min_size, remaining.span, cut)
     [survivor] = pieces else return (group, pieces)
     remaining = survivor
   }
@@ -119,6 +158,7 @@ fn follow(
 
 fn widest_gap(gaps: [Distance], span: Span) -> Distance {
   require span.start + 2 <= span.end <= gaps.size
+  claim every at in span.start + 1..span.end { gaps[at] <= result }
 
   // A cut at this width splits the span somewhere.
   claim any at in span.start + 1..span.end { not (gaps[at] < result) }
@@ -144,6 +184,7 @@ fn split(
   edit exits: [Distance],
 ) -> List<Newborn> {
   require span.start <= span.end <= gaps.size, exits.size == gaps.size
+  proved require min_size >= 2, runs.is_cut_off(gaps, span, cut)
   claim every piece in result {
     span.start <= piece.span.start and piece.span.fits(min_size, span.end)
   }
@@ -154,11 +195,14 @@ fn split(
 
   claim gap_count(result) <= span.size() - result.size
   claim are_in_a_row(result)
+  claim are_the_pieces(result, gaps, min_size, span, cut)
 
   var pieces = List<Newborn>(), start = span.start
   while start < span.end {
     invariant span.start <= start <= span.end
     invariant gap_count(pieces) <= start - span.start - pieces.size
+    invariant runs.is_edge(gaps, start, cut)
+    invariant are_the_pieces(pieces, gaps, min_size, Span { start: span.start, end: start }, cut)
 
     var end = start + 1
     while end < span.end and gaps[end] < cut { end += 1 }
@@ -206,16 +250,3 @@ pub spec fn are_nested(groups: [Group]) -> Bool {
     }
   }
 }
-
-spec fn holds_together(gaps: [Distance], span: Span, cut: Distance) -> Bool {
-  span.end <= gaps.size and every at in span.start + 1..span.end { gaps[at] < cut }
-}
-
-spec fn are_in_a_row(newborns: [Newborn]) -> Bool {
-  every j in 0..newborns.size {
-    every i in 0..j { newborns[i].span.precedes(newborns[j].span) }
-  }
-}
-
-// The gaps that are still to be cut. Following a group cuts at least one.
-spec fn gap_count(newborns: [Newborn]) -> Int { newborns.sum(newborn => newborn.span.size() - 1) }

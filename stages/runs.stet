@@ -1,0 +1,70 @@
+// Defines which groups there are, for the claims. None of this runs.
+import ./density { Distance, out_of_reach }
+import ./hierarchy { Group, Span }
+
+// The groups are just the runs that split off, and the whole collection if that's wanted.
+pub spec fn are_the_groups(
+  groups: [Group],
+  gaps: [Distance],
+  min_size: Int,
+  include_whole: Bool,
+) -> Bool {
+  (every group in groups {
+    is_born(gaps, min_size, include_whole, group.span, group.birth)
+  })
+    and every span: Span, birth: Distance {
+      if is_born(gaps, min_size, include_whole, span, birth) {
+        any group in groups { group.span == span and group.birth == birth }
+      }
+    }
+}
+
+pub spec fn is_born(
+  gaps: [Distance],
+  min_size: Int,
+  include_whole: Bool,
+  span: Span,
+  cut: Distance,
+) -> Bool {
+  splits_off(gaps, min_size, span, cut)
+    or (include_whole and cut == out_of_reach and is_large_run(gaps, min_size, span, cut))
+}
+
+// At just this distance, the span parts from another run that's large enough too.
+pub spec fn splits_off(gaps: [Distance], min_size: Int, span: Span, cut: Distance) -> Bool {
+  opaque
+
+  any rival: Span { are_rivals(gaps, min_size, span, rival, cut) }
+}
+
+pub spec fn are_rivals(
+  gaps: [Distance],
+  min_size: Int,
+  one: Span,
+  other: Span,
+  cut: Distance,
+) -> Bool {
+  is_large_run(gaps, min_size, one, cut)
+    and is_large_run(gaps, min_size, other, cut)
+    and (one.precedes(other) or other.precedes(one))
+    and every at in min(one.start, other.start) + 1..max(one.end, other.end) { gaps[at] <= cut }
+}
+
+// It's large enough, and is one of the pieces that cutting every gap of at least `cut` leaves.
+pub spec fn is_large_run(gaps: [Distance], min_size: Int, span: Span, cut: Distance) -> Bool {
+  span.end - span.start >= min_size
+    and holds_together(gaps, span, cut)
+    and is_cut_off(gaps, span, cut)
+}
+
+pub spec fn holds_together(gaps: [Distance], span: Span, cut: Distance) -> Bool {
+  span.end <= gaps.size and every at in span.start + 1..span.end { gaps[at] < cut }
+}
+
+pub spec fn is_cut_off(gaps: [Distance], span: Span, cut: Distance) -> Bool {
+  is_edge(gaps, span.start, cut) and is_edge(gaps, span.end, cut)
+}
+
+pub spec fn is_edge(gaps: [Distance], at: Int, cut: Distance) -> Bool {
+  at <= 0 or at >= gaps.size or gaps[at] >= cut
+}
