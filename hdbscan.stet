@@ -71,6 +71,7 @@ pub type Clustering<Item: Owned> {
 
 // What each stage found, for the claims of `cluster`.
 spec data Stages {
+  cores: List<Distance>,
   visits: List<ordering.Visit>,
   groups: List<hierarchy.Group>,
   chosen: List<hierarchy.Group>,
@@ -98,6 +99,17 @@ pub fn cluster<Item: Owned>(
   claim terminates
   claim if succeeds {
     identical(result.items, old items) and result.min_cluster_size == min_cluster_size
+  }
+
+  // The items are lined up so that the runs between wide gaps are the connected groups.
+  claim if succeeds {
+    stages = result.stages
+    stages.cores.size == items.size
+      and stages.visits.size == items.size
+      and ordering.is_tour(stages.visits)
+      and ordering.runs_are_connected_groups(stages.visits, stages.cores, (first, second) => {
+        if max(first, second) < items.size { distance(items[first], items[second]) } else { 0.0 }
+      })
   }
 
   // The groups are all the large enough runs that split off from another, and no others.
@@ -156,7 +168,7 @@ pub fn cluster<Item: Owned>(
     min_samples: crowd,
     distance,
     exits,
-    stages: proof_only(Stages { visits, groups: tree.groups, chosen }),
+    stages: proof_only(Stages { cores, visits, groups: tree.groups, chosen }),
   }
 }
 

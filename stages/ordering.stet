@@ -17,24 +17,26 @@ pub fn reach(distance: F64, core: Distance, other_core: Distance) -> Distance {
   if Distance.of(distance) is some(between) and between > wider_core { between } else { wider_core }
 }
 
-// No item is visited twice, and each is one of the items.
-pub spec fn is_tour(visits: [Visit]) -> Bool {
-  every j in 0..visits.size {
-    visits[j].item < visits.size and every i in 0..j { visits[i].item != visits[j].item }
-  }
-}
-
 // Visits each item once. It asks for a pair's distance at most once, with the lower index first.
-pub inline fn visit_all<E>(
-  cores: [Distance],
-  distance: fn(Size, Size) -> F64 fails E,
-) -> List<Visit> fails E {
-  claim if succeeds { result.size == cores.size and is_tour(result) }
-  claim if succeeds { result.all(visit => visit.item < cores.size) }
+pub inline fn visit_all(cores: [Distance], distance: fn(Size, Size) -> F64) -> List<Visit> {
+  claim result.size == cores.size and is_tour(result)
+  claim result.all(visit => visit.item < cores.size)
+  claim runs_are_connected_groups(result, cores, distance)
 
   var visits = List.filled_by(cores.size, item => Visit { item, gap: out_of_reach })
   for next in 1..visits.size {
     invariant visits.all(visit => visit.item < cores.size)
+    invariant every last in 0..visits.size, at in 0..=last, first in 0..at {
+      if at < next or (at == last and first < next - 1) {
+        visits[at].gap <= link(visits[first].item, visits[last].item, cores, distance)
+      }
+    }
+
+    invariant every at, visit in visits {
+      visit.gap == out_of_reach or any from in 0..min(at, next - 1) {
+        visit.gap == link(visits[from].item, visit.item, cores, distance)
+      }
+    }
 
     nearest = narrow_gaps(edit visits[next..], visits[next - 1].item, cores, distance)
     visits.swap(next, next + nearest)
@@ -45,17 +47,25 @@ pub inline fn visit_all<E>(
 
 // Lets the waiting items be reached from the newest visit, and returns where the nearest of them
 // is.
-inline fn narrow_gaps<E>(
+inline fn narrow_gaps(
   edit waiting: [Visit],
   newest: Size,
   cores: [Distance],
-  distance: fn(Size, Size) -> F64 fails E,
-) -> Size fails E {
+  distance: fn(Size, Size) -> F64,
+) -> Size {
   claim every at in 0..waiting.size { waiting[at].item == (old waiting)[at].item }
+  claim every at, visit in waiting {
+    visit.gap == min((old waiting)[at].gap, link(newest, visit.item, cores, distance))
+  }
+
+  claim every visit in waiting { result < waiting.size and waiting[result].gap <= visit.gap }
 
   core = cores[newest]
   var nearest: Size = 0, narrowest = out_of_reach
   for at in 0..waiting.size {
+    invariant every done in 0..at { narrowest <= waiting[done].gap }
+    invariant narrowest == out_of_reach or (nearest < at and waiting[nearest].gap == narrowest)
+
     edit visit = waiting[at]
     between = distance(min(newest, visit.item), max(newest, visit.item))
     if between < visit.gap {
@@ -67,4 +77,40 @@ inline fn narrow_gaps<E>(
   }
 
   nearest
+}
+
+// The claims are written in terms of these definitions.
+
+// No item is visited twice, and each is one of the items.
+pub spec fn is_tour(visits: [Visit]) -> Bool {
+  every j in 0..visits.size {
+    visits[j].item < visits.size and every i in 0..j { visits[i].item != visits[j].item }
+  }
+}
+
+// No gap between two items is wider than their link, so a cut never parts items that are still
+// linked. And each gap is a link to an earlier item, so all the items in a run are connected.
+pub spec fn runs_are_connected_groups(
+  visits: [Visit],
+  cores: [Distance],
+  distance: fn(Size, Size) -> F64,
+) -> Bool {
+  keeps_links = every last in 0..visits.size, at in 0..=last, first in 0..at {
+    visits[at].gap <= link(visits[first].item, visits[last].item, cores, distance)
+  }
+
+  adds_none = every at, visit in visits {
+    visit.gap == out_of_reach or any from in 0..at {
+      visit.gap == link(visits[from].item, visit.item, cores, distance)
+    }
+  }
+
+  keeps_links and adds_none
+}
+
+// The least distance at which two items are near enough to each other, and both in a crowd.
+spec fn link(a: Size, b: Size, cores: [Distance], distance: fn(Size, Size) -> F64) -> F64 {
+  if max(a, b) >= cores.size { return out_of_reach }
+  between = distance(min(a, b), max(a, b))
+  if between.is_nan() { out_of_reach } else { max(between, max(cores[a], cores[b])) }
 }
