@@ -2,6 +2,7 @@
 //
 // A group is known by its index in a Hierarchy's groups, where it comes after those inside it.
 import ./hierarchy { Group, are_nested }
+import ./ranks { count_up_to }
 
 part proofs/choice
 

@@ -3,10 +3,16 @@
 // An item's core distance is the radius of the smallest ball around it that holds `min_samples`
 // items, counting itself. It's small in a crowd, and infinite if too few items are within reach.
 import sorted
+import ./ranks { count_up_to }
+
+part proofs/density
 
 // How many nearest distances may be wanted at once. They take up to 32 bytes each, with their
 // runners-up and spare room. This limits memory, and not the input.
 const default_budget = 4_000_000
+
+// Dropping runners-up has a fixed cost, which isn't worth paying for fewer than this.
+const fewest_runners_up = 8
 
 // It may be infinite, but not NaN.
 pub type Distance = F64 where it >= 0.0
@@ -16,54 +22,81 @@ pub const out_of_reach: Distance = F64.infinity()
 // Finds one item's core distance, from its distances to the items, which may come in any order.
 type Neighborhood {
   min_samples: Int,
-  // The nearest distances so far, and at most as many runners-up. Dropping those in bulk is several
-  // times faster than keeping a heap, if `min_samples` is large.
+  // The distances under the limit, which are the nearest so far and some runners-up. Dropping those
+  // in bulk is several times faster than keeping a heap, if `min_samples` is large.
   candidates: List<Distance>,
   // The core distance is known to be no more than this.
   limit: Distance,
+  seen: ProofOnly<List<Distance>>,
 } where min_samples >= 1
+  claim identical(@candidates, nearer_than(@seen, @limit))
+  claim @limit == out_of_reach or count_up_to(@seen, @limit) >= @min_samples
 
 fn Neighborhood.new(min_samples: Int) -> Neighborhood {
   require min_samples >= 1
 
-  Neighborhood { min_samples, candidates: [], limit: out_of_reach }
+  Neighborhood { min_samples, candidates: [], limit: out_of_reach, seen: proof_only([]) }
 }
 
 inline fn Neighborhood.add(edit self, distance: Distance) {
+  claim identical(@seen, old @seen + [distance]) and @min_samples == old @min_samples
+
+  @seen = proof_only(@seen + [distance])
   if distance < @limit {
     @candidates.push(distance)
-    if @candidates.size / 2 >= @min_samples { @drop_runners_up() }
+    if @candidates.size / 2 >= max(@min_samples, fewest_runners_up) { @drop_runners_up() }
   }
 }
 
 fn Neighborhood.core_distance(edit self) -> Distance {
+  claim is_core(result, old @seen, old @min_samples)
+
   @drop_runners_up()
   @limit
 }
 
 fn Neighborhood.drop_runners_up(edit self) {
+  claim @candidates.size < @min_samples
+
   if @candidates.size < @min_samples { return }
-  sorted.select_nth(edit @candidates, @min_samples - 1, (a, b) => a < b)
-  @limit = @candidates[@min_samples - 1]
-  @candidates.truncate(@min_samples)
+  limit = select_core(@candidates, @min_samples)
+  proof nearer_ones_suffice(@seen, @limit, limit)
+  @candidates.retain(candidate => candidate < limit)
+  @limit = limit
+}
+
+// A proof can't tell what `select_nth` selects, so its answer is only used once it's confirmed.
+fn select_core(distances: [Distance], min_samples: Int) -> Distance {
+  require 1 <= min_samples <= distances.size
+  claim is_nth_nearest(result, distances, min_samples)
+
+  var arranged = copy distances
+  sorted.select_nth(edit arranged, min_samples - 1, (a, b) => a < b)
+  core = arranged[min_samples - 1]
+  if distances.count(distance => distance < core)
+      < min_samples
+      <= distances.count(distance => distance <= core) {
+    return core
+  }
+
+  proof sorting_finds_the_nth(distances, min_samples)
+  distances.sorted()[min_samples - 1]
 }
 
 // Returns the core distance of an item that's at these distances from the items.
 pub fn core_distance(distances: [Distance], min_samples: Int) -> Distance {
   require min_samples >= 1
-
-  // A proof can't tell what `select_nth` selects.
-  tested claim result == core_distance_by_sorting(distances, min_samples)
+  claim is_core(result, distances, min_samples)
 
   var neighborhood = Neighborhood(min_samples)
-  for distance in distances { neighborhood.add(distance) }
+  for at, distance in distances {
+    invariant identical(neighborhood.seen, distances[..at])
+      and neighborhood.min_samples == min_samples
+
+    neighborhood.add(distance)
+  }
+
   neighborhood.core_distance()
-}
-
-fn core_distance_by_sorting(distances: [Distance], min_samples: Int) -> Distance {
-  require min_samples >= 1
-
-  distances.sorted_by(distance => distance).get(min_samples - 1) else out_of_reach
 }
 
 // Returns the core distance of each of `count` items. It asks for the distance of every pair, with
@@ -119,4 +152,20 @@ pub inline fn core_distances<E>(
   }
 
   cores
+}
+
+// The claims are written in terms of these definitions.
+
+// It's the least distance that takes in `min_samples` of these, or infinite if none does.
+pub spec fn is_core(core: Distance, distances: [Distance], min_samples: Int) -> Bool {
+  nearer_than(distances, core).size < min_samples
+    and (core == out_of_reach or count_up_to(distances, core) >= min_samples)
+}
+
+spec fn is_nth_nearest(nth: Distance, distances: [Distance], n: Int) -> Bool {
+  nearer_than(distances, nth).size < n <= count_up_to(distances, nth)
+}
+
+spec fn nearer_than(distances: [Distance], limit: Distance) -> [Distance] {
+  distances.filter(distance => distance < limit)
 }

@@ -93,8 +93,6 @@ proof fn sorting_keeps_at_most(lower: [F64], upper: [F64], rank: Int) {
   count_falls(lower, upper, limit)
 }
 
-spec fn count_up_to(amounts: [F64], limit: F64) -> Int { amounts.count(amount => amount <= limit) }
-
 proof fn ranks_by_count(amounts: [F64], rank: Int, limit: F64) {
   spec sorted = ascending(amounts)
 
@@ -103,28 +101,8 @@ proof fn ranks_by_count(amounts: [F64], rank: Int, limit: F64) {
   claim sorted[rank] >= 0.0
   claim (sorted[rank] <= limit) == (count_up_to(amounts, limit) > rank)
 
-  permutation_filter(sorted, amounts, amount => amount <= limit)
-  permutation_size(
-    sorted.filter(amount => amount <= limit),
-    amounts.filter(amount => amount <= limit),
-  )
-  prove is_permutation(sorted, amounts)
-  prove count_up_to(sorted, limit) == count_up_to(amounts, limit)
-  prove every j in 0..sorted.size {
-    every i in 0..j { sorted[i] <= sorted[j] }
-  }
-
-  counts_a_prefix(sorted, limit)
-}
-
-proof fn counts_a_prefix(sorted: [F64], limit: F64) {
-  require every j in 0..sorted.size {
-    every i in 0..j { sorted[i] <= sorted[j] }
-  }
-
-  claim every at in 0..sorted.size { (sorted[at] <= limit) == (count_up_to(sorted, limit) > at) }
-
-  if sorted.size > 0 { counts_a_prefix(sorted[..sorted.size - 1], limit) }
+  ranks.reordering_keeps_count(sorted, amounts, amount => amount <= limit)
+  ranks.counts_a_prefix(sorted, amount => amount <= limit)
 }
 
 proof fn count_falls(lower: [F64], upper: [F64], limit: F64) {
