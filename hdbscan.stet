@@ -101,6 +101,23 @@ pub fn cluster<Item: Owned>(
     identical(result.items, old items) and result.min_cluster_size == min_cluster_size
   }
 
+  // Each item's core distance is the least that takes in a crowd.
+  claim if succeeds {
+    result.min_samples == (min_samples else min_cluster_size)
+      and density.are_cores(
+        result.stages.cores,
+        items.size,
+        result.min_samples,
+        (first, second) => {
+          if max(first, second) < items.size {
+            checked(first, second, distance(items[first], items[second]))
+          } else {
+            0.0
+          }
+        },
+      )
+  }
+
   // The items are lined up so that the runs between wide gaps are the connected groups.
   claim if succeeds {
     stages = result.stages

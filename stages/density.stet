@@ -113,6 +113,7 @@ pub inline fn core_distances<E>(
 ) -> List<Distance> fails E {
   require min_samples >= 1
   claim if succeeds { result.size == count }
+  claim if succeeds { are_cores(result, count, min_samples, distance) }
   claim if succeeds {
     every second in 0..count {
       every first in 0..second { distance(first, second) succeeds }
@@ -126,27 +127,62 @@ pub inline fn core_distances<E>(
       every second in first + 1..count { distance(first, second) succeeds }
     }
 
+    invariant are_cores(cores, count, min_samples, distance)
     decreases count - cores.size
 
     start = cores.size
     end = min(start + batch_size, count)
-    var batch = List.filled(end - start, Neighborhood(min_samples))
+    var batch = List<Neighborhood>()
     for item in start..end {
-      invariant cores.size == item
+      invariant batch.size == item - start
+      invariant every other in start..item {
+        batch[other - start].has_seen(other, start, min_samples, distance)
+      }
+
+      var own = Neighborhood(min_samples)
+      for other in 0..start {
+        invariant own.has_seen(item, other, min_samples, distance)
+
+        own.add(distance(other, item))
+      }
+
+      batch.push(own)
+    }
+
+    for item in start..end {
+      invariant cores.size == item and are_cores(cores, count, min_samples, distance)
+      invariant every other in item..end {
+        batch[other - start].has_seen(other, item, min_samples, distance)
+      }
+
       invariant every first in 0..item {
         every second in first + 1..count { distance(first, second) succeeds }
       }
 
       var own = replace(edit batch[item - start], Neighborhood(min_samples))
       own.add(0.0)
-      for other in 0..start { own.add(distance(other, item)) }
       for other in item + 1..end {
+        invariant own.has_seen(item, other, min_samples, distance)
+        invariant every later in item + 1..end {
+          batch[later - start].has_seen(
+            later,
+            if later < other { item + 1 } else { item },
+            min_samples,
+            distance,
+          )
+        }
+
         between = distance(item, other)
         own.add(between)
         batch[other - start].add(between)
       }
 
-      for other in end..count { own.add(distance(item, other)) }
+      for other in end..count {
+        invariant own.has_seen(item, other, min_samples, distance)
+
+        own.add(distance(item, other))
+      }
+
       cores.push(own.core_distance())
     }
   }
@@ -155,6 +191,51 @@ pub inline fn core_distances<E>(
 }
 
 // The claims are written in terms of these definitions.
+
+// Each is the core distance of its item, among `count` items.
+pub spec fn are_cores<E>(
+  cores: [Distance],
+  count: Int,
+  min_samples: Int,
+  distance: fn(Size, Size) -> Distance fails E,
+) -> Bool {
+  every item, core in cores {
+    any row: Row {
+      row.is_of(item, count, distance) and is_core(core, row.distances, min_samples)
+    }
+  }
+}
+
+spec data Row { distances: List<Distance> }
+
+// It has an item's distances to the first `count` items.
+spec fn Row.is_of<E>(
+  self,
+  item: Int,
+  count: Int,
+  distance: fn(Size, Size) -> Distance fails E,
+) -> Bool {
+  @distances.size == count and every other, between in @distances {
+    if other == item {
+      between == 0.0
+    } else {
+      Size.of(min(item, other)) is some(first)
+        and Size.of(max(item, other)) is some(second)
+        and distance(first, second) returns measured
+        and between == measured
+    }
+  }
+}
+
+spec fn Neighborhood.has_seen<E>(
+  self,
+  item: Int,
+  count: Int,
+  min_samples: Int,
+  distance: fn(Size, Size) -> Distance fails E,
+) -> Bool {
+  @min_samples == min_samples and Row { distances: @seen }.is_of(item, count, distance)
+}
 
 // It's the least distance that takes in `min_samples` of these, or infinite if none does.
 pub spec fn is_core(core: Distance, distances: [Distance], min_samples: Int) -> Bool {
