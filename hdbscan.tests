@@ -105,6 +105,28 @@ test "a bad distance's message names the pair" {
     == "the distance between items 1 and 3 is -2.5, but it must be 0 or more"
 }
 
+fn apart_if_ascending(a: F64, b: F64) -> F64 {
+  if a < b { b - a } else { panic("{a} was measured against {b}") }
+}
+
+test "the earlier item is measured first, a new one last, and none against itself" {
+  clustering = cluster([0.0, 1.0, 8.0, 9.0], apart_if_ascending, 2)
+  expect clustering.place(11.0) == Membership { cluster: 1, strength: 1.0 / 3.0 }
+}
+
+test "distances can be of nearly any size" {
+  unit = each(1e-305, 1e305)
+  points = [0.0, 1.0, 9.0, 10.0, 100.0, 104.0].map(point => point * unit)
+  expect members(cluster(points, apart, 2)) == [[0, 1], [2, 3], [4, 5]]
+}
+
+test "a group whose persistence overflows is kept whole" {
+  points = [0.0, 1.0, 9.0, 10.0, 100.0, 104.0].map(point => point * 1e-320)
+  clustering = cluster(points, apart, 2)
+  expect members(clustering) == [[0, 1, 2, 3], [4, 5]]
+  expect clustering.clusters[0].persistence == F64.infinity()
+}
+
 fn apart_with_signed_zero(a: F64, b: F64) -> F64 {
   if a == b { -0.0 } else { apart(a, b) }
 }
