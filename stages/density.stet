@@ -65,14 +65,12 @@ fn Neighborhood.drop_runners_up(edit self) {
   @limit = limit
 }
 
-// A proof can't tell what `select_nth` selects, so its answer is only used once it's confirmed.
+// A proof can't tell what `select_nth` selects, so a guess is only used once it's confirmed.
 fn select_core(distances: [Distance], min_samples: Int) -> Distance {
   require 1 <= min_samples <= distances.size
   claim is_nth_nearest(result, distances, min_samples)
 
-  var arranged = copy distances
-  sorted.select_nth(edit arranged, min_samples - 1, (a, b) => a < b)
-  core = arranged[min_samples - 1]
+  core = guess_nth(distances, min_samples)
   if distances.count(distance => distance < core)
       < min_samples
       <= distances.count(distance => distance <= core) {
@@ -81,6 +79,28 @@ fn select_core(distances: [Distance], min_samples: Int) -> Distance {
 
   proof sorting_finds_the_nth(distances, min_samples)
   distances.sorted()[min_samples - 1]
+}
+
+// A wrong guess would only cost time.
+fn guess_nth(distances: [Distance], n: Int) -> Distance {
+  require 1 <= n <= distances.size
+
+  // Keeping just a few in order is quicker than copying them all.
+  var nearest = [out_of_reach; 8]
+  if n <= nearest.size {
+    for distance in distances {
+      var carried: Distance = distance
+      for edit kept in nearest[..n] {
+        (kept, carried) = if carried < kept { (carried, kept) } else { (kept, carried) }
+      }
+    }
+
+    return nearest[n - 1]
+  }
+
+  var arranged = copy distances
+  sorted.select_nth(edit arranged, n - 1, (a, b) => a < b)
+  arranged[n - 1]
 }
 
 // Returns the core distance of an item that's at these distances from the items.

@@ -34,3 +34,9 @@ test "any budget gives what sorting would" (spots: List<u8>, min_samples: MinSam
 
   expect cores_on_a_line(points, min_samples, budget) == expected
 }
+
+test "the guess is always right, so nothing has to be sorted" (spots: List<u8>) {
+  distances = spots.map(spot => Distance(spot))
+  nearest = distances.sorted()
+  for at, expected in nearest.first_items(20) { expect guess_nth(distances, at + 1) == expected }
+}
