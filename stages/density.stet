@@ -152,27 +152,12 @@ pub inline fn core_distances<E>(
 
     start = cores.size
     end = min(start + batch_size, count)
-    var batch = List<Neighborhood>()
-    for item in start..end {
-      invariant batch.size == item - start
-      invariant every other in start..item {
-        batch[other - start].has_seen(other, start, min_samples, distance)
-      }
-
-      var own = Neighborhood(min_samples)
-      for other in 0..start {
-        invariant own.has_seen(item, other, min_samples, distance)
-
-        own.add(distance(other, item))
-      }
-
-      batch.push(own)
-    }
-
+    var batch = List.filled(end - start, Neighborhood(min_samples))
+    spec round = Round { start, count, min_samples }
     for item in start..end {
       invariant cores.size == item and are_cores(cores, count, min_samples, distance)
       invariant every other in item..end {
-        batch[other - start].has_seen(other, item, min_samples, distance)
+        round.has_shown(batch[other - start], other, item, distance)
       }
 
       invariant every first in 0..item {
@@ -182,14 +167,10 @@ pub inline fn core_distances<E>(
       var own = replace(edit batch[item - start], Neighborhood(min_samples))
       own.add(0.0)
       for other in item + 1..end {
-        invariant own.has_seen(item, other, min_samples, distance)
+        invariant round.has_shown(own, item, other, distance)
+        invariant every second in item + 1..other { distance(item, second) succeeds }
         invariant every later in item + 1..end {
-          batch[later - start].has_seen(
-            later,
-            if later < other { item + 1 } else { item },
-            min_samples,
-            distance,
-          )
+          round.has_shown(batch[later - start], later, item + Int(later < other), distance)
         }
 
         between = distance(item, other)
@@ -198,11 +179,19 @@ pub inline fn core_distances<E>(
       }
 
       for other in end..count {
-        invariant own.has_seen(item, other, min_samples, distance)
+        invariant round.has_shown(own, item, other, distance)
+        invariant every second in item + 1..other { distance(item, second) succeeds }
 
         own.add(distance(item, other))
       }
 
+      for other in 0..start {
+        invariant round.has_shown(own, item, count + other, distance)
+
+        own.add(distance(other, item))
+      }
+
+      prove Row { start, distances: own.seen }.is_of(item, count, distance)
       cores.push(own.core_distance())
     }
   }
@@ -221,21 +210,24 @@ pub spec fn are_cores<E>(
 ) -> Bool {
   every item, core in cores {
     any row: Row {
-      row.is_of(item, count, distance) and is_core(core, row.distances, min_samples)
+      row.distances.size == count
+        and row.is_of(item, count, distance)
+        and is_core(core, row.distances, min_samples)
     }
   }
 }
 
-spec data Row { distances: List<Distance> }
+// An item's distances to the items from `start` on, going round to 0 after the last one.
+spec data Row { start: Int, distances: List<Distance> }
 
-// It has an item's distances to the first `count` items.
 spec fn Row.is_of<E>(
   self,
   item: Int,
   count: Int,
   distance: fn(Size, Size) -> Distance fails E,
 ) -> Bool {
-  @distances.size == count and every other, between in @distances {
+  0 <= @start < count and every at, between in @distances {
+    other = if @start + at < count { @start + at } else { @start + at - count }
     if other == item {
       between == 0.0
     } else {
@@ -247,14 +239,19 @@ spec fn Row.is_of<E>(
   }
 }
 
-spec fn Neighborhood.has_seen<E>(
+// Each item in a batch is shown the others in the same order, from the batch's start.
+spec data Round { start: Int, count: Int, min_samples: Int }
+
+spec fn Round.has_shown<E>(
   self,
+  neighborhood: Neighborhood,
   item: Int,
-  count: Int,
-  min_samples: Int,
+  end: Int,
   distance: fn(Size, Size) -> Distance fails E,
 ) -> Bool {
-  @min_samples == min_samples and Row { distances: @seen }.is_of(item, count, distance)
+  neighborhood.min_samples == @min_samples
+    and neighborhood.seen.size == end - @start
+    and Row { start: @start, distances: neighborhood.seen }.is_of(item, @count, distance)
 }
 
 // It's the least distance that takes in `min_samples` of these, or infinite if none does.
