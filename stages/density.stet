@@ -61,8 +61,26 @@ fn Neighborhood.drop_runners_up(edit self) {
   if @candidates.size < @min_samples { return }
   limit = select_core(@candidates, @min_samples)
   proof nearer_ones_suffice(@seen, @limit, limit)
-  @candidates.retain(candidate => candidate < limit)
+  keep_nearer(edit @candidates, limit)
   @limit = limit
+}
+
+// About half are kept, in no pattern, so this is quicker without the branch that `retain` has.
+fn keep_nearer(edit distances: List<Distance>, limit: Distance) {
+  claim identical(distances, nearer_than(old distances, limit))
+
+  var kept = 0
+  for at in 0..distances.size {
+    invariant 0 <= kept <= at
+    invariant identical(distances[..kept], nearer_than((old distances)[..at], limit))
+    invariant identical(distances[at..], (old distances)[at..])
+
+    distance = distances[at]
+    distances[kept] = distance
+    kept += Int(distance < limit)
+  }
+
+  distances.truncate(kept)
 }
 
 // A proof can't tell what `select_nth` selects, so a guess is only used once it's confirmed.
