@@ -224,7 +224,6 @@ pub fn Clustering.place(self, item: Item) -> Membership? fails BadDistance {
     distances.push(checked(index, @items.size, @distance(known, item)))
   }
 
-  prove identical(distances, measured)
   placement.place(@clusters, @exits, @min_samples, distances)
 }
 

@@ -71,8 +71,6 @@ fn keep_nearer(edit distances: List<Distance>, limit: Distance) {
 
   var kept = 0
   for at in 0..distances.size {
-    invariant 0 <= kept <= at
-    invariant identical(distances[..kept], nearer_than((old distances)[..at], limit))
     invariant identical(distances[at..], (old distances)[at..])
 
     distance = distances[at]

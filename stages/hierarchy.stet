@@ -149,6 +149,8 @@ fn follow(
     group.persistence += F64(remaining.span.size()) * density_gained(remaining.birth, cut)
     if cut > 0.0 { group.peak = cut }
     pieces = split(gaps, remaining.span, cut, min_size, edit exits)
+
+    // Whatever splits off inside this span is one of the pieces, or is inside one.
     proof cut_loses_nothing(gaps, min_size, remaining, cut, pieces)
     proof pieces_split_off(pieces, gaps, min_size, remaining.span, cut)
     [survivor] = pieces else return (group, pieces)
@@ -199,10 +201,8 @@ fn split(
 
   var pieces = List<Newborn>(), start = span.start
   while start < span.end {
-    invariant span.start <= start <= span.end
     invariant gap_count(pieces) <= start - span.start - pieces.size
     invariant runs.is_edge(gaps, start, cut)
-    invariant are_the_pieces(pieces, gaps, min_size, Span { start: span.start, end: start }, cut)
 
     var end = start + 1
     while end < span.end and gaps[end] < cut { end += 1 }

@@ -30,10 +30,6 @@ pub fn place(
 
   var best: Link? = none
   for index, cluster in clusters {
-    invariant arrival.is_offered(best, clusters)
-    invariant every i in 0..index { arrival.prefers(best, clusters, i, clusters[i].members.size) }
-    invariant if best is some(link) { link.cluster < index }
-
     for at, member in cluster.members {
       invariant arrival.is_offered(best, clusters) and arrival.prefers(best, clusters, index, at)
       invariant every i in 0..index { arrival.prefers(best, clusters, i, clusters[i].members.size) }

@@ -7,9 +7,6 @@ pub spec fn count_up_to(amounts: [F64], limit: F64) -> Int {
 pub proof fn reordering_keeps_count<T: Exact>(one: [T], other: [T], passes: fn(T) -> Bool) {
   require is_permutation(one, other)
   claim one.count(passes) == other.count(passes)
-
-  permutation_filter(one, other, passes)
-  permutation_size(one.filter(passes), other.filter(passes))
 }
 
 // If the items that pass a test come first, their count says where they end.

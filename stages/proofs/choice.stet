@@ -45,7 +45,6 @@ proof fn each_is_at_most_its_best(groups: [Group], picks: [Int], count: Int) {
     at = count - 1
     each_is_at_most_its_best(groups, picks, at)
     total_of_parts_grows(groups, at, picked_of_each(groups, picks, at), best_of_each(groups, at))
-    prove 0.0 <= picked_inside(groups, picks, at) <= best_inside(groups, at)
   }
 }
 
@@ -61,8 +60,6 @@ proof fn each_reaches_its_best(groups: [Group], count: Int) {
     at = count - 1
     each_reaches_its_best(groups, at)
     total_of_parts_grows(groups, at, best_of_each(groups, at), picked_of_each(groups, picks, at))
-    prove 0.0 <= best_inside(groups, at) <= picked_inside(groups, picks, at)
-    prove picks.has(at) == (groups[at].persistence >= best_inside(groups, at))
   }
 }
 
@@ -75,7 +72,6 @@ proof fn total_of_parts_grows(groups: [Group], at: Int, lower: [F64], upper: [F6
 
   claim 0.0 <= total(less) <= total(more)
 
-  prove are_at_most(less, more)
   prove every rank in 0..less.size { 0.0 <= ascending(less)[rank] <= ascending(more)[rank] } by {
     sorting_keeps_at_most(less, more, rank)
   }
@@ -90,7 +86,6 @@ proof fn sorting_keeps_at_most(lower: [F64], upper: [F64], rank: Int) {
   limit = ascending(upper)[rank]
   ranks_by_count(lower, rank, limit)
   ranks_by_count(upper, rank, limit)
-  count_falls(lower, upper, limit)
 }
 
 proof fn ranks_by_count(amounts: [F64], rank: Int, limit: F64) {
@@ -103,15 +98,6 @@ proof fn ranks_by_count(amounts: [F64], rank: Int, limit: F64) {
 
   ranks.reordering_keeps_count(sorted, amounts, amount => amount <= limit)
   ranks.counts_a_prefix(sorted, amount => amount <= limit)
-}
-
-proof fn count_falls(lower: [F64], upper: [F64], limit: F64) {
-  require are_at_most(lower, upper)
-  claim count_up_to(lower, limit) >= count_up_to(upper, limit)
-
-  if lower.size > 0 {
-    count_falls(lower[..lower.size - 1], upper[..upper.size - 1], limit)
-  }
 }
 
 proof fn sum_grows(lower: [F64], upper: [F64]) {

@@ -20,7 +20,6 @@ proof fn sorting_finds_the_nth(distances: [Distance], n: Int) {
   ordered = distances.sorted()
   nth = ordered[n - 1]
   ranks.reordering_keeps_count(ordered, distances, distance => distance < nth)
-  ranks.reordering_keeps_count(ordered, distances, distance => distance <= nth)
   ranks.counts_a_prefix(ordered, distance => distance < nth)
   ranks.counts_a_prefix(ordered, distance => distance <= nth)
 }

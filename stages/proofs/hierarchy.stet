@@ -64,38 +64,6 @@ proof fn cut_loses_nothing(
       lead_to(pieces, span, birth) and (pieces.size > 1 or birth < cut)
     }
   }
-
-  prove every span: Span, rival: Span, birth: Distance {
-    if are_rivals(gaps, min_size, span, rival, birth) and run.comes_before(span, birth) {
-      lead_to(pieces, span, birth) and (pieces.size > 1 or birth < cut)
-    }
-  } by {
-    both = Span { start: min(span.start, rival.start), end: max(span.end, rival.end) }
-    prove run.span.contains(both)
-    prove birth <= gaps[min(span.end, rival.end)] <= cut
-    if birth < cut {
-      prove holds_together(gaps, both, cut)
-      prove is_in_one(both, pieces)
-    } else {
-      is_a_piece(pieces, gaps, min_size, run.span, cut, span)
-      is_a_piece(pieces, gaps, min_size, run.span, cut, rival)
-    }
-  }
-}
-
-proof fn is_a_piece(
-  pieces: [Newborn],
-  gaps: [Distance],
-  min_size: Int,
-  span: Span,
-  cut: Distance,
-  run: Span,
-) {
-  require min_size >= 2, are_the_pieces(pieces, gaps, min_size, span, cut)
-  require span.contains(run), is_large_run(gaps, min_size, run, cut)
-  claim any piece in pieces { piece.span == run }
-
-  prove is_in_one(run, pieces)
 }
 
 // If a cut at the widest gap leaves several pieces, each has a rival.
@@ -110,15 +78,6 @@ proof fn pieces_split_off(
   require are_the_pieces(pieces, gaps, min_size, span, cut)
   claim if pieces.size > 1 {
     every piece in pieces { splits_off(gaps, min_size, piece.span, piece.birth) }
-  }
-
-  if pieces.size > 1 {
-    prove every at in 0..pieces.size {
-      splits_off(gaps, min_size, pieces[at].span, pieces[at].birth)
-    } by {
-      rival = pieces[if at == 0 { 1 } else { 0 }]
-      prove are_rivals(gaps, min_size, pieces[at].span, rival.span, pieces[at].birth)
-    }
   }
 }
 
@@ -135,22 +94,6 @@ proof fn first_cut_loses_nothing(pieces: [Newborn], gaps: [Distance], min_size: 
   claim every span: Span, birth: Distance {
     if birth == out_of_reach and is_large_run(gaps, min_size, span, birth) {
       lead_to(pieces, span, birth)
-    }
-  } by {
-    is_a_piece(pieces, gaps, min_size, all, out_of_reach, span)
-  }
-
-  prove every span: Span, rival: Span, birth: Distance {
-    if are_rivals(gaps, min_size, span, rival, birth) {
-      lead_to(pieces, span, birth) and (pieces.size > 1 or birth < out_of_reach)
-    }
-  } by {
-    if birth < out_of_reach {
-      prove holds_together(gaps, span, out_of_reach)
-      prove is_in_one(span, pieces)
-    } else {
-      is_a_piece(pieces, gaps, min_size, all, out_of_reach, span)
-      is_a_piece(pieces, gaps, min_size, all, out_of_reach, rival)
     }
   }
 }

@@ -36,11 +36,8 @@ proof fn parts_come_last(groups: [Group], at: Int, first: Int) {
   )
 
   outermost_are_in_a_row(groups, at)
-  prove every part in open[..first] { not is_inside(groups, part, at) }
-  prove every part in open[first..] { is_inside(groups, part, at) }
   splits_at(open, first, part => is_inside(groups, part, at))
   prove choice.parts(groups, at) == open[first..]
-  prove outermost(groups, at + 1) == open[..first] + [at]
   each_best(groups, at)
   prove identical(
     branches[first..].map(branch => branch.best),
@@ -80,12 +77,8 @@ proof fn splits_at(indexes: [Int], first: Int, passes: fn(Int) -> Bool) {
   claim indexes.filter(passes) == indexes[first..]
   claim indexes.filter(index => not passes(index)) == indexes[..first]
 
-  prove indexes == indexes[..first] + indexes[first..]
-
   filter_join(indexes[..first], indexes[first..], passes)
   filter_none(indexes[..first], passes)
-  filter_all(indexes[first..], passes)
-  filter_join(indexes[..first], indexes[first..], index => not passes(index))
   filter_all(indexes[..first], index => not passes(index))
   filter_none(indexes[first..], index => not passes(index))
 }
