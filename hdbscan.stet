@@ -228,5 +228,7 @@ pub fn Clustering.place(self, item: Item) -> Membership? fails BadDistance {
 }
 
 fn checked(first: Size, second: Size, distance: F64) -> Distance fails BadDistance {
+  claim if distance >= 0.0 { succeeds and result == distance } else { fails }
+
   Distance.of(distance) else fail BadDistance { first, second, distance }
 }
