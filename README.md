@@ -3,7 +3,8 @@ A Stet package that finds clusters of differing density and any shape by HDBSCAN
 of any type, a distance function and the smallest group worth reporting. It keeps the groups that
 last longest as the density rises, marks the rest as noise, and can place new items afterward.
 
-Add it with `stet add PATH/TO/THIS/FOLDER local/hdbscan`. It needs no permissions.
+Add it with `stet add PATH/TO/THIS/FOLDER local/hdbscan`. It needs no permissions. Adding it, and
+your first release, each take some seconds to check a few of its proofs.
 
 ```stet
 import local/hdbscan
@@ -58,16 +59,34 @@ These are proved of every clustering that's returned:
 - Each item is in exactly one cluster or is noise, and `clusters`, `memberships` and `noise` agree.
 - No cluster has fewer different items than the minimum that you asked for.
 - No cluster contains another, or shares an item with it.
+- The groups to choose from are just HDBSCAN's. They're the large enough sets of crowded, linked items
+  that split off from another such set, and the whole collection if you allow it.
+- The clusters are the most persistent of those groups. A group is chosen just when no choice of the
+  groups inside it adds up to more, and it isn't inside another such group. Persistence is added up
+  in floats, and totals within (the group's size + 8) parts in 2^52 count as a tie.
+- Every group shares items with some cluster. So everything is noise only if there's no group.
+- A strength is from 0 to 1. No strength, persistence or distance in the result is negative or NaN.
 
-It's also proved that `cluster` ends, as long as the distance function does. The proofs are checked
-for the points and distance functions in demo/ and test/. The compiler ensures that `place` changes
-no membership, since it can only read the clustering.
+These are proved of `place`:
+- The cluster that it names exists, and the strength is from 0 to 1.
+- It returns none only if no cluster is within reach. Among several, it picks the one that holds the
+  item to the highest density, then the one with the nearer such member, then the earlier one.
+- It changes no membership. The compiler ensures that, since it can only read the clustering.
 
-Calling everything noise would satisfy those proofs, so the rest is only tested, mostly against a
-slow version that follows HDBSCAN's definition in exact arithmetic:
-- The clusters are the most persistent groups, and the strengths are right.
-- Shuffling the items changes neither.
-- `place` finds a cluster whenever one is within reach, and gives a clustered item its own membership.
-- A bad distance is reported.
+Both calls are proved to fail just when a distance is negative or NaN, and to name such a pair. They
+end and don't panic, as long as that's true of your distance function and memory doesn't run out.
+The proofs are checked for any table of distances (proved.stet), and for the points in demo/ and test/.
 
-The lower limits on `min_cluster_size` and `min_samples` are checked at run time, as are some indexes.
+**Where the proofs stop.** Three numbers are taken as the code works them out, and only proved to be
+in range: each group's persistence, its peak, and the distance at which each item leaves its last
+group. The choice of clusters rests on the first, and strengths and `place` on the other two. So these
+are only tested, mostly against a slow version that follows HDBSCAN's definition in exact arithmetic:
+- Persistences, peaks and strengths have the right values.
+- The clusters and placements are the ones that exact arithmetic gives, even where a group ties with
+  its parts.
+- Shuffling the items changes neither the clusters nor the strengths.
+- The clusters are in the order of their first members.
+- Adding the package warns of no guard or loop (test/add.sh).
+
+The lower limits on `min_cluster_size` and `min_samples` are checked at run time, at your call, unless
+the compiler proves them there.
