@@ -3,8 +3,8 @@ A Stet package that finds clusters of differing density and any shape by HDBSCAN
 of any type, a distance function and the smallest group worth reporting. It keeps the groups that
 last longest as the density rises, marks the rest as noise, and can place new items afterward.
 
-Add it with `stet add PATH/TO/THIS/FOLDER local/hdbscan`. It needs no permissions. Adding it, and
-your first release, each take some seconds to check a few of its proofs.
+Add it with `stet add PATH/TO/THIS/FOLDER local/hdbscan`. It needs no permissions. Adding it takes
+about half a minute, while Stet proves that it can't panic.
 
 ```stet
 import local/hdbscan

@@ -49,7 +49,9 @@ pub type Clustering<Item: Owned> {
   // For each item, the least distance at which it's still in some group.
   exits: List<Distance>,
   stages: ProofOnly<Stages>,
-} where exits.size == items.size
+}
+  where exits.size == items.size
+    and clusters.all(found => found.members.all(member => member < items.size))
   // Each item is in the one cluster that its membership names, or else is noise.
   claim @memberships.size == @items.size and labeling.agree(@clusters, @memberships)
   claim labeling.lists_items(@noise, @items.size)
@@ -174,6 +176,8 @@ pub fn cluster<Item: Owned>(
   chosen = selection.most_persistent(tree.groups)
   clusters = labeling.clusters(chosen, visits)
   exits = labeling.by_item(tree.exits, visits)
+
+  // allow(slow-guard): the call goes through every member anyway.
   memberships = labeling.memberships(clusters, exits)
   noise = labeling.noise(memberships)
   Clustering {

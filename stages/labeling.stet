@@ -25,23 +25,22 @@ pub data Membership {
 
 // The clusters are numbered in the order of their first members.
 pub fn clusters(chosen: [Group], visits: [Visit]) -> List<Cluster> {
-  proved require is_tour(visits), are_apart(chosen)
+  spec are_valid = is_tour(visits) and are_apart(chosen)
+
   require every group in chosen { group.span.fits(1, visits.size) }
-  proved require every group in chosen { group.has_sound_numbers() }
-  claim every cluster in result { cluster.has_sound_numbers() }
-  claim every cluster in result {
-    lists_items(cluster.members, visits.size)
-      and any group in chosen { cluster.members.size == group.span.size() }
+  require visits.all(visit => visit.item < visits.size)
+  claim result.all(cluster => cluster.members.all(member => member < visits.size))
+  claim if are_valid {
+    are_disjoint(result) and every cluster in result { lists_items(cluster.members, visits.size) }
   }
 
-  claim are_disjoint(result)
   claim stand_for(result, chosen, visits)
 
   var found = List<Cluster>()
   for at, group in chosen {
     invariant found.size == at
     invariant every i in 0..at { found[i].stands_for(chosen[i], visits) }
-    invariant are_disjoint(found)
+    invariant if are_valid { are_disjoint(found) }
 
     found.push(Cluster {
       members: members(group.span, visits),
@@ -57,9 +56,8 @@ pub fn clusters(chosen: [Group], visits: [Visit]) -> List<Cluster> {
 
 fn members(span: Span, visits: [Visit]) -> List<Size> {
   require span.start <= span.end <= visits.size
-  proved require is_tour(visits)
-  claim result.size == span.size() and lists_items(result, visits.size)
-  claim comes_from(result, span, visits)
+  claim result.size == span.size() and comes_from(result, span, visits)
+  claim if is_tour(visits) { lists_items(result, visits.size) }
 
   visits[span.start..span.end].map(visit => visit.item).sorted()
 }
@@ -76,12 +74,13 @@ pub fn by_item(values: [Distance], visits: [Visit]) -> List<Distance> {
 
 // Returns each item's membership, or none if it's noise.
 pub fn memberships(clusters: [Cluster], exits: [Distance]) -> List<Membership?> {
-  proved require are_disjoint(clusters)
-  proved require every cluster in clusters { lists_items(cluster.members, exits.size) }
-  proved require every cluster in clusters { cluster.has_sound_numbers() }
-  claim result.size == exits.size and agree(clusters, result)
-  claim every membership in result {
-    if membership is some(member) { 0.0 <= member.strength <= 1.0 }
+  require clusters.all(cluster => cluster.members.all(member => member < exits.size))
+  claim result.size == exits.size
+  claim if are_disjoint(clusters) { agree(clusters, result) }
+  claim if every cluster in clusters { cluster.has_sound_numbers() } {
+    every membership in result {
+      if membership is some(member) { 0.0 <= member.strength <= 1.0 }
+    }
   }
 
   var found = List<Membership?>.filled(exits.size, none)
@@ -117,8 +116,9 @@ pub fn noise(memberships: [Membership?]) -> List<Size> {
 
 // The density at which an item leaves its cluster, as a share of the cluster's peak density.
 pub fn strength(cluster: Cluster, exit: Distance) -> F64 {
-  proved require cluster.has_sound_numbers()
-  claim 0.0 <= result <= 1.0 and result == cluster.share_of_peak(exit)
+  claim if cluster.has_sound_numbers() {
+    0.0 <= result <= 1.0 and result == cluster.share_of_peak(exit)
+  }
 
   if exit <= cluster.peak_distance { 1.0 } else { cluster.peak_distance / exit }
 }

@@ -15,13 +15,12 @@ pub fn place(
   distances: [Distance],
 ) -> Membership? {
   require min_samples >= 1, distances.size == exits.size
-  proved require every cluster in clusters {
-    labeling.lists_items(cluster.members, exits.size) and cluster.has_sound_numbers()
+  require clusters.all(cluster => cluster.members.all(member => member < exits.size))
+  claim if every cluster in clusters { cluster.has_sound_numbers() } {
+    Arrival { distances, core: density.core_distance(distances, min_samples), exits }.gets(
+      result, clusters,
+    )
   }
-
-  claim Arrival { distances, core: density.core_distance(distances, min_samples), exits }.gets(
-    result, clusters,
-  )
 
   // The new item isn't counted in its own crowd. An old item counted itself, and here its copy
   // counts the original, so the copy gets the same membership.

@@ -16,7 +16,7 @@ pub spec fn are_apart(groups: [Group]) -> Bool {
 
 // The groups have to be in a Hierarchy's order. A group that ties with its parts is kept whole.
 pub fn most_persistent(groups: [Group]) -> List<Group> {
-  proved require every group in groups { group.span.start <= group.span.end }
+  require every group in groups { group.span.start <= group.span.end }
   claim are_apart(result)
   claim every kept in result {
     any group in groups { identical(kept, group) }
