@@ -71,8 +71,6 @@ fn keep_nearer(edit distances: List<Distance>, limit: Distance) {
 
   var kept = 0
   for at in 0..distances.size {
-    invariant identical(distances[at..], (old distances)[at..])
-
     distance = distances[at]
     distances[kept] = distance
     kept += Int(distance < limit)

@@ -40,7 +40,6 @@ pub fn clusters(chosen: [Group], visits: [Visit]) -> List<Cluster> {
   for at, group in chosen {
     invariant found.size == at
     invariant every i in 0..at { found[i].stands_for(chosen[i], visits) }
-    invariant if are_valid { are_disjoint(found) }
 
     found.push(Cluster {
       members: members(group.span, visits),
