@@ -120,11 +120,23 @@ test "distances can be of nearly any size" {
   expect members(cluster(points, apart, 2)) == [[0, 1], [2, 3], [4, 5]]
 }
 
-test "a group whose persistence overflows is kept whole" {
-  points = [0.0, 1.0, 9.0, 10.0, 100.0, 104.0].map(point => point * 1e-320)
+test "lasting parts are chosen even if their persistence is too great for a float" {
+  points = [0.0, each(0.0, 1.0), 9.0, 10.0, 100.0, 104.0].map(point => point * 1e-320)
   clustering = cluster(points, apart, 2)
-  expect members(clustering) == [[0, 1, 2, 3], [4, 5]]
+  expect members(clustering) == [[0, 1], [2, 3], [4, 5]]
   expect clustering.clusters[0].persistence == F64.infinity()
+}
+
+// Each whole distance up to 12 becomes one of the largest floats, in the same order.
+fn apart_at_the_top(a: F64, b: F64) -> F64 {
+  F64.max_value() - (12.0 - apart(a, b)) * 2.0.powi(971)
+}
+
+test "lasting parts are chosen even if their persistence is too small for a float" {
+  // The first two pairs last for three steps, and the group of both for only one.
+  clustering = cluster([0.0, 1.0, 5.0, 6.0, 11.0, 12.0], apart_at_the_top, 2)
+  expect members(clustering) == [[0, 1], [2, 3], [4, 5]]
+  expect clustering.clusters[0].persistence == 0.0
 }
 
 fn apart_with_signed_zero(a: F64, b: F64) -> F64 {
