@@ -19,7 +19,8 @@
 - Density is one over distance. Persistence is the range of density over which each member stays in
   a group, added up. A group that ties with its parts is kept whole. Totals count as tied if rounding
   could explain their difference, which is up to (the group's size + 8) parts in 2^52.
-- Distances under about 1e-300 can make a persistence overflow to infinity. That group is kept whole.
+- Distances may be of any size. A persistence that doesn't fit in a float is reported as infinity or
+  0, but the clusters are still chosen by its real value.
 - Strength is the density at which an item leaves its cluster, over the cluster's peak density, and
   at most 1. The peak is where the cluster splits or dissolves.
 - Exact duplicates don't count toward the peak, so the other members keep their strengths. In a

@@ -136,7 +136,9 @@ test "lasting parts are chosen even if their persistence is too small for a floa
   // The first two pairs last for three steps, and the group of both for only one.
   clustering = cluster([0.0, 1.0, 5.0, 6.0, 11.0, 12.0], apart_at_the_top, 2)
   expect members(clustering) == [[0, 1], [2, 3], [4, 5]]
-  expect clustering.clusters[0].persistence == 0.0
+
+  // It's really three quarters of the least float.
+  expect clustering.clusters[0].persistence == F64.from_bits(1)
 }
 
 fn apart_with_signed_zero(a: F64, b: F64) -> F64 {

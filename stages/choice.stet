@@ -3,6 +3,7 @@
 // A group is known by its index in a Hierarchy's groups, where it comes after those inside it.
 import ./hierarchy { Group, are_nested }
 import ./ranks { count_up_to }
+import ./units
 
 part proofs/choice
 
@@ -39,9 +40,18 @@ pub spec fn with_rounding(group: Group) -> F64 {
 pub spec fn best_inside(groups: [Group], at: Int) -> F64 {
   decreases (at, 1)
 
-  bests = best_of_each(groups, at)
-  total(parts(groups, at).map(part => bests.get(part) else 0.0))
+  total(of_parts(groups, at, best_of_each(groups, at)))
 }
+
+// Given an amount for each group in its own unit, these are the ones for a group's parts, in its
+// unit.
+pub spec fn of_parts(groups: [Group], at: Int, amounts: [F64]) -> [F64] {
+  parts(groups, at).map(part => {
+    units.convert(amounts.get(part) else 0.0, unit_of(groups, part), unit_of(groups, at))
+  })
+}
+
+spec fn unit_of(groups: [Group], at: Int) -> units.Unit { groups.get(at)?.unit() else :small }
 
 // The most that can be had from each of the first `count` groups, whole or broken up.
 pub spec fn best_of_each(groups: [Group], count: Int) -> [F64] {
@@ -110,8 +120,7 @@ pub proof fn no_group_is_lost(chosen: [Group], groups: [Group]) {
 pub spec fn picked_inside(groups: [Group], picks: [Int], at: Int) -> F64 {
   decreases (at, 1)
 
-  amounts = picked_of_each(groups, picks, at)
-  total(parts(groups, at).map(part => amounts.get(part) else 0.0))
+  total(of_parts(groups, at, picked_of_each(groups, picks, at)))
 }
 
 spec fn picked_of_each(groups: [Group], picks: [Int], count: Int) -> [F64] {

@@ -4,6 +4,7 @@
 // the order that ordering.stet gives, and `gaps[at]` lies between positions `at - 1` and `at`.
 import ./density { Distance, out_of_reach }
 import ./runs { are_rivals, holds_together, is_born, is_large_run, splits_off }
+import ./units { Unit }
 
 part proofs/hierarchy
 
@@ -24,8 +25,17 @@ pub data Group {
   // infinite density every other member would have no strength at all. So it's 0 only if the group
   // has nothing but duplicates.
   peak: Distance,
-  // The range of density over which each item stayed in it, added up.
+  // The range of density over which each item stayed in it, added up. It's in the group's own unit.
   persistence: F64,
+}
+
+pub fn Group.unit(self) -> Unit { units.suited_to(@peak) }
+
+// Its persistence in the caller's unit, where it may overflow or round to 0.
+pub fn Group.reported_persistence(self) -> F64 {
+  claim if @persistence >= 0.0 { result >= 0.0 }
+
+  @persistence / @unit().length()
 }
 
 pub data Hierarchy {
@@ -146,8 +156,13 @@ fn follow(
     decreases remaining.span.size()
 
     cut = widest_gap(gaps, remaining.span)
-    group.persistence += F64(remaining.span.size()) * density_gained(remaining.birth, cut)
-    if cut > 0.0 { group.peak = cut }
+    if cut > 0.0 {
+      group.persistence = units.convert(group.persistence, group.unit(), units.suited_to(cut))
+      group.peak = cut
+    }
+
+    gained = density_gained(remaining.birth, cut, group.unit())
+    group.persistence += F64(remaining.span.size()) * gained
     pieces = split(gaps, remaining.span, cut, min_size, edit exits)
 
     // Whatever splits off inside this span is one of the pieces, or is inside one.
@@ -218,16 +233,15 @@ fn split(
   pieces
 }
 
-// This is 1 / near - 1 / far, in a form that isn't NaN when both of those overflow, and keeps its
-// precision when they're nearly equal. A caller's distance may be -0.0, and dividing by that would
-// give the wrong sign.
-fn density_gained(far: Distance, near: Distance) -> F64 {
+// This is unit / near - unit / far, in a form that keeps its precision when they're nearly equal. A
+// caller's distance may be -0.0, and dividing by that would give the wrong sign.
+fn density_gained(far: Distance, near: Distance, unit: Unit) -> F64 {
   proved require near < far
   claim result >= 0.0
 
   if near == 0.0 { return F64.infinity() }
   share = if far == out_of_reach { 1.0 } else { (far - near) / far }
-  share / near
+  share * unit.length() / near
 }
 
 // The claims are written in terms of these definitions.

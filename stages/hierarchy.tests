@@ -16,8 +16,9 @@ test "a group outlives the loss of a small piece" {
   expect hierarchy.exits == [1.0, 1.0, 2.0, 4.0, 4.0, 16.0]
 
   // Two items stay from density 1/8 to 1, and one from 1/8 to 1/2.
+  persistence = 2.125 * hierarchy.groups[0].unit().length()
   expect hierarchy.groups[0]
-    == Group { span: Span { start: 0, end: 3 }, birth: 8.0, peak: 1.0, persistence: 2.125 }
+    == Group { span: Span { start: 0, end: 3 }, birth: 8.0, peak: 1.0, persistence }
 }
 
 test "equal gaps are cut at once" {
@@ -32,11 +33,11 @@ test "duplicates last forever, but are their group's peak only if it has nothing
 
 test "parts that can't reach each other are groups from the start" {
   hierarchy = build([far, 2.0, far, far, 4.0], 2)
-  expect hierarchy.groups.map(group => group.persistence) == [1.0, 0.5]
+  expect hierarchy.groups.map(group => group.reported_persistence()) == [1.0, 0.5]
   expect hierarchy.exits == [2.0, 2.0, far, 4.0, 4.0]
 }
 
 test "distances too small to divide by don't make a NaN" {
   groups = build([far, 1e-320, 1e-315, 1e-320], 2).groups
-  expect groups.map(group => group.persistence) == [far, far]
+  expect groups.map(group => group.reported_persistence()) == [far, far]
 }

@@ -8,7 +8,8 @@ pub data Cluster {
   // The indexes of its items, in ascending order.
   members: List<Size>,
   // How long it lasts as the density rises, added up over its members. Density is one over
-  // distance, so this is infinite if exact duplicates alone are enough to make a cluster.
+  // distance, so this is infinite if exact duplicates alone are enough to make a cluster. It may
+  // also be too great or too small for a float, which doesn't affect the choice of clusters.
   persistence: F64,
   // It stands apart from the rest at distances below this one.
   birth_distance: F64,
@@ -43,7 +44,7 @@ pub fn clusters(chosen: [Group], visits: [Visit]) -> List<Cluster> {
 
     found.push(Cluster {
       members: members(group.span, visits),
-      persistence: group.persistence,
+      persistence: group.reported_persistence(),
       birth_distance: group.birth,
       peak_distance: group.peak,
     })
@@ -174,7 +175,7 @@ pub spec fn stand_for(clusters: [Cluster], groups: [Group], visits: [Visit]) -> 
 spec fn Cluster.stands_for(self, group: Group, visits: [Visit]) -> Bool {
   @members.size == group.span.size()
     and comes_from(@members, group.span, visits)
-    and identical(@persistence, group.persistence)
+    and identical(@persistence, group.reported_persistence())
     and @birth_distance == group.birth
     and @peak_distance == group.peak
 }

@@ -1,11 +1,14 @@
 // Chooses the groups whose total persistence is greatest, with none inside another.
 import ./choice { best_inside, is_inside, is_unbeaten, outermost }
 import ./hierarchy { Group, are_nested }
+import ./units { Unit }
 
 part proofs/selection
 
 // The most persistence that can be had from a group and those inside it.
-data Branch { start: Size, best: F64 }
+data Branch { start: Size, best: F64, unit: Unit }
+
+fn Branch.best_in(self, unit: Unit) -> F64 { units.convert(@best, @unit, unit) }
 
 // Each group ends before the next ones start, so none overlaps or contains another.
 pub spec fn are_apart(groups: [Group]) -> Bool {
@@ -83,9 +86,10 @@ fn best_inside_each(groups: [Group]) -> List<F64> {
 
     first = (branches.find_last_where(branch => branch.start < group.span.start) else -1) + 1
     proof if are_nested(groups) { parts_come_last(groups, at, first) }
-    parts = add_up(branches[first..].map(branch => branch.best))
+    unit = group.unit()
+    parts = add_up(branches[first..].map(branch => branch.best_in(unit)))
     branches.truncate(first)
-    branches.push(Branch { start: group.span.start, best: max(group.persistence, parts) })
+    branches.push(Branch { start: group.span.start, best: max(group.persistence, parts), unit })
     totals.push(parts)
   }
 

@@ -65,18 +65,32 @@ proof fn each_reaches_its_best(groups: [Group], count: Int) {
 
 // Neither sorting nor rounding can make larger amounts add up to less.
 proof fn total_of_parts_grows(groups: [Group], at: Int, lower: [F64], upper: [F64]) {
-  spec less = parts(groups, at).map(part => lower.get(part) else 0.0)
-  spec more = parts(groups, at).map(part => upper.get(part) else 0.0)
+  spec less = of_parts(groups, at, lower)
+  spec more = of_parts(groups, at, upper)
 
   require 0 <= at <= Size.max_items(), are_at_most(lower, upper)
 
   claim 0.0 <= total(less) <= total(more)
+
+  prove every k, part in parts(groups, at) { 0.0 <= less[k] <= more[k] } by {
+    converting_grows(
+      lower.get(part) else 0.0,
+      upper.get(part) else 0.0,
+      unit_of(groups, part),
+      unit_of(groups, at),
+    )
+  }
 
   prove every rank in 0..less.size { 0.0 <= ascending(less)[rank] <= ascending(more)[rank] } by {
     sorting_keeps_at_most(less, more, rank)
   }
 
   sum_grows(ascending(less), ascending(more))
+}
+
+proof fn converting_grows(less: F64, more: F64, from: units.Unit, to: units.Unit) {
+  require 0.0 <= less <= more
+  claim 0.0 <= units.convert(less, from, to) <= units.convert(more, from, to)
 }
 
 proof fn sorting_keeps_at_most(lower: [F64], upper: [F64], rank: Int) {

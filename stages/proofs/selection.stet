@@ -9,8 +9,12 @@ spec fn stands(groups: [Group], at: Int, count: Int) -> Bool {
 }
 
 spec fn branch_of(groups: [Group], at: Int) -> Branch {
-  group = groups.get(at) else return Branch { start: 0, best: 0.0 }
-  Branch { start: group.span.start, best: max(group.persistence, best_inside(groups, at)) }
+  group = groups.get(at) else return Branch { start: 0, best: 0.0, unit: :small }
+  Branch {
+    start: group.span.start,
+    best: max(group.persistence, best_inside(groups, at)),
+    unit: group.unit(),
+  }
 }
 
 spec fn branches_of(groups: [Group], indexes: [Int]) -> [Branch] {
@@ -28,7 +32,7 @@ proof fn parts_come_last(groups: [Group], at: Int, first: Int) {
 
   claim identical(
     best_inside(groups, at),
-    choice.total(branches[first..].map(branch => branch.best)),
+    choice.total(branches[first..].map(branch => branch.best_in(groups[at].unit()))),
   )
   claim identical(
     branches_of(groups, outermost(groups, at + 1)),
@@ -40,8 +44,8 @@ proof fn parts_come_last(groups: [Group], at: Int, first: Int) {
   prove choice.parts(groups, at) == open[first..]
   each_best(groups, at)
   prove identical(
-    branches[first..].map(branch => branch.best),
-    choice.parts(groups, at).map(part => choice.best_of_each(groups, at).get(part) else 0.0),
+    branches[first..].map(branch => branch.best_in(groups[at].unit())),
+    choice.of_parts(groups, at, choice.best_of_each(groups, at)),
   )
 }
 
