@@ -144,6 +144,14 @@ pub fn cluster<Item: Owned>(
       and labeling.stand_for(result.clusters, stages.chosen, stages.visits)
   }
 
+  // Each item's exit is the least distance at which it's in a large enough run.
+  claim if succeeds {
+    gaps = result.stages.visits.map(visit => visit.gap)
+    every at, visit in result.stages.visits {
+      result.exits.get(visit.item) is some(exit) and runs.is_exit(gaps, min_cluster_size, at, exit)
+    }
+  }
+
   // No group is left as nothing but noise, so if there's a group, there's a cluster.
   claim if succeeds {
     stages = result.stages

@@ -3,7 +3,7 @@
 // Density is one over distance, so it rises as the distance falls. Everything here is a position in
 // the order that ordering.stet gives, and `gaps[at]` lies between positions `at - 1` and `at`.
 import ./density { Distance, out_of_reach }
-import ./runs { are_rivals, holds_together, is_born, is_large_run, splits_off }
+import ./runs { are_rivals, holds_together, is_born, is_exit, is_large_run, splits_off }
 import ./units { Unit }
 
 part proofs/hierarchy
@@ -50,6 +50,7 @@ data Newborn { span: Span, birth: Distance }
 pub fn build(gaps: [Distance], min_size: Int, include_whole: Bool = false) -> Hierarchy {
   require min_size >= 2
   claim result.exits.size == gaps.size
+  claim every at, exit in result.exits { is_exit(gaps, min_size, at, exit) }
   claim every group in result.groups { group.has_sound_numbers() }
   claim every group in result.groups { group.span.fits(min_size, gaps.size) }
   claim are_nested(result.groups)
@@ -63,6 +64,7 @@ pub fn build(gaps: [Distance], min_size: Int, include_whole: Bool = false) -> Hi
   var pending = split(gaps, all, out_of_reach, min_size, edit exits)
   proof first_cut_loses_nothing(pending, gaps, min_size, all)
   proof pieces_split_off(pending, gaps, min_size, all, out_of_reach)
+  proof the_rest_exit(pending, gaps, min_size, all, out_of_reach)
 
   // A group that has no rival stands for the whole collection, which usually isn't a finding.
   if not include_whole and pending is [whole] {
@@ -89,6 +91,7 @@ pub fn build(gaps: [Distance], min_size: Int, include_whole: Bool = false) -> Hi
       }
     }
 
+    invariant every at, exit in exits { cover(pending, at) or is_exit(gaps, min_size, at, exit) }
     invariant gap_count(pending) <= gaps.size - done
     invariant are_in_a_row(pending)
     invariant every group in groups {
@@ -139,6 +142,13 @@ fn follow(
   claim every child in result.1 { child.span.fits(min_size, gaps.size) }
   claim are_in_a_row(result.1) and every child in result.1 { newborn.span.contains(child.span) }
   claim gap_count(result.1) < newborn.span.size() - 1
+  claim every at, exit in exits {
+    if newborn.span.has(at) {
+      cover(result.1, at) or is_exit(gaps, min_size, at, exit)
+    } else {
+      identical(exit, (old exits)[at])
+    }
+  }
 
   var group = Group { span: newborn.span, birth: newborn.birth, peak: 0.0, persistence: 0.0 }
 
@@ -149,6 +159,14 @@ fn follow(
     invariant every span: Span, birth: Distance {
       if splits_off(gaps, min_size, span, birth) and newborn.comes_before(span, birth) {
         remaining.comes_before(span, birth)
+      }
+    }
+
+    invariant every at, exit in exits {
+      if newborn.span.has(at) {
+        remaining.span.has(at) or is_exit(gaps, min_size, at, exit)
+      } else {
+        identical(exit, (old exits)[at])
       }
     }
 
@@ -168,6 +186,7 @@ fn follow(
     // Whatever splits off inside this span is one of the pieces, or is inside one.
     proof cut_loses_nothing(gaps, min_size, remaining, cut, pieces)
     proof pieces_split_off(pieces, gaps, min_size, remaining.span, cut)
+    proof the_rest_exit(pieces, gaps, min_size, remaining.span, cut)
     [survivor] = pieces else return (group, pieces)
     remaining = survivor
   }
@@ -213,11 +232,25 @@ fn split(
   claim gap_count(result) <= span.size() - result.size
   claim are_in_a_row(result)
   claim are_the_pieces(result, gaps, min_size, span, cut)
+  claim every at, exit in exits {
+    if span.has(at) {
+      cover(result, at) or identical(exit, cut)
+    } else {
+      identical(exit, (old exits)[at])
+    }
+  }
 
   var pieces = List<Newborn>(), start = span.start
   while start < span.end {
     invariant gap_count(pieces) <= start - span.start - pieces.size
     invariant runs.is_edge(gaps, start, cut)
+    invariant every at, exit in exits {
+      if span.start <= at < start {
+        cover(pieces, at) or identical(exit, cut)
+      } else {
+        identical(exit, (old exits)[at])
+      }
+    }
 
     var end = start + 1
     while end < span.end and gaps[end] < cut { end += 1 }
@@ -245,6 +278,8 @@ fn density_gained(far: Distance, near: Distance, unit: Unit) -> F64 {
 }
 
 // The claims are written in terms of these definitions.
+
+pub spec fn Span.has(self, at: Int) -> Bool { @start <= at < @end }
 
 pub spec fn Span.contains(self, other: Span) -> Bool { @start <= other.start and other.end <= @end }
 

@@ -66,6 +66,9 @@ fn members(span: Span, visits: [Visit]) -> List<Size> {
 pub fn by_item(values: [Distance], visits: [Visit]) -> List<Distance> {
   require values.size == visits.size, visits.all(visit => visit.item < visits.size)
   claim result.size == visits.size
+  claim if is_tour(visits) {
+    every at, visit in visits { identical(result[visit.item], values[at]) }
+  }
 
   var rearranged = List<Distance>.filled(visits.size, 0.0)
   for at, visit in visits { rearranged[visit.item] = values[at] }

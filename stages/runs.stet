@@ -50,6 +50,25 @@ pub spec fn are_rivals(
     and every at in min(one.start, other.start) + 1..max(one.end, other.end) { gaps[at] <= cut }
 }
 
+// It's the least distance at which this position is in a large enough run, or infinite if none is.
+pub spec fn is_exit(gaps: [Distance], min_size: Int, at: Int, exit: Distance) -> Bool {
+  opaque
+
+  leaves = every span: Span {
+    if span.end - span.start >= min_size and span.has(at) { not holds_together(gaps, span, exit) }
+  }
+
+  stays_until_then = exit == out_of_reach
+    or any span: Span { span.has(at) and lasts_until(gaps, min_size, span, exit) }
+
+  leaves and stays_until_then
+}
+
+pub spec fn lasts_until(gaps: [Distance], min_size: Int, span: Span, cut: Distance) -> Bool {
+  span.start + min_size <= span.end <= gaps.size
+    and every at in span.start + 1..span.end { gaps[at] <= cut }
+}
+
 // It's large enough, and is one of the pieces that cutting every gap of at least `cut` leaves.
 pub spec fn is_large_run(gaps: [Distance], min_size: Int, span: Span, cut: Distance) -> Bool {
   span.end - span.start >= min_size

@@ -48,6 +48,24 @@ spec fn is_in_one(span: Span, pieces: [Newborn]) -> Bool {
   any piece in pieces { piece.span.contains(span) }
 }
 
+spec fn cover(pieces: [Newborn], at: Int) -> Bool {
+  any piece in pieces { piece.span.has(at) }
+}
+
+// The items that a cut leaves in no large piece are in no group from then on.
+proof fn the_rest_exit(
+  pieces: [Newborn],
+  gaps: [Distance],
+  min_size: Int,
+  span: Span,
+  cut: Distance,
+) {
+  require span.end <= gaps.size, runs.is_cut_off(gaps, span, cut)
+  require cut == out_of_reach or runs.lasts_until(gaps, min_size, span, cut)
+  require are_the_pieces(pieces, gaps, min_size, span, cut)
+  claim every at in span.start..span.end { cover(pieces, at) or is_exit(gaps, min_size, at, cut) }
+}
+
 // Cutting a run at its widest gap loses no group that splits off inside it.
 proof fn cut_loses_nothing(
   gaps: [Distance],
