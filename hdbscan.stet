@@ -144,6 +144,12 @@ pub fn cluster<Item: Owned>(
       and labeling.stand_for(result.clusters, stages.chosen, stages.visits)
   }
 
+  // Each group's peak is the last distance, other than 0, at which it loses items.
+  claim if succeeds {
+    gaps = result.stages.visits.map(visit => visit.gap)
+    every group in result.stages.groups { runs.has_its_peak(gaps, min_cluster_size, group) }
+  }
+
   // Each item's exit is the least distance at which it's in a large enough run.
   claim if succeeds {
     gaps = result.stages.visits.map(visit => visit.gap)

@@ -53,6 +53,7 @@ pub fn build(gaps: [Distance], min_size: Int, include_whole: Bool = false) -> Hi
   claim every at, exit in result.exits { is_exit(gaps, min_size, at, exit) }
   claim every group in result.groups { group.has_sound_numbers() }
   claim every group in result.groups { group.span.fits(min_size, gaps.size) }
+  claim every group in result.groups { runs.has_its_peak(gaps, min_size, group) }
   claim are_nested(result.groups)
   claim runs.are_the_groups(result.groups, gaps, min_size, include_whole)
 
@@ -91,6 +92,7 @@ pub fn build(gaps: [Distance], min_size: Int, include_whole: Bool = false) -> Hi
       }
     }
 
+    invariant every group in groups { runs.has_its_peak(gaps, min_size, group) }
     invariant every at, exit in exits { cover(pending, at) or is_exit(gaps, min_size, at, exit) }
     invariant gap_count(pending) <= gaps.size - done
     invariant are_in_a_row(pending)
@@ -131,6 +133,7 @@ fn follow(
   claim result.0.span == newborn.span
     and identical(result.0.birth, newborn.birth)
     and result.0.has_sound_numbers()
+  claim runs.has_its_peak(gaps, min_size, result.0)
   claim every child in result.1 { is_large_run(gaps, min_size, child.span, child.birth) }
   claim every child in result.1 { splits_off(gaps, min_size, child.span, child.birth) }
   claim every span: Span, birth: Distance {
@@ -168,6 +171,21 @@ fn follow(
       } else {
         identical(exit, (old exits)[at])
       }
+    }
+
+    invariant every span: Span {
+      if newborn.span.contains(span)
+          and span.end - span.start >= min_size
+          and holds_together(gaps, span, remaining.birth) {
+        remaining.span.contains(span)
+      }
+    }
+
+    invariant if remaining == newborn {
+      group.peak == 0.0
+    } else {
+      identical(group.peak, remaining.birth)
+        and runs.loses_items(gaps, min_size, newborn.span, newborn.birth, group.peak)
     }
 
     invariant remaining.birth <= group.birth and group.has_sound_numbers()

@@ -64,6 +64,40 @@ pub spec fn is_exit(gaps: [Distance], min_size: Int, at: Int, exit: Distance) ->
   leaves and stays_until_then
 }
 
+// Its peak is the least distance other than 0 at which it loses items, or 0 if there is none.
+pub spec fn has_its_peak(gaps: [Distance], min_size: Int, group: Group) -> Bool {
+  opaque
+
+  (group.peak == 0.0 or loses_items(gaps, min_size, group.span, group.birth, group.peak))
+    and every cut: Distance {
+      if cut > 0.0 and loses_items(gaps, min_size, group.span, group.birth, cut) {
+        0.0 < group.peak <= cut
+      }
+    }
+}
+
+// The group with this span and birth doesn't split before `cut`, and what's left of it parts there.
+pub spec fn loses_items(
+  gaps: [Distance],
+  min_size: Int,
+  span: Span,
+  birth: Distance,
+  cut: Distance,
+) -> Bool {
+  is_unsplit = every inner: Span, sooner: Distance {
+    if span.contains(inner) and cut < sooner < birth {
+      not splits_off(gaps, min_size, inner, sooner)
+    }
+  }
+
+  is_unsplit and any rest: Span {
+    span.contains(rest)
+      and lasts_until(gaps, min_size, rest, cut)
+      and not holds_together(gaps, rest, cut)
+  }
+}
+
+// It's large enough, and no gap in it is wider than `cut`.
 pub spec fn lasts_until(gaps: [Distance], min_size: Int, span: Span, cut: Distance) -> Bool {
   span.start + min_size <= span.end <= gaps.size
     and every at in span.start + 1..span.end { gaps[at] <= cut }
