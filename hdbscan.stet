@@ -65,6 +65,9 @@ pub type Clustering<Item: Owned> {
   // No cluster contains another, or even shares an item with it.
   claim labeling.are_disjoint(@clusters)
 
+  // A strength is the density at which the item leaves, as a share of its cluster's peak density.
+  claim labeling.have_their_strengths(@memberships, @clusters, @exits)
+
   // A strength is from 0 to 1, and no other number is negative. So none is NaN.
   claim every membership in @memberships {
     if membership is some(member) { 0.0 <= member.strength <= 1.0 }

@@ -81,7 +81,7 @@ pub fn memberships(clusters: [Cluster], exits: [Distance]) -> List<Membership?> 
   claim result.size == exits.size
   claim if are_disjoint(clusters) { agree(clusters, result) }
   claim if every cluster in clusters { cluster.has_sound_numbers() } {
-    every membership in result {
+    have_their_strengths(result, clusters, exits) and every membership in result {
       if membership is some(member) { 0.0 <= member.strength <= 1.0 }
     }
   }
@@ -134,6 +134,20 @@ pub spec fn Cluster.has_sound_numbers(self) -> Bool {
 
 pub spec fn Cluster.share_of_peak(self, exit: F64) -> F64 {
   if exit > @peak_distance { @peak_distance / exit } else { 1.0 }
+}
+
+pub spec fn have_their_strengths(
+  memberships: [Membership?],
+  clusters: [Cluster],
+  exits: [Distance],
+) -> Bool {
+  every item, membership in memberships {
+    if membership is some(member) {
+      clusters.get(member.cluster) is some(cluster)
+        and exits.get(item) is some(exit)
+        and member.strength == cluster.share_of_peak(exit)
+    }
+  }
 }
 
 // These are indexes of items, in ascending order and with no repeats.
