@@ -65,6 +65,9 @@ pub type Clustering<Item: Owned> {
   // No cluster contains another, or even shares an item with it.
   claim labeling.are_disjoint(@clusters)
 
+  // The clusters are in the order of their first members.
+  claim labeling.are_in_order(@clusters)
+
   // A strength is the density at which the item leaves, as a share of its cluster's peak density.
   claim labeling.have_their_strengths(@memberships, @clusters, @exits)
 

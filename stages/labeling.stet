@@ -36,6 +36,7 @@ pub fn clusters(chosen: [Group], visits: [Visit]) -> List<Cluster> {
   }
 
   claim stand_for(result, chosen, visits)
+  claim are_in_order(result)
 
   var found = List<Cluster>()
   for at, group in chosen {
@@ -50,7 +51,7 @@ pub fn clusters(chosen: [Group], visits: [Visit]) -> List<Cluster> {
     })
   }
 
-  found.sort_by(cluster => cluster.members[..])
+  found.sort_by(cluster => cluster.members[0])
   found
 }
 
@@ -154,6 +155,15 @@ pub spec fn have_their_strengths(
 pub spec fn lists_items(indexes: [Size], count: Int) -> Bool {
   every j in 0..indexes.size {
     indexes[j] < count and every i in 0..j { indexes[i] < indexes[j] }
+  }
+}
+
+// They're in the order of their first members.
+pub spec fn are_in_order(clusters: [Cluster]) -> Bool {
+  every j in 0..clusters.size, i in 0..j {
+    clusters[i].members.first() is some(earlier)
+      and clusters[j].members.first() is some(later)
+      and earlier <= later
   }
 }
 
