@@ -109,6 +109,9 @@ pub fn cluster<Item: Owned>(
     identical(result.items, old items) and result.min_cluster_size == min_cluster_size
   }
 
+  // `place` will measure a new item in the same way as these.
+  claim if succeeds { identical(result.distance, old distance) }
+
   // Each item's core distance is the least that takes in a crowd.
   claim if succeeds {
     result.min_samples == (min_samples else min_cluster_size)
