@@ -61,11 +61,14 @@ These are proved of every clustering that's returned:
 - No cluster contains another, or shares an item with it.
 - The groups to choose from are just HDBSCAN's. They're the large enough sets of crowded, linked items
   that split off from another such set, and the whole collection if you allow it.
-- The clusters are the most persistent of those groups. A group is chosen just when no choice of the
-  groups inside it adds up to more, and it isn't inside another such group. Persistence is added up
-  in floats, and totals within (the group's size + 8) parts in 2^52 count as a tie.
+- Given each group's persistence, which is only tested, the clusters are the most persistent groups.
+  A group is chosen just when no choice of the groups inside it adds up to more, and it isn't inside
+  another such group. Totals within (the group's size + 8) parts in 2^52 count as a tie.
 - Every group shares items with some cluster. So everything is noise only if there's no group.
-- A strength is from 0 to 1. No strength, persistence or distance in the result is negative or NaN.
+- A member's strength is the density at which it leaves its cluster, as a share of the cluster's peak
+  density, and is from 0 to 1.
+- No strength, persistence or distance in the result is negative or NaN.
+- The clusters are in the order of their first members.
 
 These are proved of `place`:
 - The cluster that it names exists, and the strength is from 0 to 1.
@@ -76,16 +79,15 @@ These are proved of `place`:
 Both calls are proved to fail just when a distance is negative or NaN, and to name such a pair. They
 end and don't panic, as long as that's true of your distance function and memory doesn't run out.
 The proofs are checked for any table of distances (proved.stet), and for the points in demo/ and test/.
+They trust Stet's own library, such as its sort.
 
-**Where the proofs stop.** Three numbers are taken as the code works them out, and only proved to be
-in range: each group's persistence, its peak, and the distance at which each item leaves its last
-group. The choice of clusters rests on the first, and strengths and `place` on the other two. So these
-are only tested, mostly against a slow version that follows HDBSCAN's definition in exact arithmetic:
-- Persistences, peaks and strengths have the right values.
-- The clusters and placements are the ones that exact arithmetic gives, even where a group ties with
-  its parts.
+**Where the proofs stop.** Each group's persistence is taken as the code works it out, and only proved
+to be 0 or more. A slip there could choose the wrong groups and still pass every proof. So these are
+only tested, mostly against a slow version that follows HDBSCAN's definition in exact arithmetic:
+- Each persistence has the right value.
+- The clusters are the ones that exact arithmetic gives, even where a group ties with its parts, and
+  however small or large the distances are.
 - Shuffling the items changes neither the clusters nor the strengths.
-- The clusters are in the order of their first members.
 - Adding the package warns of no guard or loop (test/add.sh).
 
 The lower limits on `min_cluster_size` and `min_samples` are checked at run time, at your call, unless
