@@ -5,6 +5,18 @@
   not, so a collection that never splits is all noise. A caller can allow it with an option.
 - **Is a smallest group of one meaningful?** We decided that it isn't, since every item would then be
   its own cluster. The minimum is at least two.
+- **Should a few exact duplicates outlast the cloud that they're in?** They do, as HDBSCAN defines it.
+  So two clouds of 500 points became 44 clusters and 744 strays once they were rounded. The
+  alternative is a least distance, given by the caller, below which density stops rising.
+- **How strong is a stray in a cluster whose heart is all duplicates?** In a single cluster of 0, 0, 0
+  and 1000, the 1000 has strength 1, but it has 0.000001 if one 0 becomes 0.001. The alternative is to
+  count duplicates toward the peak, which gives every other member of their cluster strength 0.
+- **Should a distance that differs by direction be refused?** It isn't checked, so its clusters depend
+  on the items' order. Checking would measure each pair once more.
+- **Should a distance that has rounded to just below 0 count as 0?** It's refused, as the cosine
+  distance of (2, 3) from itself is. Accepting it takes a tolerance, which depends on the caller's unit.
+- **Must a clustering outlive the program?** It can't be saved, since it holds the distance function.
+  So placing items after a restart means clustering again.
 
 ## Rules that must always hold
 1. Each of my items is in exactly one cluster, or else is noise.
@@ -12,7 +24,7 @@
 3. No cluster contains another, or shares an item with it.
 4. The clusters that I get are the groups that last longest as the density rises.
 5. Placing a new item never changes the existing memberships.
-6. Shuffling my items doesn't change which of them are together, or how strongly.
+6. If my distance is symmetric, shuffling my items doesn't change which are together, or how strongly.
 7. A distance that's negative or not a number is reported, and never turned into clusters.
 
 ## Other rules

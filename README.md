@@ -31,7 +31,7 @@ demo/main.stet clusters a ring, a clump and a cloud, and draws them. Build it wi
 | Argument | Meaning |
 |-|-|
 | `items` | A list of any type. The result keeps it, and refers to each item by its index. |
-| `distance` | A named function, since it's kept for `place`. Give it settings as in `weighted(_, _, weights)`. It should be symmetric, and may return infinity for items that are unrelated. A negative number or NaN fails with `BadDistance`. |
+| `distance` | A named function, since it's kept for `place`. Give it settings as in `weighted(_, _, weights)`. It should be symmetric, which isn't checked, or the clusters depend on the items' order. It may return infinity for items that are unrelated. NaN or any negative number fails with `BadDistance`, so use `max(d, 0.0)` if yours can round below 0, as cosine distance can. |
 | `min_cluster_size` | The smallest group worth reporting, which is at least 2. |
 | `min_samples` | Optional. How many items make a crowd, counting the one at its center. More means more noise. It defaults to `min_cluster_size`. |
 | `allow_single_cluster` | Optional. Without it, **a collection that never splits into two groups is all noise.** With it, the whole collection may be one cluster, whose strays are weak members. |
@@ -46,13 +46,19 @@ demo/main.stet clusters a ring, a clump and a cloud, and draws them. Build it wi
 
 Equal distances are handled together, so the order of the items affects only the clusters' numbers,
 and which one `place` picks in an exact tie. Implementations that break ties by order can differ from
-this one on a few items. Exact duplicates are infinitely dense, so a group with enough of them
-always beats the wider group that it split from. Remove them first if you don't want that.
+this one on a few items.
+
+**Exact duplicates are infinitely dense,** which matters if your data is rounded:
+- A group with enough of them always beats the wider group that it split from, so a cloud can break
+  into small clusters and noise. To avoid that, remove them first, or set `min_samples` higher than
+  the number of copies of any item.
+- They don't count toward a cluster's peak density. So if its heart is nothing but duplicates, the
+  next member has strength 1 too, even if it's a distant stray.
 
 `cluster` measures each pair twice, or up to three times if the number of items times `min_samples`
 is over 4 million. With points in a plane, 20,000 take about 2 seconds and 100,000 about a minute,
-in under 60 MB. A minimum in the thousands takes three times as long. `place` measures the distance
-to each item once.
+in under 60 MB. A minimum in the thousands takes three times as long, and a long chain of pairs four
+or five times. `place` measures the distance to each item once.
 
 ## What's proved, and what's tested
 These are proved of every clustering that's returned:

@@ -82,6 +82,18 @@ test "duplicates don't take away the other members' strength" {
   expect strengths(clustering) == [1.0, 1.0, 1.0, 0.5, 1.0, 1.0]
 }
 
+test "beside a heart of duplicates, even a distant stray has full strength" {
+  (third, strength) = each((0.0, 1.0), (1.0, 0.001))
+  clustering = cluster([0.0, 0.0, third, 1000.0], apart, 3, allow_single_cluster: true)
+  expect strengths(clustering) == [1.0, 1.0, 1.0, strength]
+}
+
+test "duplicates break up a cloud, unless they're too few to make a crowd" {
+  points: List<F64> = [0.0, 0.0, 1.0, 2.0, 2.0, 100.0, 101.0, 102.0]
+  expect members(cluster(points, apart, 2)) == [[0, 1], [3, 4], [5, 6, 7]]
+  expect members(cluster(points, apart, 2, min_samples: 3)) == [[0, 1, 2, 3, 4], [5, 6, 7]]
+}
+
 fn apart_or(a: F64, b: F64, limit: F64, beyond: F64) -> F64 {
   if apart(a, b) > limit { beyond } else { apart(a, b) }
 }
