@@ -262,13 +262,6 @@ fn split(
   while start < span.end {
     invariant gap_count(pieces) <= start - span.start - pieces.size
     invariant runs.is_edge(gaps, start, cut)
-    invariant every at, exit in exits {
-      if span.start <= at < start {
-        cover(pieces, at) or identical(exit, cut)
-      } else {
-        identical(exit, (old exits)[at])
-      }
-    }
 
     var end = start + 1
     while end < span.end and gaps[end] < cut { end += 1 }

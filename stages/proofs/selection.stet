@@ -82,6 +82,5 @@ proof fn splits_at(indexes: [Int], first: Int, passes: fn(Int) -> Bool) {
   claim indexes.filter(index => not passes(index)) == indexes[..first]
 
   filter_none(indexes[..first], passes)
-  filter_all(indexes[..first], index => not passes(index))
   filter_none(indexes[first..], index => not passes(index))
 }
