@@ -4,7 +4,7 @@ of any type, a distance function and the smallest group worth reporting. It keep
 last longest as the density rises, marks the rest as noise, and can place new items afterward.
 
 Add it with `stet add PATH/TO/THIS/FOLDER local/hdbscan`. It needs no permissions. Adding it takes
-about half a minute, while Stet proves that it can't panic.
+about a minute, while Stet proves that it can't panic.
 
 ```stet
 import local/hdbscan
@@ -94,7 +94,8 @@ only tested, mostly against a slow version that follows HDBSCAN's definition in 
 - The clusters are the ones that exact arithmetic gives, even where a group ties with its parts, and
   however small or large the distances are.
 - Shuffling the items changes neither the clusters nor the strengths.
-- Adding the package warns of no guard or loop (test/add.sh).
+- Adding the package warns of no guard or loop. Run `sh slow/add.sh` by hand for that, since it takes
+  minutes.
 
 The lower limits on `min_cluster_size` and `min_samples` are checked at run time, at your call, unless
 the compiler proves them there.
