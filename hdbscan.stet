@@ -45,6 +45,7 @@ pub type Clustering<Item: Owned> {
   pub readonly noise: List<Size>,
   pub readonly min_cluster_size: MinClusterSize,
   pub readonly min_samples: MinSamples,
+  pub readonly max_cluster_size: Int?,
   distance: fn(Item, Item) -> F64,
   // For each item, the least distance at which it's still in some group.
   exits: List<Distance>,
@@ -60,6 +61,11 @@ pub type Clustering<Item: Owned> {
   // No cluster has fewer than the minimum of different items.
   claim every found in @clusters {
     found.members.size >= @min_cluster_size and labeling.lists_items(found.members, @items.size)
+  }
+
+  // No cluster has more than the largest size.
+  claim if @max_cluster_size is some(most) {
+    every found in @clusters { found.members.size <= most }
   }
 
   // No cluster contains another, or even shares an item with it.
@@ -97,13 +103,17 @@ spec data Stages {
 // `allow_single_cluster` lets the whole collection be chosen, if it outlasts its parts. That
 // cluster has every item that's at a finite distance, so strays show as weak members and not as
 // noise.
+//
+// A group with more than `max_cluster_size` items is never chosen, though those inside it may be.
 pub fn cluster<Item: Owned>(
   take items: List<Item>,
   take distance: fn(Item, Item) -> F64,
   min_cluster_size: MinClusterSize,
   min_samples: MinSamples? = none,
   allow_single_cluster: Bool = false,
+  max_cluster_size: Int? = none,
 ) -> Clustering<Item> fails BadDistance {
+  require if max_cluster_size is some(most) { most >= min_cluster_size }
   claim terminates
   claim if succeeds {
     identical(result.items, old items) and result.min_cluster_size == min_cluster_size
@@ -146,10 +156,10 @@ pub fn cluster<Item: Owned>(
     runs.are_the_groups(result.stages.groups, gaps, min_cluster_size, allow_single_cluster)
   }
 
-  // The clusters are the most persistent of the groups.
+  // The clusters are the most persistent of the groups that aren't too large.
   claim if succeeds {
     stages = result.stages
-    choice.are_most_persistent(stages.chosen, stages.groups)
+    choice.are_most_persistent(stages.chosen, choice.within_limit(stages.groups, max_cluster_size))
       and labeling.stand_for(result.clusters, stages.chosen, stages.visits)
   }
 
@@ -167,14 +177,17 @@ pub fn cluster<Item: Owned>(
     }
   }
 
-  // No group is left as nothing but noise, so if there's a group, there's a cluster.
+  // None of those is left as nothing but noise, so if there's one, there's a cluster.
   claim if succeeds {
-    stages = result.stages
-    result.clusters.is_empty() == stages.groups.is_empty() and every group in stages.groups {
-      any kept in stages.chosen { kept.span.overlaps(group.span) }
+    candidates = choice.within_limit(result.stages.groups, max_cluster_size)
+    result.clusters.is_empty() == candidates.is_empty() and every group in candidates {
+      any kept in result.stages.chosen { kept.span.overlaps(group.span) }
     }
   } by {
-    choice.no_group_is_lost(result.stages.chosen, result.stages.groups)
+    choice.no_group_is_lost(
+      result.stages.chosen,
+      choice.within_limit(result.stages.groups, max_cluster_size),
+    )
   }
 
   // It fails just when some pair's distance is negative or NaN, and then names such a pair.
@@ -196,7 +209,7 @@ pub fn cluster<Item: Owned>(
   // Every pair has been checked by now, and a stored function always gives the same answer.
   visits = ordering.visit_all(cores, (first, second) => distance(items[first], items[second]))
   tree = hierarchy.build(visits.map(visit => visit.gap), min_cluster_size, allow_single_cluster)
-  chosen = selection.most_persistent(tree.groups)
+  chosen = selection.most_persistent(selection.candidates(tree.groups, max_cluster_size))
   clusters = labeling.clusters(chosen, visits)
   exits = labeling.by_item(tree.exits, visits)
 
@@ -210,6 +223,7 @@ pub fn cluster<Item: Owned>(
     noise,
     min_cluster_size,
     min_samples: crowd,
+    max_cluster_size,
     distance,
     exits,
     stages: proof_only(Stages { cores, visits, groups: tree.groups, chosen }),

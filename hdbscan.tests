@@ -1,3 +1,6 @@
+import sim
+import tasks
+
 fn apart(a: F64, b: F64) -> F64 { (a - b).abs() }
 
 fn members<Item: Owned>(clustering: Clustering<Item>) -> List<List<Size>> {
@@ -203,4 +206,37 @@ test "a new item is noise if there are no clusters" {
 test "a bad distance to a new item is reported" {
   clustering = cluster([0.0, 1.0, 8.0, 9.0], apart, 2)
   expect clustering.place(F64.nan()) fails BadDistance { first: 0, second: 4, .. }
+}
+
+const five_and_two: List<F64> = [0.0, 2.0, 5.0, 7.0, 11.0, 100.0, 102.0]
+
+test "a group of just the largest size may be chosen, and a new item may join it" {
+  clustering = cluster(five_and_two, apart, 2, max_cluster_size: 5)
+  expect members(clustering) == [[0, 1, 2, 3, 4], [5, 6]]
+  expect clustering.place(1.0) == Membership { cluster: 0, strength: 1.0 }
+}
+
+test "an oversized group gives way to its parts, and the rest of it is noise" {
+  clustering = cluster(five_and_two, apart, 2, max_cluster_size: each(2, 4))
+  expect members(clustering) == [[0, 1], [2, 3], [5, 6]] and clustering.noise == [4]
+  expect clustering.clusters[..2].all(found => found.persistence.is_near(1.0 / 3.0, 1e-12))
+  expect clustering.place(11.0) is none
+}
+
+test "the largest size applies to the whole collection too" {
+  points: List<F64> = [0.0, 2.0, 5.0, 7.0]
+  expect members(cluster(points, apart, 2, allow_single_cluster: true)) == [[0, 1, 2, 3]]
+  expect members(cluster(points, apart, 2, allow_single_cluster: true, max_cluster_size: 3))
+    == [[0, 1], [2, 3]]
+}
+
+fn is_refused<E: Copy>(call: concurrent fn() -> Clustering<F64> fails E) -> Bool {
+  sim.allow_panics(1)
+  _ = tasks.isolated(() => call().noise) catch tasks.StopReport(_) { return true }
+  false
+}
+
+test "a largest size below the minimum is refused" {
+  most = each(-1, 0, 2, 3)
+  expect is_refused(() => cluster(five_and_two, apart, 3, max_cluster_size: most)) == (most < 3)
 }

@@ -13,6 +13,7 @@ pub fn cluster_by_table(
   min_cluster_size: MinClusterSize,
   min_samples: MinSamples?,
   allow_single_cluster: Bool,
+  max_cluster_size: Int?,
 ) -> Clustering<Int> fails BadDistance {
   hdbscan.cluster(
     items,
@@ -20,6 +21,7 @@ pub fn cluster_by_table(
     min_cluster_size,
     min_samples,
     allow_single_cluster,
+    max_cluster_size,
   )
 }
 

@@ -7,6 +7,11 @@ import ./units
 
 part proofs/choice
 
+// All but the groups that have more than `max_size` items.
+pub spec fn within_limit(groups: [Group], max_size: Int?) -> [Group] {
+  groups.filter(group => not (max_size is some(most) and group.span.end - group.span.start > most))
+}
+
 // These are just the unbeaten groups that aren't inside another unbeaten one.
 pub spec fn are_most_persistent(chosen: [Group], groups: [Group]) -> Bool {
   (every kept in chosen {

@@ -17,6 +17,15 @@ pub spec fn are_apart(groups: [Group]) -> Bool {
   }
 }
 
+// The groups that may be chosen. Whatever is inside one of them is smaller still, so each keeps all
+// of its parts.
+pub fn candidates(groups: [Group], max_size: Int?) -> List<Group> {
+  claim identical(result, choice.within_limit(groups, max_size))
+  claim if are_nested(groups) { are_nested(result) }
+
+  groups.filter(group => group.span.size() <= (max_size else Int.max_value()))
+}
+
 // The groups have to be in a Hierarchy's order. A group that ties with its parts is kept whole.
 pub fn most_persistent(groups: [Group]) -> List<Group> {
   require every group in groups { group.span.start <= group.span.end }

@@ -57,7 +57,7 @@ fn explore(world: World, members: [Size], birth: Int, is_eligible: Bool) -> Find
   }
 
   inner = explore_all(world, pieces, distance)
-  if not is_eligible { return inner }
+  if not is_eligible or (world.max_size is some(most) and members.size > most) { return inner }
   persistence = members.sum(item => density(exits[item]) - density(birth))
   var last_exits = copy exits
   for part in inner.groups {

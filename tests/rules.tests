@@ -6,6 +6,12 @@ import ./worlds { World, as_float, look_up }
 
 const worlds_per_seed = 5
 
+// Each collection comes once with the default settings, and once steered.
+fn some_worlds(edit rng: random.Rng) -> List<World> {
+  plain = List.filled_by(worlds_per_seed, _ => worlds.generate(edit rng))
+  plain + plain.map(world => world.steered(edit rng))
+}
+
 fn cluster(world: World, items: [Size]) -> Clustering<Size> {
   hdbscan.cluster(
     items,
@@ -13,6 +19,7 @@ fn cluster(world: World, items: [Size]) -> Clustering<Size> {
     world.min_size,
     world.min_samples,
     world.allows_whole,
+    world.max_size,
   )
 }
 
@@ -27,8 +34,7 @@ fn strength_at(exit: Int, group: model.Group) -> F64 {
 
 test "the clusters are the most persistent groups, by the definition" (seed: Int) {
   var rng = random.new(seed)
-  for _ in 0..worlds_per_seed {
-    world = worlds.generate(edit rng)
+  for world in some_worlds(edit rng) {
     clustering = cluster(world, world.items())
     findings = model.findings(world)
 
@@ -92,8 +98,7 @@ fn without_order(clustering: Clustering<Size>) -> List<(Size, Size, F64, F64)> {
 
 test "shuffling the items changes nothing but the numbering" (seed: Int) {
   var rng = random.new(seed)
-  for _ in 0..worlds_per_seed {
-    world = worlds.generate(edit rng)
+  for world in some_worlds(edit rng) {
     var shuffled = world.items()
     rng.shuffle(edit shuffled)
     expect without_order(cluster(world, shuffled)) == without_order(cluster(world, world.items()))
@@ -102,8 +107,7 @@ test "shuffling the items changes nothing but the numbering" (seed: Int) {
 
 test "placing an item that was clustered gives its own membership" (seed: Int) {
   var rng = random.new(seed)
-  for _ in 0..worlds_per_seed {
-    world = worlds.generate(edit rng)
+  for world in some_worlds(edit rng) {
     clustering = cluster(world, world.items())
     expect world.items().map(item => clustering.place(item)) == clustering.memberships
   }
@@ -136,7 +140,7 @@ fn check_placements(world: World) -> List<List<model.Entry>> {
 
 test "a new item joins the best cluster that's within reach, if there is one" (seed: Int) {
   var rng = random.new(seed)
-  for _ in 0..worlds_per_seed { _ = check_placements(worlds.generate(edit rng)) }
+  for world in some_worlds(edit rng) { _ = check_placements(world) }
 }
 
 test "each rule for choosing among clusters often decides where a new item goes" {

@@ -5,7 +5,13 @@ import random
 pub const farthest = 12
 
 // The items are the indexes of a table of distances.
-pub data World { distances: List<List<Int>>, min_size: Int, min_samples: Int, allows_whole: Bool }
+pub data World {
+  distances: List<List<Int>>,
+  min_size: Int,
+  min_samples: Int,
+  allows_whole: Bool,
+  max_size: Int? = none,
+}
 
 pub fn World.items(self) -> List<Size> { List.filled_by(@distances.size, item => item) }
 
@@ -24,6 +30,11 @@ pub fn generate(edit rng: random.Rng) -> World {
     min_samples: 1 + rng.below(4),
     allows_whole: rng.chance(0.25),
   }
+}
+
+// The same collection, with settings that steer the choice of clusters.
+pub fn World.steered(self, edit rng: random.Rng) -> World {
+  World { ..self, max_size: @min_size + rng.below(10) }
 }
 
 // A short row of items with small gaps, in which a group quite often ties with its parts.
