@@ -23,6 +23,7 @@ pub type Membership = labeling.Membership
 // One item alone isn't a group.
 pub type MinClusterSize = Int where it >= 2
 pub type MinSamples = Int where it >= 1
+pub type MinDistance = F64 where 0.0 <= it < F64.infinity()
 
 // The distance function gave a negative number or NaN for the items at these indexes. An item
 // that's being placed counts as coming after all the others.
@@ -46,6 +47,7 @@ pub type Clustering<Item: Owned> {
   pub readonly min_cluster_size: MinClusterSize,
   pub readonly min_samples: MinSamples,
   pub readonly max_cluster_size: Int?,
+  pub readonly min_distance: MinDistance,
   distance: fn(Item, Item) -> F64,
   // For each item, the least distance at which it's still in some group.
   exits: List<Distance>,
@@ -105,6 +107,9 @@ spec data Stages {
 // noise.
 //
 // A group with more than `max_cluster_size` items is never chosen, though those inside it may be.
+//
+// A distance below `min_distance` counts as `min_distance`, so density stops rising there, and no
+// group splits at or below it.
 pub fn cluster<Item: Owned>(
   take items: List<Item>,
   take distance: fn(Item, Item) -> F64,
@@ -112,6 +117,7 @@ pub fn cluster<Item: Owned>(
   min_samples: MinSamples? = none,
   allow_single_cluster: Bool = false,
   max_cluster_size: Int? = none,
+  min_distance: MinDistance = 0.0,
 ) -> Clustering<Item> fails BadDistance {
   require if max_cluster_size is some(most) { most >= min_cluster_size }
   claim terminates
@@ -152,7 +158,7 @@ pub fn cluster<Item: Owned>(
 
   // The groups are all the large enough runs that split off from another, and no others.
   claim if succeeds {
-    gaps = result.stages.visits.map(visit => visit.gap)
+    gaps = result.stages.visits.map(visit => Distance(max(visit.gap, min_distance)))
     runs.are_the_groups(result.stages.groups, gaps, min_cluster_size, allow_single_cluster)
   }
 
@@ -165,13 +171,13 @@ pub fn cluster<Item: Owned>(
 
   // Each group's peak is the last distance, other than 0, at which it loses items.
   claim if succeeds {
-    gaps = result.stages.visits.map(visit => visit.gap)
+    gaps = result.stages.visits.map(visit => Distance(max(visit.gap, min_distance)))
     every group in result.stages.groups { runs.has_its_peak(gaps, min_cluster_size, group) }
   }
 
   // Each item's exit is the least distance at which it's in a large enough run.
   claim if succeeds {
-    gaps = result.stages.visits.map(visit => visit.gap)
+    gaps = result.stages.visits.map(visit => Distance(max(visit.gap, min_distance)))
     every at, visit in result.stages.visits {
       result.exits.get(visit.item) is some(exit) and runs.is_exit(gaps, min_cluster_size, at, exit)
     }
@@ -208,7 +214,10 @@ pub fn cluster<Item: Owned>(
 
   // Every pair has been checked by now, and a stored function always gives the same answer.
   visits = ordering.visit_all(cores, (first, second) => distance(items[first], items[second]))
-  tree = hierarchy.build(visits.map(visit => visit.gap), min_cluster_size, allow_single_cluster)
+
+  // Raising the small distances keeps them in order, so it's enough to raise the gaps.
+  gaps = visits.map(visit => Distance(max(visit.gap, min_distance)))
+  tree = hierarchy.build(gaps, min_cluster_size, allow_single_cluster)
   chosen = selection.most_persistent(selection.candidates(tree.groups, max_cluster_size))
   clusters = labeling.clusters(chosen, visits)
   exits = labeling.by_item(tree.exits, visits)
@@ -224,6 +233,7 @@ pub fn cluster<Item: Owned>(
     min_cluster_size,
     min_samples: crowd,
     max_cluster_size,
+    min_distance,
     distance,
     exits,
     stages: proof_only(Stages { cores, visits, groups: tree.groups, chosen }),
@@ -234,7 +244,7 @@ pub fn cluster<Item: Owned>(
 // distance to each item once, and changes nothing, so the new item isn't remembered.
 //
 // If the item is within reach of several clusters, it goes to the one that holds it to the highest
-// density. A tie goes to the nearer member, and then to the earlier cluster.
+// density. A tie goes to the member that measures nearer, and then to the earlier cluster.
 pub fn Clustering.place(self, item: Item) -> Membership? fails BadDistance {
   spec measured = @items.map(known => @distance(known, item))
 
@@ -265,6 +275,7 @@ pub fn Clustering.place(self, item: Item) -> Membership? fails BadDistance {
     distances.push(checked(index, @items.size, @distance(known, item)))
   }
 
+  // No exit is below `min_distance`, so these needn't be raised to it, and can still break a tie.
   placement.place(@clusters, @exits, @min_samples, distances)
 }
 

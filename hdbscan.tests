@@ -240,3 +240,57 @@ test "a largest size below the minimum is refused" {
   most = each(-1, 0, 2, 3)
   expect is_refused(() => cluster(five_and_two, apart, 3, max_cluster_size: most)) == (most < 3)
 }
+
+const rounded: List<F64> = [0.0, 0.0, 1.0, 1.0, 2.0, 10.0, 10.0, 11.0, 11.0]
+
+test "a least distance keeps duplicates from breaking up a cloud" {
+  clustering = cluster(rounded, apart, 2, min_distance: 1.0)
+  expect members(clustering) == [[0, 1, 2, 3, 4], [5, 6, 7, 8]] and clustering.noise.is_empty()
+  expect clustering.clusters.map(found => found.persistence) == [4.375, 3.5]
+  expect clustering.place(4.0) == Membership { cluster: 0, strength: 1.0 / 3.0 }
+}
+
+test "with a least distance, duplicates count toward the peak" {
+  points: List<F64> = [0.0, 0.0, 0.0, 1000.0]
+  clustering = cluster(points, apart, 3, allow_single_cluster: true, min_distance: 2.0)
+  expect clustering.clusters is [only] and only.persistence.is_near(1.501, 1e-12)
+  expect strengths(clustering) == [1.0, 1.0, 1.0, 0.002]
+  expect [1.0, 8.0].map(item => clustering.place(item)?.strength) == [1.0, 0.25]
+}
+
+test "an oversized group that could only split at the least distance is all noise" {
+  clustering = cluster(five_and_two, apart, 2, max_cluster_size: 4, min_distance: 3.0)
+  expect members(clustering) == [[5, 6]] and clustering.noise == [0, 1, 2, 3, 4]
+}
+
+fn apart_squared(a: F64, b: F64) -> F64 { (a - b) * (a - b) }
+
+test "a tie in placing goes by the distances as measured, even below the least distance" {
+  clustering = cluster([0.0, 1.0, 11.0, 12.0], apart_squared, 2, min_distance: 50.0)
+  expect [5.5, 6.0, 6.5].map(item => clustering.place(item)?.cluster) == [0, 0, 1]
+}
+
+test "a least distance doesn't hide a bad distance" {
+  distance = apart_or(_, _, 10.0, each(-0.5, F64.nan()))
+  expect cluster([0.0, 5.0, 11.0], distance, 2, min_distance: 1.0) fails BadDistance {
+    first: 0,
+    second: 2,
+    ..,
+  }
+
+  clustering = cluster([0.0, 5.0], distance, 2, min_distance: 1.0)
+  expect clustering.place(11.0) fails BadDistance { first: 0, second: 2, .. }
+}
+
+test "a least distance that's negative, infinite or not a number is refused" {
+  least = each(-1.0, -F64.from_bits(1), F64.infinity(), F64.nan())
+  expect is_refused(() => cluster(rounded, apart, 2, min_distance: least))
+}
+
+test "a least distance can be of any other size" {
+  tiny = cluster(rounded, apart, 2, min_distance: each(-0.0, F64.from_bits(1)))
+  expect members(tiny) == members(cluster(rounded, apart, 2))
+
+  huge = cluster(rounded, apart, 2, allow_single_cluster: true, min_distance: F64.max_value())
+  expect strengths(huge) == List.filled(rounded.size, 1.0)
+}

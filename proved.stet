@@ -1,7 +1,7 @@
 // A generic function is only proved for the types and functions that it's given. Any distance
 // function, on any items, gives a table of answers, so these calls have the claims proved for every
 // such table, even one that's lopsided or has bad distances in it.
-import ./hdbscan { BadDistance, Clustering, Membership, MinClusterSize, MinSamples }
+import ./hdbscan { BadDistance, Clustering, Membership, MinClusterSize, MinDistance, MinSamples }
 
 fn look_up(first: Int, second: Int, answers: Map<(Int, Int), F64>) -> F64 {
   answers.get((first, second)) else F64.infinity()
@@ -14,6 +14,7 @@ pub fn cluster_by_table(
   min_samples: MinSamples?,
   allow_single_cluster: Bool,
   max_cluster_size: Int?,
+  min_distance: MinDistance,
 ) -> Clustering<Int> fails BadDistance {
   hdbscan.cluster(
     items,
@@ -22,6 +23,7 @@ pub fn cluster_by_table(
     min_samples,
     allow_single_cluster,
     max_cluster_size,
+    min_distance,
   )
 }
 

@@ -84,10 +84,10 @@ pub data Entry { cluster: Size, exit: Int, distance: Int }
 
 // The ways for a new item to join these clusters, with the best first. It has to be in a crowd, and
 // next to an item that's still in the cluster or a group inside it, below the cluster's birth.
-pub fn entries(clusters: [Group], distances: [Int], min_samples: Int) -> List<Entry> {
+pub fn entries(clusters: [Group], distances: [Int], world: World) -> List<Entry> {
   var found = List<Entry>()
   for exit in 0..=farthest {
-    if distances.count(between => between <= exit) < min_samples { continue }
+    if distances.count(between => is_within(world, between, exit)) < world.min_samples { continue }
     for distance in 0..=exit {
       for cluster, group in clusters {
         if exit < group.birth
@@ -104,8 +104,17 @@ pub fn entries(clusters: [Group], distances: [Int], min_samples: Int) -> List<En
   found
 }
 
+// Any distance below the least one counts as the least one.
+fn is_within(world: World, between: Int, distance: Int) -> Bool {
+  max(between, world.min_distance) <= distance
+}
+
 fn is_crowded(world: World, item: Size, distance: Int) -> Bool {
-  world.distances[item].count(between => between <= distance) >= world.min_samples
+  world.distances[item].count(between => is_within(world, between, distance)) >= world.min_samples
+}
+
+fn touches(world: World, item: Size, others: [Size], distance: Int) -> Bool {
+  others.any(other => is_within(world, world.distances[item][other], distance))
 }
 
 fn large_components(world: World, items: [Size], distance: Int) -> List<List<Size>> {
@@ -113,7 +122,7 @@ fn large_components(world: World, items: [Size], distance: Int) -> List<List<Siz
   var components = List<List<Size>>()
   while left.pop() is some(seed) {
     var component: List<Size> = [seed]
-    while left.find_where(a => component.any(b => world.distances[a][b] <= distance)) is some(at) {
+    while left.find_where(item => touches(world, item, component, distance)) is some(at) {
       component.push(left.remove(at))
     }
 

@@ -20,6 +20,7 @@ fn cluster(world: World, items: [Size]) -> Clustering<Size> {
     world.min_samples,
     world.allows_whole,
     world.max_size,
+    F64(world.min_distance),
   )
 }
 
@@ -123,7 +124,7 @@ fn check_placements(world: World) -> List<List<model.Entry>> {
 
   var choices = List<List<model.Entry>>()
   for item in count..world.distances.size {
-    entries = model.entries(groups, world.distances[item][..count], world.min_samples)
+    entries = model.entries(groups, world.distances[item][..count], world)
     expect clustering.place(item) == entries.first().map(best => {
       hdbscan.Membership {
         cluster: best.cluster,
@@ -178,4 +179,22 @@ test "the generated collections often have clusters, noise and a choice to make"
 
 fn is_inside(inner: [Size], outer: [Size]) -> Bool {
   inner.size < outer.size and outer.has(inner[0])
+}
+
+test "each setting often changes the clusters, with or without the other" {
+  var rng = random.new(1), by_size = 0, by_distance = 0, by_both = 0
+  for _ in 0..300 {
+    world = worlds.generate(edit rng).steered(edit rng)
+    size_matters = members(world) != members(World { ..world, max_size: none })
+    distance_matters = members(world) != members(World { ..world, min_distance: 0 })
+    by_size += Int(size_matters)
+    by_distance += Int(distance_matters)
+    by_both += Int(size_matters and distance_matters)
+  }
+
+  expect by_size >= 30 and by_distance >= 30 and by_both >= 10
+}
+
+fn members(world: World) -> List<List<Size>> {
+  cluster(world, world.items()).clusters.map(found => found.members)
 }

@@ -16,6 +16,7 @@ fn measure(a: Size, b: Size, world: World, ruler: Ruler) -> F64 {
   (worlds.look_up(a, b, world) + ruler.offset) * unit
 }
 
+// The least distance is counted in the far unit.
 fn cluster(world: World, ruler: Ruler) -> Clustering<Size> {
   hdbscan.cluster(
     world.items(),
@@ -23,6 +24,8 @@ fn cluster(world: World, ruler: Ruler) -> Clustering<Size> {
     world.min_size,
     world.min_samples,
     world.allows_whole,
+    world.max_size,
+    F64(world.min_distance) * ruler.far_unit,
   )
 }
 
@@ -35,7 +38,7 @@ fn some_worlds(edit rng: random.Rng) -> List<World> {
 
 test "the unit of distance changes no membership, and only scales each persistence" (seed: Int) {
   var rng = random.new(seed)
-  for world in some_worlds(edit rng) {
+  for world in some_worlds(edit rng).flat_map(drawn => [drawn, drawn.steered(edit rng)]) {
     plain = cluster(world, Ruler {})
     expect plain.clusters.map(found => found.members) == model.findings(world).chosen_members()
 

@@ -11,6 +11,7 @@ pub data World {
   min_samples: Int,
   allows_whole: Bool,
   max_size: Int? = none,
+  min_distance: Int = 0,
 }
 
 pub fn World.items(self) -> List<Size> { List.filled_by(@distances.size, item => item) }
@@ -34,7 +35,11 @@ pub fn generate(edit rng: random.Rng) -> World {
 
 // The same collection, with settings that steer the choice of clusters.
 pub fn World.steered(self, edit rng: random.Rng) -> World {
-  World { ..self, max_size: @min_size + rng.below(10) }
+  World {
+    ..self,
+    max_size: if rng.chance(0.6) { @min_size + rng.below(10) } else { none },
+    min_distance: rng.below(6),
+  }
 }
 
 // A short row of items with small gaps, in which a group quite often ties with its parts.
