@@ -46,14 +46,19 @@ pub type Clustering<Item: Owned> {
   pub readonly noise: List<Size>,
   pub readonly min_cluster_size: MinClusterSize,
   pub readonly min_samples: MinSamples,
+  pub readonly allow_single_cluster: Bool,
   pub readonly max_cluster_size: Int?,
   pub readonly min_distance: MinDistance,
   distance: fn(Item, Item) -> F64,
+  cores: ProofOnly<List<Distance>>,
+  visits: List<ordering.Visit>,
   // For each item, the least distance at which it's still in some group.
   exits: List<Distance>,
   stages: ProofOnly<Stages>,
 }
   where exits.size == items.size
+    and visits.size == items.size
+    and visits.all(visit => visit.item < visits.size)
     and clusters.all(found => found.members.all(member => member < items.size))
   // Each item is in the one cluster that its membership names, or else is noise.
   claim @memberships.size == @items.size and labeling.agree(@clusters, @memberships)
@@ -85,13 +90,53 @@ pub type Clustering<Item: Owned> {
   }
   claim every found in @clusters { found.has_sound_numbers() }
 
-// What each stage found, for the claims of `cluster`.
+  // The visits take in each item once.
+  claim ordering.is_tour(@visits)
+
+  // The groups are all the large enough runs that split off from another, and no others.
+  claim runs.are_the_groups(@stages.groups, @stages.gaps, @min_cluster_size, @allow_single_cluster)
+
+  // In those runs, a gap below the least distance counts as the least distance.
+  claim @stages.gaps.size == @visits.size and every at, visit in @visits {
+    @stages.gaps[at] == if visit.gap < @min_distance { @min_distance } else { visit.gap }
+  }
+
+  // Each group's peak is the last distance, other than 0, at which it loses items.
+  claim every group in @stages.groups { runs.has_its_peak(@stages.gaps, @min_cluster_size, group) }
+
+  // Each item's exit is the least distance at which it's in a large enough run.
+  claim every at, visit in @visits {
+    @exits.get(visit.item) is some(exit) and runs.is_exit(@stages.gaps, @min_cluster_size, at, exit)
+  }
+
+  // The clusters are the most persistent of the groups that aren't too large.
+  claim identical(@stages.candidates, choice.within_limit(@stages.groups, @max_cluster_size))
+  claim choice.are_most_persistent(@stages.chosen, @stages.candidates)
+  claim labeling.stand_for(@clusters, @stages.chosen, @visits)
+
+  // None of those is left as nothing but noise, so if there's one, there's a cluster.
+  claim @clusters.is_empty() == @stages.candidates.is_empty()
+  claim every group in @stages.candidates {
+    any kept in @stages.chosen { kept.span.overlaps(group.span) }
+  }
+
+// What each stage of choosing found, for the claims.
 spec data Stages {
-  cores: List<Distance>,
-  visits: List<ordering.Visit>,
+  gaps: List<Distance>,
   groups: List<hierarchy.Group>,
+  candidates: List<hierarchy.Group>,
   chosen: List<hierarchy.Group>,
 }
+
+// The items once they're measured. No other setting than `min_samples` has gone into this.
+type Survey<Item: Owned> {
+  items: List<Item>,
+  distance: fn(Item, Item) -> F64,
+  min_samples: MinSamples,
+  cores: ProofOnly<List<Distance>>,
+  visits: List<ordering.Visit>,
+} where visits.size == items.size and visits.all(visit => visit.item < visits.size)
+  claim ordering.is_tour(@visits)
 
 // Finds the most persistent groups of at least `min_cluster_size` items.
 //
@@ -122,7 +167,10 @@ pub fn cluster<Item: Owned>(
   require if max_cluster_size is some(most) { most >= min_cluster_size }
   claim terminates
   claim if succeeds {
-    identical(result.items, old items) and result.min_cluster_size == min_cluster_size
+    identical(result.items, old items)
+      and result.has_settings(
+        min_cluster_size, max_cluster_size, min_distance, allow_single_cluster,
+      )
   }
 
   // `place` will measure a new item in the same way as these.
@@ -131,69 +179,21 @@ pub fn cluster<Item: Owned>(
   // Each item's core distance is the least that takes in a crowd.
   claim if succeeds {
     result.min_samples == (min_samples else min_cluster_size)
-      and density.are_cores(
-        result.stages.cores,
-        items.size,
-        result.min_samples,
-        (first, second) => {
-          if max(first, second) < items.size {
-            checked(first, second, distance(items[first], items[second]))
-          } else {
-            0.0
-          }
-        },
-      )
+      and density.are_cores(result.cores, items.size, result.min_samples, (first, second) => {
+        if max(first, second) < items.size {
+          checked(first, second, distance(items[first], items[second]))
+        } else {
+          0.0
+        }
+      })
   }
 
   // The items are lined up so that the runs between wide gaps are the connected groups.
   claim if succeeds {
-    stages = result.stages
-    stages.cores.size == items.size
-      and stages.visits.size == items.size
-      and ordering.is_tour(stages.visits)
-      and ordering.runs_are_connected_groups(stages.visits, stages.cores, (first, second) => {
+    result.cores.size == items.size
+      and ordering.runs_are_connected_groups(result.visits, result.cores, (first, second) => {
         if max(first, second) < items.size { distance(items[first], items[second]) } else { 0.0 }
       })
-  }
-
-  // The groups are all the large enough runs that split off from another, and no others.
-  claim if succeeds {
-    gaps = result.stages.visits.map(visit => Distance(max(visit.gap, min_distance)))
-    runs.are_the_groups(result.stages.groups, gaps, min_cluster_size, allow_single_cluster)
-  }
-
-  // The clusters are the most persistent of the groups that aren't too large.
-  claim if succeeds {
-    stages = result.stages
-    choice.are_most_persistent(stages.chosen, choice.within_limit(stages.groups, max_cluster_size))
-      and labeling.stand_for(result.clusters, stages.chosen, stages.visits)
-  }
-
-  // Each group's peak is the last distance, other than 0, at which it loses items.
-  claim if succeeds {
-    gaps = result.stages.visits.map(visit => Distance(max(visit.gap, min_distance)))
-    every group in result.stages.groups { runs.has_its_peak(gaps, min_cluster_size, group) }
-  }
-
-  // Each item's exit is the least distance at which it's in a large enough run.
-  claim if succeeds {
-    gaps = result.stages.visits.map(visit => Distance(max(visit.gap, min_distance)))
-    every at, visit in result.stages.visits {
-      result.exits.get(visit.item) is some(exit) and runs.is_exit(gaps, min_cluster_size, at, exit)
-    }
-  }
-
-  // None of those is left as nothing but noise, so if there's one, there's a cluster.
-  claim if succeeds {
-    candidates = choice.within_limit(result.stages.groups, max_cluster_size)
-    result.clusters.is_empty() == candidates.is_empty() and every group in candidates {
-      any kept in result.stages.chosen { kept.span.overlaps(group.span) }
-    }
-  } by {
-    choice.no_group_is_lost(
-      result.stages.chosen,
-      choice.within_limit(result.stages.groups, max_cluster_size),
-    )
   }
 
   // It fails just when some pair's distance is negative or NaN, and then names such a pair.
@@ -207,18 +207,39 @@ pub fn cluster<Item: Owned>(
       and not (bad.distance >= 0.0)
   }
 
-  crowd = min_samples else min_cluster_size
-  cores = density.core_distances(items.size, crowd, (first, second) => {
+  survey = measure(items, distance, min_samples else min_cluster_size)
+  survey.choose(min_cluster_size, max_cluster_size, min_distance, allow_single_cluster)
+}
+
+fn measure<Item: Owned>(
+  take items: List<Item>,
+  take distance: fn(Item, Item) -> F64,
+  min_samples: MinSamples,
+) -> Survey<Item> fails BadDistance {
+  cores = density.core_distances(items.size, min_samples, (first, second) => {
     checked(first, second, distance(items[first], items[second]))
   })
 
   // Every pair has been checked by now, and a stored function always gives the same answer.
   visits = ordering.visit_all(cores, (first, second) => distance(items[first], items[second]))
+  Survey { items, distance, min_samples, cores: proof_only(cores), visits }
+}
+
+fn Survey.choose(
+  take self,
+  min_cluster_size: MinClusterSize,
+  max_cluster_size: Int?,
+  min_distance: MinDistance,
+  allow_single_cluster: Bool,
+) -> Clustering<Item> {
+  Survey { items, distance, min_samples, cores, visits } = take self
 
   // Raising the small distances keeps them in order, so it's enough to raise the gaps.
   gaps = visits.map(visit => Distance(max(visit.gap, min_distance)))
   tree = hierarchy.build(gaps, min_cluster_size, allow_single_cluster)
-  chosen = selection.most_persistent(selection.candidates(tree.groups, max_cluster_size))
+  candidates = selection.candidates(tree.groups, max_cluster_size)
+  chosen = selection.most_persistent(candidates)
+  proof choice.no_group_is_lost(chosen, candidates)
   clusters = labeling.clusters(chosen, visits)
   exits = labeling.by_item(tree.exits, visits)
 
@@ -231,12 +252,15 @@ pub fn cluster<Item: Owned>(
     memberships,
     noise,
     min_cluster_size,
-    min_samples: crowd,
+    min_samples,
+    allow_single_cluster,
     max_cluster_size,
     min_distance,
     distance,
+    cores,
+    visits,
     exits,
-    stages: proof_only(Stages { cores, visits, groups: tree.groups, chosen }),
+    stages: proof_only(Stages { gaps, groups: tree.groups, candidates, chosen }),
   }
 }
 
@@ -283,4 +307,17 @@ fn checked(first: Size, second: Size, distance: F64) -> Distance fails BadDistan
   claim if distance >= 0.0 { succeeds and result == distance } else { fails }
 
   Distance.of(distance) else fail BadDistance { first, second, distance }
+}
+
+spec fn Clustering.has_settings(
+  self,
+  min_cluster_size: Int,
+  max_cluster_size: Int?,
+  min_distance: F64,
+  allow_single_cluster: Bool,
+) -> Bool {
+  @min_cluster_size == min_cluster_size
+    and @max_cluster_size == max_cluster_size
+    and @min_distance == min_distance
+    and @allow_single_cluster == allow_single_cluster
 }
