@@ -35,7 +35,7 @@ BadDistance is Shown {
   }
 }
 
-// What `cluster` found. An item is known by its index in `items`.
+// What `cluster` or `choose_again` found. An item is known by its index in `items`.
 pub type Clustering<Item: Owned> {
   pub readonly items: List<Item>,
   // In the order of their first members.
@@ -209,6 +209,36 @@ pub fn cluster<Item: Owned>(
 
   survey = measure(items, distance, min_samples else min_cluster_size)
   survey.choose(min_cluster_size, max_cluster_size, min_distance, allow_single_cluster)
+}
+
+// Returns what `cluster` would give for the same items and `min_samples` with these settings, but
+// measures nothing. A setting that you leave out takes its default, and not its value in this
+// clustering. This one stays as it is, and the new one has its own copy of the items.
+pub fn Clustering.choose_again<Item: Owned + Copy>(
+  self,
+  min_cluster_size: MinClusterSize,
+  max_cluster_size: Int? = none,
+  min_distance: MinDistance = 0.0,
+  allow_single_cluster: Bool = false,
+) -> Clustering<Item> {
+  require if max_cluster_size is some(most) { most >= min_cluster_size }
+  claim terminates
+  claim result.has_settings(min_cluster_size, max_cluster_size, min_distance, allow_single_cluster)
+
+  // It has the same items, distance function, crowd and measurements.
+  claim identical(result.survey(), @survey())
+
+  @survey().choose(min_cluster_size, max_cluster_size, min_distance, allow_single_cluster)
+}
+
+fn Clustering.survey<Item: Owned + Copy>(self) -> Survey<Item> {
+  Survey {
+    items: @items,
+    distance: @distance,
+    min_samples: @min_samples,
+    cores: @cores,
+    visits: @visits,
+  }
 }
 
 fn measure<Item: Owned>(

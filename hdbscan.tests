@@ -294,3 +294,75 @@ test "a least distance can be of any other size" {
   huge = cluster(rounded, apart, 2, allow_single_cluster: true, min_distance: F64.max_value())
   expect strengths(huge) == List.filled(rounded.size, 1.0)
 }
+
+test "each setting can go up or down in choosing again, and the first clustering stays as it was" {
+  first = cluster(rounded, apart, 2, min_distance: 1.0)
+  finer = first.choose_again(2, min_distance: 0.5)
+  expect members(finer) == [[0, 1, 2, 3, 4], [5, 6], [7, 8]]
+
+  coarser = finer.choose_again(2, min_distance: 8.0)
+  expect coarser.noise.size == rounded.size
+
+  plain = coarser.choose_again(2)
+  expect members(plain) == [[0, 1], [2, 3], [5, 6], [7, 8]] and plain.noise == [4]
+  expect plain.place(4.0) is none
+
+  expect members(first) == [[0, 1, 2, 3, 4], [5, 6, 7, 8]]
+  expect first.place(4.0) == Membership { cluster: 0, strength: 1.0 / 3.0 }
+}
+
+test "choosing again keeps the crowd, even if it came from the first minimum" {
+  points: List<F64> = [0.0, 1.0, 2.0, 10.0, 11.0, 12.0, 30.0, 31.0]
+  first = cluster(points, apart, 2)
+  expect members(first) == [[0, 1, 2], [3, 4, 5], [6, 7]]
+
+  again = first.choose_again(3)
+  expect members(again) == [[0, 1, 2], [3, 4, 5]] and again.noise == [6, 7]
+  expect again.clusters.map(found => found.persistence) == [2.625, 2.625]
+  expect again.place(14.0) == Membership { cluster: 1, strength: 1.0 / 3.0 }
+  expect cluster(points, apart, 3).place(14.0) == Membership { cluster: 1, strength: 0.5 }
+  expect again.place(33.0) is none
+}
+
+fn settings(clustering: Clustering<F64>) -> (Int, Int, Int?, F64, Bool) {
+  (
+    clustering.min_cluster_size,
+    clustering.min_samples,
+    clustering.max_cluster_size,
+    clustering.min_distance,
+    clustering.allow_single_cluster,
+  )
+}
+
+test "a clustering tells its settings, and one that's left out takes its default" {
+  first = cluster(rounded, apart, 3, 1, true, 6, 0.5)
+  expect settings(first) == (3, 1, 6, 0.5, true)
+  expect settings(first.choose_again(2)) == (2, 1, none, 0.0, false)
+  expect settings(first.choose_again(4, 5, 2.0, true)) == (4, 1, 5, 2.0, true)
+}
+
+fn never_measured(_a: F64, _b: F64) -> F64 { panic("a distance was measured") }
+
+test "choosing again never calls the distance function" {
+  first = Clustering { ..cluster(rounded, apart, 2), distance: never_measured }
+  expect first.choose_again(2, min_distance: 1.0).clusters.size == 2
+}
+
+test "choosing again refuses a largest size below the new minimum" {
+  most = each(-1, 0, 2, 3)
+  expect is_refused(() => cluster(rounded, apart, 2).choose_again(3, most)) == (most < 3)
+}
+
+test "choosing again refuses a bad minimum or least distance" {
+  (minimum, least) = each((1, 0.0), (2, -1.0), (2, F64.infinity()), (2, F64.nan()))
+  expect is_refused(() => cluster(rounded, apart, 2).choose_again(minimum, min_distance: least))
+}
+
+unique type Token { position: F64 }
+
+fn tokens_apart(a: Token, b: Token) -> F64 { apart(a.position, b.position) }
+
+test "items that can't be copied can still be clustered and placed" {
+  clustering = cluster(five_and_two.map(position => Token { position }), tokens_apart, 2)
+  expect clustering.place(Token { position: 101.0 })?.cluster == 1
+}

@@ -14,6 +14,12 @@ fn timed(title: Str, take points: List<Point>, min_size: Int) -> Clustering<Poin
   start = Clock.monotonic()
   clustering = hdbscan.cluster(points, distance, min_size)
   Console.print("{title}: {clustering.clusters.size} clusters in {Clock.monotonic() - start}")
+
+  restart = Clock.monotonic()
+  again = clustering.choose_again(min_size)
+  elapsed = Clock.monotonic() - restart
+  Console.print("  chosen again in {elapsed}")
+  if again.clusters != clustering.clusters { panic("the same settings gave other clusters") }
   clustering
 }
 

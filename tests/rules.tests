@@ -198,3 +198,24 @@ test "each setting often changes the clusters, with or without the other" {
 fn members(world: World) -> List<List<Size>> {
   cluster(world, world.items()).clusters.map(found => found.members)
 }
+
+test "choosing again gives just what clustering afresh does, however often" (seed: Int) {
+  var rng = random.new(seed), world = worlds.generate(edit rng).steered(edit rng)
+  known = world.items()[..world.distances.size * 2 / 3]
+  var again = cluster(world, known)
+  for _ in 0..5 {
+    world = World { ..world, min_size: 2 + rng.below(5), allows_whole: rng.chance(0.5) }
+    world = world.steered(edit rng)
+    again = again.choose_again(
+      world.min_size,
+      world.max_size,
+      F64(world.min_distance),
+      world.allows_whole,
+    )
+
+    afresh = cluster(world, known)
+    expect again.items == afresh.items and again.clusters == afresh.clusters
+    expect again.memberships == afresh.memberships and again.noise == afresh.noise
+    for item in world.items() { expect again.place(item) == afresh.place(item) }
+  }
+}
