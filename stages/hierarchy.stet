@@ -3,6 +3,7 @@
 // Density is one over distance, so it rises as the distance falls. Everything here is a position in
 // the order that ordering.stet gives, and `gaps[at]` lies between positions `at - 1` and `at`.
 import ./density { Distance, out_of_reach }
+import ./gap_index { GapIndex }
 import ./runs { are_rivals, holds_together, is_born, is_exit, is_large_run, splits_off }
 import ./units { Unit }
 
@@ -57,19 +58,20 @@ pub fn build(gaps: [Distance], min_size: Int, include_whole: Bool = false) -> Hi
   claim are_nested(result.groups)
   claim runs.are_the_groups(result.groups, gaps, min_size, include_whole)
 
+  index = GapIndex(gaps)
   var exits = List.filled(gaps.size, out_of_reach)
   var groups = List<Group>()
 
   // A hierarchy can have a level for every two items, which is too deep for recursion.
   all = Span { start: 0, end: gaps.size }
-  var pending = split(gaps, all, out_of_reach, min_size, edit exits)
+  var pending = split(index, all, out_of_reach, min_size, edit exits)
   proof first_cut_loses_nothing(pending, gaps, min_size, all)
   proof pieces_split_off(pending, gaps, min_size, all, out_of_reach)
   proof the_rest_exit(pending, gaps, min_size, all, out_of_reach)
 
   // A group that has no rival stands for the whole collection, which usually isn't a finding.
   if not include_whole and pending is [whole] {
-    pending = follow(gaps, whole, min_size, edit exits).1
+    pending = follow(index, whole, min_size, edit exits).1
   }
 
   // There are fewer groups than items.
@@ -109,7 +111,7 @@ pub fn build(gaps: [Distance], min_size: Int, include_whole: Bool = false) -> Hi
     }
 
     newborn = pending.pop() else break
-    (group, children) = follow(gaps, newborn, min_size, edit exits)
+    (group, children) = follow(index, newborn, min_size, edit exits)
     groups.push(group)
     pending.append(children)
   }
@@ -123,12 +125,14 @@ pub fn build(gaps: [Distance], min_size: Int, include_whole: Bool = false) -> Hi
 
 // Follows one group to its end, and returns it with the groups that it splits into.
 fn follow(
-  gaps: [Distance],
+  index: GapIndex,
   newborn: Newborn,
   min_size: Int,
   edit exits: [Distance],
 ) -> (Group, List<Newborn>) {
-  require min_size >= 2, newborn.span.fits(min_size, gaps.size), exits.size == gaps.size
+  spec gaps = index.gaps
+
+  require min_size >= 2, newborn.span.fits(min_size, exits.size), exits.size == index.gaps.size
   proved require is_large_run(gaps, min_size, newborn.span, newborn.birth)
   claim result.0.span == newborn.span
     and identical(result.0.birth, newborn.birth)
@@ -191,7 +195,7 @@ fn follow(
     invariant remaining.birth <= group.birth and group.has_sound_numbers()
     decreases remaining.span.size()
 
-    cut = widest_gap(gaps, remaining.span)
+    cut = index.widest(remaining.span.start + 1, remaining.span.end)
     if cut > 0.0 {
       group.persistence = units.convert(group.persistence, group.unit(), units.suited_to(cut))
       group.peak = cut
@@ -199,7 +203,7 @@ fn follow(
 
     gained = density_gained(remaining.birth, cut, group.unit())
     group.persistence += F64(remaining.span.size()) * gained
-    pieces = split(gaps, remaining.span, cut, min_size, edit exits)
+    pieces = split(index, remaining.span, cut, min_size, edit exits)
 
     // Whatever splits off inside this span is one of the pieces, or is inside one.
     proof cut_loses_nothing(gaps, min_size, remaining, cut, pieces)
@@ -210,34 +214,21 @@ fn follow(
   }
 }
 
-fn widest_gap(gaps: [Distance], span: Span) -> Distance {
-  require span.start + 2 <= span.end <= gaps.size
-  claim every at in span.start + 1..span.end { gaps[at] <= result }
-
-  // A cut at this width splits the span somewhere.
-  claim any at in span.start + 1..span.end { not (gaps[at] < result) }
-
-  var widest = gaps[span.start + 1]
-  for at in span.start + 2..span.end {
-    if gaps[at] > widest { widest = gaps[at] }
-  }
-
-  widest
-}
-
 // Cuts a span at each gap that's at least `cut` wide. It returns the pieces that are large enough,
 // and records the exit of the items in the rest.
 //
 // Equal gaps are common, and are all cut at once. Cutting them one by one would make up groups that
 // exist at no density, and that depend on the order of the items.
 fn split(
-  gaps: [Distance],
+  index: GapIndex,
   span: Span,
   cut: Distance,
   min_size: Int,
   edit exits: [Distance],
 ) -> List<Newborn> {
-  require span.start <= span.end <= gaps.size, exits.size == gaps.size
+  spec gaps = index.gaps
+
+  require span.start <= span.end <= exits.size, exits.size == index.gaps.size
   proved require min_size >= 2, runs.is_cut_off(gaps, span, cut)
   claim every piece in result {
     span.start <= piece.span.start and piece.span.fits(min_size, span.end)
@@ -263,8 +254,7 @@ fn split(
     invariant gap_count(pieces) <= start - span.start - pieces.size
     invariant runs.is_edge(gaps, start, cut)
 
-    var end = start + 1
-    while end < span.end and gaps[end] < cut { end += 1 }
+    end = index.next_wide(start + 1, span.end, cut)
     if end - start >= min_size {
       pieces.push(Newborn { span: Span { start, end }, birth: cut })
     } else {

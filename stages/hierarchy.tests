@@ -41,3 +41,10 @@ test "distances too small to divide by don't make a NaN" {
   groups = build([far, 1e-320, 1e-315, 1e-320], 2).groups
   expect groups.map(group => group.reported_persistence()) == [far, far]
 }
+
+// Going through a group's gaps at each loss would make this test run out of time.
+test "a large group can lose its items one at a time, from either end" {
+  var gaps = List.filled_by(200_000, at => Distance(F64(at + 1)))
+  if each(false, true) { gaps.reverse() }
+  expect build(gaps, 2, include_whole: true).groups is [whole] and whole.peak <= 2.0
+}

@@ -17,8 +17,7 @@ fn timed(title: Str, take points: List<Point>, min_size: Int) -> Clustering<Poin
 
   restart = Clock.monotonic()
   again = clustering.choose_again(min_size)
-  elapsed = Clock.monotonic() - restart
-  Console.print("  chosen again in {elapsed}")
+  Console.print("  chosen again in {Clock.monotonic() - restart}")
   if again.clusters != clustering.clusters { panic("the same settings gave other clusters") }
   clustering
 }
