@@ -30,3 +30,13 @@ pub fn cluster_by_table(
 pub fn place_by_table(clustering: Clustering<Int>, item: Int) -> Membership? fails BadDistance {
   clustering.place(item)
 }
+
+pub fn choose_again_by_table(
+  clustering: Clustering<Int>,
+  min_cluster_size: MinClusterSize,
+  max_cluster_size: Int?,
+  min_distance: MinDistance,
+  allow_single_cluster: Bool,
+) -> Clustering<Int> {
+  clustering.choose_again(min_cluster_size, max_cluster_size, min_distance, allow_single_cluster)
+}
