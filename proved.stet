@@ -7,36 +7,47 @@ fn look_up(first: Int, second: Int, answers: Map<(Int, Int), F64>) -> F64 {
   answers.get((first, second)) else F64.infinity()
 }
 
+// The settings that may change in choosing again.
+pub data Settings {
+  min_size: MinClusterSize,
+  max_size: Int?,
+  min_distance: MinDistance,
+  allows_whole: Bool,
+} where if max_size is some(most) { most >= min_size }
+
 pub fn cluster_by_table(
   items: [Int],
   answers: Map<(Int, Int), F64>,
-  min_cluster_size: MinClusterSize,
   min_samples: MinSamples?,
-  allow_single_cluster: Bool,
-  max_cluster_size: Int?,
-  min_distance: MinDistance,
+  settings: Settings,
 ) -> Clustering<Int> fails BadDistance {
-  hdbscan.cluster(
-    items,
-    look_up(_, _, answers),
-    min_cluster_size,
-    min_samples,
-    allow_single_cluster,
-    max_cluster_size,
-    min_distance,
-  )
+  Settings { min_size, max_size, min_distance, allows_whole } = settings
+  distance = look_up(_, _, answers)
+  hdbscan.cluster(items, distance, min_size, min_samples, allows_whole, max_size, min_distance)
+}
+
+pub fn choose_again_by_table(clustering: Clustering<Int>, settings: Settings) -> Clustering<Int> {
+  Settings { min_size, max_size, min_distance, allows_whole } = settings
+  clustering.choose_again(min_size, max_size, min_distance, allows_whole)
 }
 
 pub fn place_by_table(clustering: Clustering<Int>, item: Int) -> Membership? fails BadDistance {
   clustering.place(item)
 }
 
-pub fn choose_again_by_table(
-  clustering: Clustering<Int>,
-  min_cluster_size: MinClusterSize,
-  max_cluster_size: Int?,
-  min_distance: MinDistance,
-  allow_single_cluster: Bool,
-) -> Clustering<Int> {
-  clustering.choose_again(min_cluster_size, max_cluster_size, min_distance, allow_single_cluster)
+// The two are the same in every field, even the private ones. So they place every item alike, and
+// this holds however often you choose again.
+pub proof fn choosing_again_is_clustering_afresh(
+  items: List<Int>,
+  answers: Map<(Int, Int), F64>,
+  min_samples: MinSamples?,
+  first: Settings,
+  next: Settings,
+) {
+  claim if cluster_by_table(items, answers, min_samples, first) returns earlier {
+    identical(
+      choose_again_by_table(earlier, next),
+      cluster_by_table(items, answers, min_samples else first.min_size, next),
+    )
+  }
 }
