@@ -90,6 +90,13 @@ pub type Clustering<Item: Owned> {
   }
   claim every found in @clusters { found.has_sound_numbers() }
 
+  // Density never rises past the least distance, for a cluster or an item. A placed item exits no
+  // later than the member that leads it in, so this covers it too.
+  claim every found in @clusters { @min_distance <= found.peak_distance }
+  claim every found in @clusters {
+    every member in found.members { @exits.get(member) is some(exit) and exit >= @min_distance }
+  }
+
   // The visits take in each item once.
   claim ordering.is_tour(@visits)
 
@@ -267,11 +274,23 @@ fn Survey.choose(
   // Raising the small distances keeps them in order, so it's enough to raise the gaps.
   gaps = visits.map(visit => Distance(max(visit.gap, min_distance)))
   tree = hierarchy.build(gaps, min_cluster_size, allow_single_cluster)
+  prove every gap in gaps { gap >= min_distance }
+  prove every group in tree.groups { min_distance <= group.peak } by {
+    unfold hierarchy.has_gap_up_to(gaps, group.peak)
+  }
+
+  prove every at, exit in tree.exits { exit >= min_distance } by {
+    runs.exit_is_at_least(gaps, min_cluster_size, at, exit, min_distance)
+  }
+
   candidates = selection.candidates(tree.groups, max_cluster_size)
   chosen = selection.most_persistent(candidates)
   proof choice.no_group_is_lost(chosen, candidates)
   clusters = labeling.clusters(chosen, visits)
+  prove every group in chosen { min_distance <= group.peak }
+  prove every found in clusters { min_distance <= found.peak_distance }
   exits = labeling.by_item(tree.exits, visits)
+  prove every visit in visits { exits[visit.item] >= min_distance }
 
   // allow(slow-guard): the call goes through every member anyway.
   memberships = labeling.memberships(clusters, exits)

@@ -55,6 +55,7 @@ pub fn build(gaps: [Distance], min_size: Int, include_whole: Bool = false) -> Hi
   claim every group in result.groups { group.has_sound_numbers() }
   claim every group in result.groups { group.span.fits(min_size, gaps.size) }
   claim every group in result.groups { runs.has_its_peak(gaps, min_size, group) }
+  claim every group in result.groups { has_gap_up_to(gaps, group.peak) }
   claim are_nested(result.groups)
   claim runs.are_the_groups(result.groups, gaps, min_size, include_whole)
 
@@ -95,6 +96,7 @@ pub fn build(gaps: [Distance], min_size: Int, include_whole: Bool = false) -> Hi
     }
 
     invariant every group in groups { runs.has_its_peak(gaps, min_size, group) }
+    invariant every group in groups { has_gap_up_to(gaps, group.peak) }
     invariant every at, exit in exits { cover(pending, at) or is_exit(gaps, min_size, at, exit) }
     invariant gap_count(pending) <= gaps.size - done
     invariant are_in_a_row(pending)
@@ -138,6 +140,7 @@ fn follow(
     and identical(result.0.birth, newborn.birth)
     and result.0.has_sound_numbers()
   claim runs.has_its_peak(gaps, min_size, result.0)
+  claim has_gap_up_to(gaps, result.0.peak)
   claim every child in result.1 { is_large_run(gaps, min_size, child.span, child.birth) }
   claim every child in result.1 { splits_off(gaps, min_size, child.span, child.birth) }
   claim every span: Span, birth: Distance {
@@ -291,6 +294,12 @@ pub spec fn Span.overlaps(self, other: Span) -> Bool {
 }
 
 pub spec fn Group.has_sound_numbers(self) -> Bool { @peak < @birth and @persistence >= 0.0 }
+
+pub spec fn has_gap_up_to(gaps: [Distance], limit: Distance) -> Bool {
+  opaque
+
+  any gap in gaps { gap <= limit }
+}
 
 // No group is empty, and whatever comes before one is inside it, or else wholly to its left.
 pub spec fn are_nested(groups: [Group]) -> Bool {

@@ -114,3 +114,22 @@ spec fn link(a: Size, b: Size, cores: [Distance], distance: fn(Size, Size) -> F6
   between = distance(min(a, b), max(a, b))
   if between.is_nan() { out_of_reach } else { max(between, max(cores[a], cores[b])) }
 }
+
+// Raising the gaps to `least` gives the groups that raising every distance to it would.
+pub proof fn raising_the_gaps_suffices(
+  visits: [Visit],
+  cores: [Distance],
+  distance: fn(Size, Size) -> F64,
+  least: Distance,
+) {
+  require runs_are_connected_groups(visits, cores, distance)
+  claim runs_are_connected_groups(
+    visits.map(visit => Visit { ..visit, gap: max(visit.gap, least) }),
+    cores.map(core => Distance(max(core, least))),
+    (first, second) => if distance(first, second) < least {
+      least
+    } else {
+      distance(first, second)
+    },
+  )
+}

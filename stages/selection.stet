@@ -22,6 +22,9 @@ pub spec fn are_apart(groups: [Group]) -> Bool {
 pub fn candidates(groups: [Group], max_size: Int?) -> List<Group> {
   claim identical(result, choice.within_limit(groups, max_size))
   claim if are_nested(groups) { are_nested(result) }
+  claim every kept in result {
+    any group in groups { identical(kept, group) }
+  }
 
   groups.filter(group => group.span.size() <= (max_size else Int.max_value()))
 }
