@@ -22,8 +22,12 @@ fn main() {
   clustering = hdbscan.cluster(rows, apart, min_cluster_size: 3)
   member = clustering.place([140]) else panic("it wasn't placed")
   Console.print("{clustering.noise} {member.cluster} {member.strength}")
+
+  again = clustering.choose_again(2, max_cluster_size: 3, min_distance: 20.0)
+  Console.print("{again.clusters.map(found => found.peak_distance)}")
 }
 END
 
 stet release
-test "$(out/main)" = "[6] 1 0.5"
+test "$(out/main)" = "[6] 1 0.5
+[20, 20]"

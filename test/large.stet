@@ -14,12 +14,19 @@ fn timed(title: Str, take points: List<Point>, min_size: Int) -> Clustering<Poin
   start = Clock.monotonic()
   clustering = hdbscan.cluster(points, distance, min_size)
   Console.print("{title}: {clustering.clusters.size} clusters in {Clock.monotonic() - start}")
-
-  restart = Clock.monotonic()
-  again = clustering.choose_again(min_size)
-  Console.print("  chosen again in {Clock.monotonic() - restart}")
-  if again.clusters != clustering.clusters { panic("the same settings gave other clusters") }
+  choose_again(clustering)
   clustering
+}
+
+// Tries other settings, and then goes back to the first ones.
+fn choose_again(first: Clustering<Point>) {
+  start = Clock.monotonic()
+  steered = first.choose_again(2, max_cluster_size: 100, min_distance: 0.01)
+  again = steered.choose_again(first.min_cluster_size)
+  elapsed = Clock.monotonic() - start
+  Console.print("  chosen again twice in {elapsed}")
+  if again.clusters != first.clusters { panic("the same settings gave other clusters") }
+  if elapsed >= 1s { panic("choosing again was too slow") }
 }
 
 // Item i is in blob i % 4, and each blob is twice as wide as the one before.
