@@ -104,9 +104,8 @@ pub type Clustering<Item: Owned> {
   claim runs.are_the_groups(@stages.groups, @stages.gaps, @min_cluster_size, @allow_single_cluster)
 
   // In those runs, a gap below the least distance counts as the least distance.
-  claim @stages.gaps.size == @visits.size and every at, visit in @visits {
-    @stages.gaps[at] == if visit.gap < @min_distance { @min_distance } else { visit.gap }
-  }
+  claim @stages.gaps.size == @visits.size
+    and every at, visit in @visits { @stages.gaps[at] == max(visit.gap, @min_distance) }
 
   // Each group's peak is the last distance, other than 0, at which it loses items.
   claim every group in @stages.groups { runs.has_its_peak(@stages.gaps, @min_cluster_size, group) }
@@ -272,7 +271,7 @@ fn Survey.choose(
   Survey { items, distance, min_samples, cores, visits } = take self
 
   // Raising the small distances keeps them in order, so it's enough to raise the gaps.
-  gaps = visits.map(visit => Distance(max(visit.gap, min_distance)))
+  gaps = visits.map(visit => density.at_least(visit.gap, min_distance))
   tree = hierarchy.build(gaps, min_cluster_size, allow_single_cluster)
   prove every gap in gaps { gap >= min_distance }
   prove every group in tree.groups { min_distance <= group.peak } by {

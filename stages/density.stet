@@ -19,6 +19,10 @@ pub type Distance = F64 where it >= 0.0
 
 pub const out_of_reach: Distance = F64.infinity()
 
+pub fn at_least(distance: Distance, least: Distance) -> Distance {
+  if distance < least { least } else { distance }
+}
+
 // Finds one item's core distance, from its distances to the items, which may come in any order.
 type Neighborhood {
   min_samples: Int,

@@ -14,7 +14,11 @@ pub type GapIndex {
 }
   where stretches.size == gaps.size
     and every at, stretch in stretches { at < stretch.end <= gaps.size }
-  claim every at, stretch in @stretches { is_widest(stretch.widest, @gaps, at, stretch.end) }
+    // Were this a claim, `stet add` would warn users that following a group may never end.
+    and every start, stretch in stretches {
+      (every at in start..stretch.end { gaps[at] <= stretch.widest })
+        and any at in start..stretch.end { not (gaps[at] < stretch.widest) }
+    }
 
 pub fn GapIndex.new(gaps: [Distance]) -> GapIndex {
   claim identical(result.gaps, gaps)
@@ -26,7 +30,8 @@ pub fn GapIndex.new(gaps: [Distance]) -> GapIndex {
 fn stretch_from(gaps: [Distance], start: Size) -> Stretch {
   require start < gaps.size
   claim start < result.end <= gaps.size
-  claim is_widest(result.widest, gaps, start, result.end)
+  claim every at in start..result.end { gaps[at] <= result.widest }
+  claim any at in start..result.end { not (gaps[at] < result.widest) }
 
   end = min(start + max(start & -start, 1), gaps.size)
   var widest = gaps[start]
@@ -39,11 +44,16 @@ fn stretch_from(gaps: [Distance], start: Size) -> Stretch {
 
 pub fn GapIndex.widest(self, start: Size, end: Size) -> Distance {
   require start < end <= @gaps.size
-  claim is_widest(result, @gaps, start, end)
+  claim every at in start..end { @gaps[at] <= result }
+
+  // A cut at this width splits the range somewhere.
+  claim any at in start..end { not (@gaps[at] < result) }
 
   var widest = @gaps[start], at = start + 1
   while at < end {
-    invariant start < at <= end and is_widest(widest, @gaps, start, at)
+    invariant start < at <= end
+    invariant every passed in start..at { @gaps[passed] <= widest }
+    invariant any passed in start..at { not (@gaps[passed] < widest) }
     decreases end - at
 
     stretch = @stretches[at]
@@ -73,11 +83,4 @@ pub fn GapIndex.next_wide(self, start: Size, end: Size, cut: Distance) -> Size {
   }
 
   at
-}
-
-// No gap in the range is wider, and one is as wide.
-pub spec fn is_widest(widest: Distance, gaps: [Distance], start: Int, end: Int) -> Bool {
-  0 <= start < end <= gaps.size
-    and (every at in start..end { gaps[at] <= widest })
-    and any at in start..end { not (gaps[at] < widest) }
 }

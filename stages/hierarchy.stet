@@ -237,8 +237,9 @@ fn split(
     span.start <= piece.span.start and piece.span.fits(min_size, span.end)
   }
 
+  // `stet add` needs this to see that `follow` ends, and can't use it if it reads a `spec` value.
   claim every piece in result {
-    every at in piece.span.start + 1..piece.span.end { gaps[at] < cut }
+    every at in piece.span.start + 1..piece.span.end { index.gaps[at] < cut }
   }
 
   claim gap_count(result) <= span.size() - result.size
