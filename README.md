@@ -35,6 +35,8 @@ demo/main.stet clusters a ring, a clump and a cloud, and draws them. Build it wi
 | `min_cluster_size` | The smallest group worth reporting, which is at least 2. |
 | `min_samples` | Optional. How many items make a crowd, counting the one at its center. More means more noise. It defaults to `min_cluster_size`. |
 | `allow_single_cluster` | Optional. Without it, **a collection that never splits into two groups is all noise.** With it, the whole collection may be one cluster, whose strays are weak members. |
+| `max_cluster_size` | Optional. A group with more members is never chosen, even the whole collection. It's at least `min_cluster_size`, and by default there's no limit. |
+| `min_distance` | Optional. The least distance, below which density stops rising. Any smaller distance counts as this one, so no group splits at or below it. It's finite, and 0 or more. The default of 0 changes nothing. |
 
 ## What you get
 | Name | Meaning |
@@ -43,15 +45,18 @@ demo/main.stet clusters a ring, a clump and a cloud, and draws them. Build it wi
 | `memberships` | For each item, its `cluster` and its `strength`, or none for noise. Strength is 1 in a cluster's heart, and falls toward 0 on its fringe. |
 | `noise` | The items that are in no cluster. |
 | `place(item)` | The membership that a new item would have, or none. The item isn't remembered, so cluster again if you want new groups to be found. |
+| `choose_again(…)` | Another clustering of the same items, with other settings. See below. |
+
+A clustering also tells its five settings, by the names above. **It can't be saved,** since it holds
+your distance function. To place items or choose again after a restart, call `cluster` again.
 
 Equal distances are handled together, so the order of the items affects only the clusters' numbers,
 and which one `place` picks in an exact tie. Implementations that break ties by order can differ from
 this one on a few items.
 
-**Exact duplicates are infinitely dense,** which matters if your data is rounded:
+**Without a `min_distance`, exact duplicates are infinitely dense,** which matters in rounded data:
 - A group with enough of them always beats the wider group that it split from, so a cloud can break
-  into small clusters and noise. To avoid that, remove them first, or set `min_samples` higher than
-  the number of copies of any item.
+  into small clusters and noise.
 - They don't count toward a cluster's peak density. So if its heart is nothing but duplicates, the
   next member has strength 1 too, even if it's a distant stray.
 
@@ -60,30 +65,66 @@ is over 4 million. With points in a plane, 20,000 take about 2 seconds and 100,0
 in under 60 MB. A minimum in the thousands takes three times as long, and a long chain of pairs four
 or five times. `place` measures the distance to each item once.
 
+## Picking the settings
+| If | Set |
+|-|-|
+| Some clusters are too small to matter | `min_cluster_size`, to the smallest group that you'd act on. |
+| Trails of strays join your groups | `min_samples` higher, or lower if too much is noise. Only this one needs a new call of `cluster`. |
+| A cloud breaks into specks and strays | `min_distance`, to the largest distance that means nothing in your data, such as its error of measurement. For rounded data, start a little above the rounding step, since 0.8 - 0.7 is just over 0.1 as a float. Keep it below the gaps between groups that should stay apart. |
+| Neighboring clumps come back as one | `max_cluster_size`, between the size of the largest clump and that of any two together. Nothing is trimmed to fit, so the items of an oversized group are noise unless they're in a chosen group inside it. `place` ignores the limit. |
+| Your items may all be one group | `allow_single_cluster`. |
+
+`choose_again` tries other settings without calling your distance function. It takes
+`min_cluster_size`, and optionally `max_cluster_size`, `min_distance` and `allow_single_cluster`.
+
+```stet
+readings: List<F64> = [0.0, 0.0, 1.0, 1.0, 2.0, 10.0, 10.0, 11.0, 11.0]
+first = hdbscan.cluster(readings, apart, 2)  // [0, 1], [2, 3], [5, 6], [7, 8]
+whole = first.choose_again(2, min_distance: 1.0)  // [0, 1, 2, 3, 4], [5, 6, 7, 8]
+small = whole.choose_again(2, max_cluster_size: 4, min_distance: 1.0)  // [5, 6, 7, 8]
+```
+
+- **A setting that you leave out takes its default,** and not its earlier value.
+- `min_samples` stays what it was, even if it came from the first `min_cluster_size` by default.
+- The earlier clustering stays as it was. The new one has its own copy of the items, so their type
+  has to allow copying. If they're large, make each one a `Frozen`, which is shared.
+- With 100,000 points, it takes about a tenth of a second.
+
 ## What's proved, and what's tested
-These are proved of every clustering that's returned:
+These are proved of every clustering that `cluster` or `choose_again` returns:
 - Each item is in exactly one cluster or is noise, and `clusters`, `memberships` and `noise` agree.
-- No cluster has fewer different items than the minimum that you asked for.
+- No cluster has fewer different items than the minimum that you asked for, or more than your
+  largest size.
 - No cluster contains another, or shares an item with it.
 - The groups to choose from are just HDBSCAN's. They're the large enough sets of crowded, linked items
   that split off from another such set, and the whole collection if you allow it.
-- Given each group's persistence, which is only tested, the clusters are the most persistent groups.
-  A group is chosen just when no choice of the groups inside it adds up to more, and it isn't inside
-  another such group. Totals within (the group's size + 8) parts in 2^52 count as a tie.
-- Every group shares items with some cluster. So everything is noise only if there's no group.
+- A distance below your least distance counts as that distance in forming the groups. No cluster
+  peaks below it, and no member stays in its cluster below it.
+- Given each group's persistence, which is only tested, the clusters are the most persistent of the
+  groups that aren't oversized. One of those is chosen just when no choice of the groups inside it
+  adds up to more, and it isn't inside another such group. Totals within (the group's size + 8) parts
+  in 2^52 count as a tie.
+- Every group that isn't oversized shares items with some cluster. So everything is noise only if
+  there's no such group.
 - A member's strength is the density at which it leaves its cluster, as a share of the cluster's peak
   density, and is from 0 to 1.
 - No strength, persistence or distance in the result is negative or NaN.
 - The clusters are in the order of their first members.
 
+Choosing again is proved to give exactly the clustering that `cluster` gives with those settings and
+the same `min_samples`, so the two place new items alike. Like `place`, it can only read the earlier
+clustering.
+
 These are proved of `place`:
 - The cluster that it names exists, and the strength is from 0 to 1.
 - It returns none only if no cluster is within reach. Among several, it picks the one that holds the
-  item to the highest density, then the one with the nearer such member, then the earlier one.
+  item to the highest density, then the one with the nearer such member as measured, then the
+  earlier one.
 - It changes no membership. The compiler ensures that, since it can only read the clustering.
 
-Both calls are proved to fail just when a distance is negative or NaN, and to name such a pair. They
-end and don't panic, as long as that's true of your distance function and memory doesn't run out.
+`cluster` and `place` are proved to fail just when a distance is negative or NaN, and to name such a
+pair. With valid settings, all three calls end and don't panic, as long as that's true of your
+distance function and memory doesn't run out.
 The proofs are checked for any table of distances (proved.stet), and for the points in demo/ and test/.
 They trust Stet's own library, such as its sort.
 
@@ -94,8 +135,10 @@ only tested, mostly against a slow version that follows HDBSCAN's definition in 
 - The clusters are the ones that exact arithmetic gives, even where a group ties with its parts, and
   however small or large the distances are.
 - Shuffling the items changes neither the clusters nor the strengths.
+- Choosing again never calls your distance function, and takes under a second. Run `sh slow/large.sh`
+  by hand to try that on 100,000 items.
 - Adding the package warns of no guard or loop. Run `sh slow/add.sh` by hand for that, since it takes
   minutes.
 
-The lower limits on `min_cluster_size` and `min_samples` are checked at run time, at your call, unless
-the compiler proves them there.
+The limits on the settings are checked at run time, at your call, unless the compiler proves them
+there. A setting that's out of range panics, so check one that comes from outside first.
