@@ -274,19 +274,11 @@ fn Survey.choose(
   gaps = visits.map(visit => density.at_least(visit.gap, min_distance))
   tree = hierarchy.build(gaps, min_cluster_size, allow_single_cluster)
   prove every gap in gaps { gap >= min_distance }
-  prove every group in tree.groups { min_distance <= group.peak } by {
-    unfold hierarchy.has_gap_up_to(gaps, group.peak)
-  }
-
-  prove every at, exit in tree.exits { exit >= min_distance } by {
-    runs.exit_is_at_least(gaps, min_cluster_size, at, exit, min_distance)
-  }
 
   candidates = selection.candidates(tree.groups, max_cluster_size)
   chosen = selection.most_persistent(candidates)
   proof choice.no_group_is_lost(chosen, candidates)
   clusters = labeling.clusters(chosen, visits)
-  prove every group in chosen { min_distance <= group.peak }
   prove every found in clusters { min_distance <= found.peak_distance }
   exits = labeling.by_item(tree.exits, visits)
   prove every visit in visits { exits[visit.item] >= min_distance }

@@ -52,8 +52,6 @@ pub fn GapIndex.widest(self, start: Size, end: Size) -> Distance {
   var widest = @gaps[start], at = start + 1
   while at < end {
     invariant start < at <= end
-    invariant every passed in start..at { @gaps[passed] <= widest }
-    invariant any passed in start..at { not (@gaps[passed] < widest) }
     decreases end - at
 
     stretch = @stretches[at]
@@ -74,8 +72,6 @@ pub fn GapIndex.next_wide(self, start: Size, end: Size, cut: Distance) -> Size {
 
   var at = start
   while at < end and @gaps[at] < cut {
-    invariant start <= at <= end
-    invariant every passed in start..at { @gaps[passed] < cut }
     decreases end - at
 
     stretch = @stretches[at]

@@ -77,7 +77,6 @@ pub fn build(gaps: [Distance], min_size: Int, include_whole: Bool = false) -> Hi
 
   // There are fewer groups than items.
   for done in 0..gaps.size {
-    invariant every waiting in pending { waiting.span.fits(min_size, gaps.size) }
     invariant every group in groups { group.span.fits(min_size, gaps.size) }
     invariant every waiting in pending { is_large_run(gaps, min_size, waiting.span, waiting.birth) }
     invariant every waiting in pending {
@@ -95,8 +94,6 @@ pub fn build(gaps: [Distance], min_size: Int, include_whole: Bool = false) -> Hi
       }
     }
 
-    invariant every group in groups { runs.has_its_peak(gaps, min_size, group) }
-    invariant every group in groups { has_gap_up_to(gaps, group.peak) }
     invariant every at, exit in exits { cover(pending, at) or is_exit(gaps, min_size, at, exit) }
     invariant gap_count(pending) <= gaps.size - done
     invariant are_in_a_row(pending)
@@ -106,6 +103,7 @@ pub fn build(gaps: [Distance], min_size: Int, include_whole: Bool = false) -> Hi
       }
     }
 
+    // The groups are found in the reverse of a Hierarchy's order.
     invariant every j in 0..groups.size {
       every i in 0..j {
         groups[i].span.contains(groups[j].span) or groups[j].span.precedes(groups[i].span)

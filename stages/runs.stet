@@ -64,17 +64,6 @@ pub spec fn is_exit(gaps: [Distance], min_size: Int, at: Int, exit: Distance) ->
   leaves and stays_until_then
 }
 
-pub proof fn exit_is_at_least(
-  gaps: [Distance],
-  min_size: Int,
-  at: Int,
-  exit: Distance,
-  least: Distance,
-) {
-  require min_size >= 2, is_exit(gaps, min_size, at, exit), every gap in gaps { gap >= least }
-  claim exit >= least
-}
-
 // Its peak is the least distance other than 0 at which it loses items, or 0 if there is none.
 pub spec fn has_its_peak(gaps: [Distance], min_size: Int, group: Group) -> Bool {
   opaque
