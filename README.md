@@ -62,8 +62,8 @@ this one on a few items.
 
 `cluster` measures each pair twice, or up to three times if the number of items times `min_samples`
 is over 4 million. With points in a plane, 20,000 take about 2 seconds and 100,000 about a minute,
-in under 60 MB. A minimum in the thousands takes three times as long, and a long chain of pairs four
-or five times. `place` measures the distance to each item once.
+in under 60 MB. A minimum in the thousands takes three times as long, and a long chain of pairs two
+or three times. `place` measures the distance to each item once.
 
 ## Picking the settings
 | If | Set |
