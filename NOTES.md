@@ -1,16 +1,25 @@
 # Notes
 
+## Open question
+- Is it right that a cluster loses fewer members than the fringe asks for, when the cut falls among
+  equally strong ones? The ticket gives an exact number, but picking among equals would go by the
+  items' order (rule 6), and could leave too few (rule 2). Dropping them all would break rule 10. So
+  they all stay. With items 0, 1, 2, 3, 4 as one cluster and a fringe of 50, none is lost.
+
 ## Rules that must always hold
 1. Each of my items is in exactly one cluster, or else is noise.
 2. No cluster is smaller than the minimum that I asked for, or larger than my largest size.
 3. No cluster contains another, or shares an item with it.
-4. Within those limits, the clusters that I get are the groups that last longest as the density rises.
+4. Within those limits, the clusters that I get are the groups that last longest as the density rises,
+   each without its fringe.
 5. Placing a new item never changes the existing memberships.
 6. If my distance is symmetric, shuffling my items doesn't change which are together, or how strongly.
 7. A distance that's negative or not a number is reported, and never turned into clusters.
 8. Choosing again gives exactly what clustering afresh gives with those settings and the same crowd,
    including where new items are placed.
 9. Choosing again never calls my distance function, and leaves the earlier clustering as it was.
+10. A cluster never loses more than my percentage of its members.
+11. No member that a cluster loses is stronger than one that it keeps.
 
 ## Other rules
 - Density is one over distance. Persistence is the range of density over which each member stays in
@@ -25,11 +34,17 @@
   has strength 0.
 - A distance below the least distance counts as the least distance, in groups, persistences, peaks and
   strengths, and for a placed item. But a tie in placing goes to the member that measures nearer.
-- A group with more members than the largest size is never chosen or trimmed, and changes no other
-  group's persistence. Its items are noise unless they're in a chosen group inside it. A placed item
-  may join a cluster of the largest size.
-- A minimum below 2, a largest size below the minimum, and a least distance that's negative, infinite
-  or not a number are all the caller's mistakes, so the call panics.
+- A group with more members than the largest size is never chosen or cut to fit, and changes no
+  other group's persistence. Its items are noise unless they're in a chosen group inside it. A placed
+  item may join a cluster of the largest size.
+- The groups are chosen before the fringe is dropped, so the largest size goes by a group's size with
+  its fringe. Each cluster then loses its weakest members as noise: that percentage of its size,
+  rounded down, except for any that are as strong as one that stays. Strengths are compared as they're
+  reported, so all members of strength 1 are equal. A cluster has at least the minimum of those.
+- Dropping the fringe changes no persistence, peak or remaining strength. The clusters are in the order
+  of their first remaining members.
+- A minimum below 2, a largest size below the minimum, a least distance that's negative, infinite or
+  not a number, and a fringe outside 0 to 50 are all the caller's mistakes, so the call panics.
 - In choosing again, a setting that's left out takes its default, and the crowd stays what it was.
   It takes under a second for 100,000 points in a few clouds, and memory doesn't grow with the number
   of pairs.
@@ -42,3 +57,6 @@
   distance below the one where that cluster split off. Among several, it joins the one that holds it
   to the highest density, then the one with the nearer such member, then the earlier one. A cluster
   that was kept whole still holds an item while any group inside it does.
+- A cluster that lost members is within reach of a new item only if the item would be at least as
+  strong as its weakest remaining member. One that lost none, even because of a tie, has no such
+  limit. Lost members still count toward a new item's crowd, as all noise does.
