@@ -16,6 +16,7 @@ import ./stages/ordering
 import ./stages/placement
 import ./stages/runs
 import ./stages/selection
+import ./stages/trimming
 
 pub type Cluster = labeling.Cluster
 pub type Membership = labeling.Membership
@@ -24,6 +25,7 @@ pub type Membership = labeling.Membership
 pub type MinClusterSize = Int where it >= 2
 pub type MinSamples = Int where it >= 1
 pub type MinDistance = F64 where 0.0 <= it < F64.infinity()
+pub type Fringe = trimming.Fringe
 
 // The distance function gave a negative number or NaN for the items at these indexes. An item
 // that's being placed counts as coming after all the others.
@@ -49,6 +51,7 @@ pub type Clustering<Item: Owned> {
   pub readonly allow_single_cluster: Bool,
   pub readonly max_cluster_size: Int?,
   pub readonly min_distance: MinDistance,
+  pub readonly fringe: Fringe,
   distance: fn(Item, Item) -> F64,
   cores: ProofOnly<List<Distance>>,
   visits: List<ordering.Visit>,
@@ -154,13 +157,16 @@ type Survey<Item: Owned> {
 // treats more items as noise. It's `min_cluster_size` if you leave it out.
 //
 // `allow_single_cluster` lets the whole collection be chosen, if it outlasts its parts. That
-// cluster has every item that's at a finite distance, so strays show as weak members and not as
-// noise.
+// group has every item that's at a finite distance, so without a `fringe`, strays show as weak
+// members and not as noise.
 //
 // A group with more than `max_cluster_size` items is never chosen, though those inside it may be.
 //
 // A distance below `min_distance` counts as `min_distance`, so density stops rising there, and no
 // group splits at or below it.
+//
+// Once the groups are chosen, each loses its weakest `fringe` percent as noise, rounded down. A
+// member that's as strong as one that stays is never lost, so a tie can make that fewer.
 pub fn cluster<Item: Owned>(
   take items: List<Item>,
   take distance: fn(Item, Item) -> F64,
@@ -169,13 +175,14 @@ pub fn cluster<Item: Owned>(
   allow_single_cluster: Bool = false,
   max_cluster_size: Int? = none,
   min_distance: MinDistance = 0.0,
+  fringe: Fringe = 0,
 ) -> Clustering<Item> fails BadDistance {
   require if max_cluster_size is some(most) { most >= min_cluster_size }
   claim terminates
   claim if succeeds {
     identical(result.items, old items)
       and result.has_settings(
-        min_cluster_size, max_cluster_size, min_distance, allow_single_cluster,
+        min_cluster_size, max_cluster_size, min_distance, allow_single_cluster, fringe,
       )
   }
 
@@ -214,7 +221,7 @@ pub fn cluster<Item: Owned>(
   }
 
   survey = measure(items, distance, min_samples else min_cluster_size)
-  survey.choose(min_cluster_size, max_cluster_size, min_distance, allow_single_cluster)
+  survey.choose(min_cluster_size, max_cluster_size, min_distance, allow_single_cluster, fringe)
 }
 
 // Returns what `cluster` would give for the same items and `min_samples` with these settings, but
@@ -226,15 +233,18 @@ pub fn Clustering.choose_again<Item: Owned + Copy>(
   max_cluster_size: Int? = none,
   min_distance: MinDistance = 0.0,
   allow_single_cluster: Bool = false,
+  fringe: Fringe = 0,
 ) -> Clustering<Item> {
   require if max_cluster_size is some(most) { most >= min_cluster_size }
   claim terminates
-  claim result.has_settings(min_cluster_size, max_cluster_size, min_distance, allow_single_cluster)
+  claim result.has_settings(
+    min_cluster_size, max_cluster_size, min_distance, allow_single_cluster, fringe,
+  )
 
   // It has the same items, distance function, crowd and measurements.
   claim identical(result.survey(), @survey())
 
-  @survey().choose(min_cluster_size, max_cluster_size, min_distance, allow_single_cluster)
+  @survey().choose(min_cluster_size, max_cluster_size, min_distance, allow_single_cluster, fringe)
 }
 
 fn Clustering.survey<Item: Owned + Copy>(self) -> Survey<Item> {
@@ -267,6 +277,7 @@ fn Survey.choose(
   max_cluster_size: Int?,
   min_distance: MinDistance,
   allow_single_cluster: Bool,
+  fringe: Fringe,
 ) -> Clustering<Item> {
   Survey { items, distance, min_samples, cores, visits } = take self
 
@@ -278,10 +289,11 @@ fn Survey.choose(
   candidates = selection.candidates(tree.groups, max_cluster_size)
   chosen = selection.most_persistent(candidates)
   proof choice.no_group_is_lost(chosen, candidates)
-  clusters = labeling.clusters(chosen, visits)
-  prove every found in clusters { min_distance <= found.peak_distance }
+  untrimmed = labeling.clusters(chosen, visits)
+  prove every found in untrimmed { min_distance <= found.peak_distance }
   exits = labeling.by_item(tree.exits, visits)
   prove every visit in visits { exits[visit.item] >= min_distance }
+  clusters = trimming.trim_all(untrimmed, exits, fringe)
 
   // allow(slow-guard): the call goes through every member anyway.
   memberships = labeling.memberships(clusters, exits)
@@ -296,6 +308,7 @@ fn Survey.choose(
     allow_single_cluster,
     max_cluster_size,
     min_distance,
+    fringe,
     distance,
     cores,
     visits,
@@ -355,9 +368,11 @@ spec fn Clustering.has_settings(
   max_cluster_size: Int?,
   min_distance: F64,
   allow_single_cluster: Bool,
+  fringe: Int,
 ) -> Bool {
   @min_cluster_size == min_cluster_size
     and @max_cluster_size == max_cluster_size
     and @min_distance == min_distance
     and @allow_single_cluster == allow_single_cluster
+    and @fringe == fringe
 }

@@ -366,3 +366,76 @@ test "items that can't be copied can still be clustered and placed" {
   clustering = cluster(five_and_two.map(position => Token { position }), tokens_apart, 2)
   expect clustering.place(Token { position: 101.0 })?.cluster == 1
 }
+
+const trailing_off: List<F64> = [0.0, 1.0, 2.0, 3.0, 5.0, 9.0, 17.0, 33.0, 65.0, 129.0]
+
+fn as_one(points: [F64], fringe: Fringe) -> Clustering<F64> {
+  cluster(points, apart, 2, allow_single_cluster: true, fringe: fringe)
+}
+
+test "a cluster's fringe becomes noise, and the rest of it stays as it was" {
+  clustering = as_one(trailing_off, fringe: 30)
+  expect members(clustering) == [[0, 1, 2, 3, 4, 5, 6]] and clustering.noise == [7, 8, 9]
+  expect clustering.clusters[0].persistence == 4.984375
+  expect strengths(clustering)[..7] == [1.0, 1.0, 1.0, 1.0, 0.5, 0.25, 0.125]
+}
+
+test "the number that a cluster loses is rounded down" {
+  expect as_one(trailing_off, fringe: 9).noise.is_empty()
+  expect as_one(trailing_off, fringe: 29).noise == [8, 9]
+  expect as_one(trailing_off, fringe: 50).noise == [5, 6, 7, 8, 9]
+}
+
+const stray_first: List<F64> = [8.0, 100.0, 101.0, 102.0, 104.0, 0.0, 1.0, 2.0, 4.0]
+
+test "the clusters are in the order of their first remaining members" {
+  expect members(cluster(stray_first, apart, 2)) == [[0, 5, 6, 7, 8], [1, 2, 3, 4]]
+
+  clustering = cluster(stray_first, apart, 2, fringe: 20)
+  expect members(clustering) == [[1, 2, 3, 4], [5, 6, 7, 8]] and clustering.noise == [0]
+}
+
+test "choosing again takes the fringe from the whole groups, and by default takes none" {
+  first = cluster(stray_first, apart, 2, fringe: 20)
+  wider = first.choose_again(2, fringe: 40)
+  expect members(wider) == [[1, 2, 3], [5, 6, 7]] and wider.noise == [0, 4, 8]
+
+  plain = wider.choose_again(2)
+  expect members(plain) == [[0, 5, 6, 7, 8], [1, 2, 3, 4]] and plain.noise.is_empty()
+  expect [first.fringe, wider.fringe, plain.fringe] == [20, 40, 0]
+}
+
+test "the largest size goes by a group's size with its fringe" {
+  fits = cluster(five_and_two, apart, 2, max_cluster_size: 5, fringe: 20)
+  expect members(fits) == [[0, 1, 2, 3], [5, 6]] and fits.noise == [4]
+
+  oversized = cluster(five_and_two, apart, 2, max_cluster_size: 4, fringe: 20)
+  expect members(oversized) == [[0, 1], [2, 3], [5, 6]] and oversized.noise == [4]
+}
+
+test "a stray beside a heart of duplicates is only fringe if there's a least distance" {
+  points: List<F64> = [0.0, 0.0, 0.0, 1000.0]
+  clustering = cluster(points, apart, 3, allow_single_cluster: true, min_distance: 2.0, fringe: 25)
+  expect members(clustering) == [[0, 1, 2]] and clustering.noise == [3]
+  expect clustering.clusters[0].persistence.is_near(1.501, 1e-12)
+  expect clustering.choose_again(3, allow_single_cluster: true, fringe: 25).noise.is_empty()
+}
+
+test "equally strong members are only lost if the fringe has room for them all" {
+  points: List<F64> = [-4.0, 0.0, 1.0, 2.0, 3.0, 4.0, 5.0, 6.0, 10.0, 50.0]
+  expect as_one(points, fringe: 20).noise == [9]
+  expect as_one(points, fringe: each(30, 50)).noise == [0, 8, 9]
+  expect as_one([0.0, 1.0, 2.0, 3.0, 4.0], fringe: 50).noise.is_empty()
+}
+
+test "a fringe never takes a cluster below the minimum" {
+  points: List<F64> = [0.0, 1.0, 3.0, 7.0, 15.0, 31.0]
+  clustering = cluster(points, apart, 5, min_samples: 1, allow_single_cluster: true, fringe: 50)
+  expect members(clustering) == [[0, 1, 2, 3, 4]]
+}
+
+test "a fringe outside 0 to 50 is refused, in either call" {
+  (fringe, is_bad) = each((-1, true), (0, false), (50, false), (51, true))
+  expect is_refused(() => cluster(rounded, apart, 2, fringe: fringe)) == is_bad
+  expect is_refused(() => cluster(rounded, apart, 2).choose_again(2, fringe: fringe)) == is_bad
+}

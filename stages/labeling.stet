@@ -24,7 +24,7 @@ pub data Membership {
   strength: F64,
 }
 
-// The clusters are numbered in the order of their first members.
+// Each cluster still has its fringe, and they're in the order of the groups.
 pub fn clusters(chosen: [Group], visits: [Visit]) -> List<Cluster> {
   spec are_valid = is_tour(visits) and are_apart(chosen)
 
@@ -36,7 +36,6 @@ pub fn clusters(chosen: [Group], visits: [Visit]) -> List<Cluster> {
   }
 
   claim stand_for(result, chosen, visits)
-  claim are_in_order(result)
 
   var found = List<Cluster>()
   for at, group in chosen {
@@ -51,7 +50,6 @@ pub fn clusters(chosen: [Group], visits: [Visit]) -> List<Cluster> {
     })
   }
 
-  found.sort_by(cluster => cluster.members[0])
   found
 }
 
