@@ -57,9 +57,13 @@ pub type Clustering<Item: Owned> {
   visits: List<ordering.Visit>,
   // For each item, the least distance at which it's still in some group.
   exits: List<Distance>,
+  // For each cluster, how strong a new item has to be to join it. This isn't a field of Cluster,
+  // since callers build those and take them apart.
+  least_strengths: List<F64>,
   stages: ProofOnly<Stages>,
 }
   where exits.size == items.size
+    and least_strengths.size == clusters.size
     and visits.size == items.size
     and visits.all(visit => visit.item < visits.size)
     and clusters.all(found => found.members.all(member => member < items.size))
@@ -293,7 +297,8 @@ fn Survey.choose(
   prove every found in untrimmed { min_distance <= found.peak_distance }
   exits = labeling.by_item(tree.exits, visits)
   prove every visit in visits { exits[visit.item] >= min_distance }
-  clusters = trimming.trim_all(untrimmed, exits, fringe)
+  trimmed = trimming.trim_all(untrimmed, exits, fringe)
+  clusters = trimmed.map(one => one.cluster)
 
   // allow(slow-guard): the call goes through every member anyway.
   memberships = labeling.memberships(clusters, exits)
@@ -313,6 +318,7 @@ fn Survey.choose(
     cores,
     visits,
     exits,
+    least_strengths: trimmed.map(one => one.least_strength),
     stages: proof_only(Stages { gaps, groups: tree.groups, candidates, chosen }),
   }
 }
@@ -322,6 +328,9 @@ fn Survey.choose(
 //
 // If the item is within reach of several clusters, it goes to the one that holds it to the highest
 // density. A tie goes to the member that measures nearer, and then to the earlier cluster.
+//
+// A cluster that lost members to its fringe is only within reach if the item would be at least as
+// strong as the weakest one that it kept.
 pub fn Clustering.place(self, item: Item) -> Membership? fails BadDistance {
   spec measured = @items.map(known => @distance(known, item))
 
@@ -353,7 +362,7 @@ pub fn Clustering.place(self, item: Item) -> Membership? fails BadDistance {
   }
 
   // No exit is below `min_distance`, so these needn't be raised to it, and can still break a tie.
-  placement.place(@clusters, @exits, @min_samples, distances)
+  placement.place(@clusters, @least_strengths, @exits, @min_samples, distances)
 }
 
 fn checked(first: Size, second: Size, distance: F64) -> Distance fails BadDistance {

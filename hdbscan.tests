@@ -418,6 +418,7 @@ test "a stray beside a heart of duplicates is only fringe if there's a least dis
   clustering = cluster(points, apart, 3, allow_single_cluster: true, min_distance: 2.0, fringe: 25)
   expect members(clustering) == [[0, 1, 2]] and clustering.noise == [3]
   expect clustering.clusters[0].persistence.is_near(1.501, 1e-12)
+  expect [1.0, 8.0].map(item => clustering.place(item)?.strength) == [1.0, none]
   expect clustering.choose_again(3, allow_single_cluster: true, fringe: 25).noise.is_empty()
 }
 
@@ -432,6 +433,33 @@ test "a fringe never takes a cluster below the minimum" {
   points: List<F64> = [0.0, 1.0, 3.0, 7.0, 15.0, 31.0]
   clustering = cluster(points, apart, 5, min_samples: 1, allow_single_cluster: true, fringe: 50)
   expect members(clustering) == [[0, 1, 2, 3, 4]]
+}
+
+test "a new item has to be as strong as the weakest member that a trimmed cluster kept" {
+  clustering = as_one(trailing_off, fringe: 30)
+  expect clustering.place(-7.0) == Membership { cluster: 0, strength: 0.125 }
+  expect clustering.place(each(-8.0, 129.0)) is none
+  expect as_one(trailing_off, fringe: 29).place(-8.0)?.strength == 1.0 / 9.0
+}
+
+test "a cluster that lost no members reaches as far as it does without a fringe" {
+  expect as_one(trailing_off, fringe: 9).place(-200.0)?.strength == 1.0 / 201.0
+  expect as_one([0.0, 1.0, 2.0, 3.0, 4.0], fringe: 50).place(-7.0)?.strength == 0.125
+}
+
+test "each cluster has its own reach, which choosing again works out afresh" {
+  clustering = cluster(stray_first, apart, 2, fringe: 20)
+  expect clustering.place(110.0) == Membership { cluster: 0, strength: 0.125 }
+  expect clustering.place(7.0) is none
+  expect clustering.choose_again(2, fringe: 40).place(110.0) is none
+}
+
+test "an item that's too weak for the nearer cluster may join one that's within reach" {
+  plain = cluster(stray_first, apart, 2)
+  expect plain.place(40.0)?.cluster == plain.memberships[5]?.cluster
+
+  trimmed = plain.choose_again(2, fringe: 20)
+  expect trimmed.place(40.0)?.cluster == trimmed.memberships[1]?.cluster
 }
 
 test "a fringe outside 0 to 50 is refused, in either call" {

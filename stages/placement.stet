@@ -10,11 +10,12 @@ data Link { cluster: Size, exit: F64, distance: F64 }
 // `distances` runs from the new item to each of the old ones, and `exits` has the old ones' exits.
 pub fn place(
   clusters: [Cluster],
+  least_strengths: [F64],
   exits: [Distance],
   min_samples: Int,
   distances: [Distance],
 ) -> Membership? {
-  require min_samples >= 1, distances.size == exits.size
+  require min_samples >= 1, distances.size == exits.size, least_strengths.size == clusters.size
   require clusters.all(cluster => cluster.members.all(member => member < exits.size))
   claim if every cluster in clusters { cluster.has_sound_numbers() } {
     Arrival { distances, core: density.core_distance(distances, min_samples), exits }.gets(
@@ -38,7 +39,11 @@ pub fn place(
       // distance.
       exit = ordering.reach(distances[member], core, exits[member])
       link = Link { cluster: index, exit, distance: distances[member] }
-      if exit < cluster.birth_distance and link.beats(best) { best = link }
+      if exit < cluster.birth_distance
+          and link.beats(best)
+          and labeling.strength(cluster, exit) >= least_strengths[index] {
+        best = link
+      }
     }
   }
 
