@@ -26,8 +26,9 @@ pub data Group {
 // choice that has it. A group that ties with its parts is kept whole.
 pub data Findings { groups: List<Group>, best: Int, chosen: List<Group> }
 
-pub fn Findings.chosen_members(self) -> List<List<Size>> {
-  @chosen.map(group => group.members).sorted()
+// The members of each cluster, which is a chosen group without its fringe.
+pub fn Findings.chosen_members(self, world: World) -> List<List<Size>> {
+  @chosen.map(group => group.kept(world)).sorted()
 }
 
 pub fn findings(world: World) -> Findings {
@@ -75,6 +76,30 @@ fn explore(world: World, members: [Size], birth: Int, is_eligible: Bool) -> Find
 // The least distance other than 0 at which a member leaves, or 0 if there is none.
 pub fn Group.peak(self) -> Int { @exits.values().filter(exit => exit > 0).min() else 0 }
 
+// Strength falls as this rises.
+fn Group.weakness(self, exit: Int) -> Int { max(exit, @peak()) }
+
+// The members that are left once the weakest are lost. As many go as the fringe says, or the most
+// that can without parting equals or leaving too few.
+pub fn Group.kept(self, world: World) -> List<Size> {
+  weakest_first = @members.sorted_by(item => -@weakness(@exits[item]))
+  weaknesses = weakest_first.map(item => @weakness(@exits[item]))
+  for count in reverse 1..@members.size {
+    if count * 100 <= @members.size * world.fringe
+        and weaknesses[count - 1] > weaknesses[count]
+        and @members.size - count >= world.min_size {
+      return weakest_first[count..].sorted()
+    }
+  }
+
+  @members
+}
+
+fn Group.is_strong_enough(self, exit: Int, world: World) -> Bool {
+  kept = @kept(world)
+  kept == @members or kept.any(item => @weakness(exit) <= @weakness(@exits[item]))
+}
+
 fn density(distance: Int) -> Int {
   if distance == 0 { endless } else if distance == infinite { 0 } else { parts / distance }
 }
@@ -84,6 +109,7 @@ pub data Entry { cluster: Size, exit: Int, distance: Int }
 
 // The ways for a new item to join these clusters, with the best first. It has to be in a crowd, and
 // next to an item that's still in the cluster or a group inside it, below the cluster's birth.
+// If the cluster lost members, it also has to be as strong as one that's left.
 pub fn entries(clusters: [Group], distances: [Int], world: World) -> List<Entry> {
   var found = List<Entry>()
   for exit in 0..=farthest {
@@ -101,7 +127,7 @@ pub fn entries(clusters: [Group], distances: [Int], world: World) -> List<Entry>
     }
   }
 
-  found
+  found.filter(entry => clusters[entry.cluster].is_strong_enough(entry.exit, world))
 }
 
 // Any distance below the least one counts as the least one.

@@ -6,10 +6,12 @@ import ./worlds { World, as_float, look_up }
 
 const worlds_per_seed = 5
 
-// Each collection comes once with the default settings, and once steered.
+// Each collection comes once with the default settings, and once steered, and both of those come
+// again with a fringe.
 fn some_worlds(edit rng: random.Rng) -> List<World> {
   plain = List.filled_by(worlds_per_seed, _ => worlds.generate(edit rng))
-  plain + plain.map(world => world.steered(edit rng))
+  unfringed = plain + plain.map(world => world.steered(edit rng))
+  unfringed + unfringed.map(world => world.with_a_fringe(edit rng))
 }
 
 fn cluster(world: World, items: [Size]) -> Clustering<Size> {
@@ -21,12 +23,13 @@ fn cluster(world: World, items: [Size]) -> Clustering<Size> {
     world.allows_whole,
     world.max_size,
     F64(world.min_distance),
+    world.fringe,
   )
 }
 
-fn group_of(found: hdbscan.Cluster, groups: [model.Group]) -> model.Group {
-  groups.first_where(group => group.members == found.members)
-    else panic("{found.members} is not a group at any density")
+fn group_of(found: hdbscan.Cluster, groups: [model.Group], world: World) -> model.Group {
+  groups.first_where(group => group.kept(world) == found.members)
+    else panic("{found.members} is not what's left of a chosen group")
 }
 
 fn strength_at(exit: Int, group: model.Group) -> F64 {
@@ -41,7 +44,7 @@ test "the clusters are the most persistent groups, by the definition" (seed: Int
 
     var total = 0, memberships = List<hdbscan.Membership?>.filled(world.distances.size, none)
     for index, found in clustering.clusters {
-      group = group_of(found, findings.groups)
+      group = group_of(found, findings.chosen, world)
       total += group.persistence
       expect found.birth_distance == as_float(group.birth)
       expect found.peak_distance == as_float(group.peak())
@@ -51,17 +54,17 @@ test "the clusters are the most persistent groups, by the definition" (seed: Int
         expect found.persistence.is_near(F64(group.persistence) / F64(model.parts), 1e-12)
       }
 
-      for item, exit in group.exits {
+      for item in group.kept(world) {
         expect memberships[item] is none
         memberships[item] = hdbscan.Membership {
           cluster: index,
-          strength: strength_at(exit, group),
+          strength: strength_at(group.exits[item], group),
         }
       }
     }
 
     expect total == findings.best
-    expect clustering.clusters.map(found => found.members) == findings.chosen_members()
+    expect clustering.clusters.map(found => found.members) == findings.chosen_members(world)
     expect clustering.memberships == memberships
     expect clustering.noise == world.items().filter(item => memberships[item] is none)
     expect clustering.clusters.map(found => found.members[0]).is_sorted()
@@ -78,7 +81,7 @@ test "a group that ties with its parts is kept whole, however the sums round" {
     findings = model.findings(world)
     ties += findings.chosen.count(group => group.persistence == group.best_inside)
     expect cluster(world, world.items()).clusters.map(found => found.members)
-      == findings.chosen_members()
+      == findings.chosen_members(world)
   }
 
   expect ties >= 20
@@ -120,7 +123,7 @@ fn check_placements(world: World) -> List<List<model.Entry>> {
   count = world.distances.size * 2 / 3
   known = World { ..world, distances: world.distances[..count].map(row => copy row[..count]) }
   clustering = cluster(world, known.items())
-  groups = model.findings(known).chosen.sorted_by(group => group.members[0])
+  groups = model.findings(known).chosen.sorted_by(group => group.kept(known)[0])
 
   var choices = List<List<model.Entry>>()
   for item in count..world.distances.size {
@@ -199,18 +202,54 @@ fn members(world: World) -> List<List<Size>> {
   cluster(world, world.items()).clusters.map(found => found.members)
 }
 
+test "a cluster loses no more than its share, and only members weaker than the rest" (seed: Int) {
+  var rng = random.new(seed)
+  for world in some_worlds(edit rng).filter(drawn => drawn.fringe > 0) {
+    before = cluster(World { ..world, fringe: 0 }, world.items())
+    after = cluster(world, world.items())
+    for whole in before.clusters {
+      lost = whole.members.filter(item => after.noise.has(item))
+      kept = whole.members.filter(item => not lost.has(item))
+      expect after.clusters.has(hdbscan.Cluster { ..whole, members: kept })
+      expect lost.size * 100 <= whole.members.size * world.fringe and kept.size >= world.min_size
+
+      strengths = before.memberships.map(membership => membership?.strength else 0.0)
+      expect lost.all(item => kept.all(other => strengths[item] < strengths[other]))
+    }
+  }
+}
+
+test "a fringe often drops members, meets a tie, and turns a new item away" {
+  var rng = random.new(1), trimmed = 0, tied = 0, turned_away = 0
+  for _ in 0..300 {
+    plain = worlds.generate(edit rng)
+    world = plain.with_a_fringe(edit rng)
+    for group in model.findings(world).chosen {
+      lost = group.members.size - group.kept(world).size
+      trimmed += Int(lost > 0)
+      tied += Int(0 < lost < group.members.size * world.fringe / 100)
+    }
+
+    turned_away += check_placements(world).count(entries => entries.is_empty())
+      - check_placements(plain).count(entries => entries.is_empty())
+  }
+
+  expect trimmed >= 30 and tied >= 10 and turned_away >= 10
+}
+
 test "choosing again gives just what clustering afresh does, however often" (seed: Int) {
   var rng = random.new(seed), world = worlds.generate(edit rng).steered(edit rng)
   known = world.items()[..world.distances.size * 2 / 3]
   var again = cluster(world, known)
   for _ in 0..5 {
     world = World { ..world, min_size: 2 + rng.below(5), allows_whole: rng.chance(0.5) }
-    world = world.steered(edit rng)
+    world = world.steered(edit rng).with_a_fringe(edit rng)
     again = again.choose_again(
       world.min_size,
       world.max_size,
       F64(world.min_distance),
       world.allows_whole,
+      world.fringe,
     )
 
     afresh = cluster(world, known)

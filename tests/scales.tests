@@ -26,6 +26,7 @@ fn cluster(world: World, ruler: Ruler) -> Clustering<Size> {
     world.allows_whole,
     world.max_size,
     F64(world.min_distance) * ruler.far_unit,
+    world.fringe,
   )
 }
 
@@ -38,9 +39,10 @@ fn some_worlds(edit rng: random.Rng) -> List<World> {
 
 test "the unit of distance changes no membership, and only scales each persistence" (seed: Int) {
   var rng = random.new(seed)
-  for world in some_worlds(edit rng).flat_map(drawn => [drawn, drawn.steered(edit rng)]) {
+  unfringed = some_worlds(edit rng).flat_map(drawn => [drawn, drawn.steered(edit rng)])
+  for world in unfringed + unfringed.map(drawn => drawn.with_a_fringe(edit rng)) {
     plain = cluster(world, Ruler {})
-    expect plain.clusters.map(found => found.members) == model.findings(world).chosen_members()
+    expect plain.clusters.map(found => found.members) == model.findings(world).chosen_members(world)
 
     // The distances lie at the bottom of the range, on both sides of 1, at the top, and anywhere.
     anywhere = least_power + rng.below(1021 - least_power)

@@ -12,6 +12,7 @@ pub data World {
   allows_whole: Bool,
   max_size: Int? = none,
   min_distance: Int = 0,
+  fringe: Int = 0,
 }
 
 pub fn World.items(self) -> List<Size> { List.filled_by(@distances.size, item => item) }
@@ -40,6 +41,10 @@ pub fn World.steered(self, edit rng: random.Rng) -> World {
     max_size: if rng.chance(0.6) { @min_size + rng.below(10) } else { none },
     min_distance: rng.below(6),
   }
+}
+
+pub fn World.with_a_fringe(self, edit rng: random.Rng) -> World {
+  World { ..self, fringe: rng.below(51) }
 }
 
 // A short row of items with small gaps, in which a group quite often ties with its parts.
