@@ -297,8 +297,7 @@ fn Survey.choose(
   prove every found in untrimmed { min_distance <= found.peak_distance }
   exits = labeling.by_item(tree.exits, visits)
   prove every visit in visits { exits[visit.item] >= min_distance }
-  trimmed = trimming.trim_all(untrimmed, exits, fringe)
-  clusters = trimmed.map(one => one.cluster)
+  (clusters, least_strengths) = trimming.unzip(trimming.trim_all(untrimmed, exits, fringe))
 
   // allow(slow-guard): the call goes through every member anyway.
   memberships = labeling.memberships(clusters, exits)
@@ -318,7 +317,7 @@ fn Survey.choose(
     cores,
     visits,
     exits,
-    least_strengths: trimmed.map(one => one.least_strength),
+    least_strengths,
     stages: proof_only(Stages { gaps, groups: tree.groups, candidates, chosen }),
   }
 }

@@ -25,9 +25,13 @@ fn main() {
 
   again = clustering.choose_again(2, max_cluster_size: 3, min_distance: 20.0)
   Console.print("{again.clusters.map(found => found.peak_distance)}")
+
+  trimmed = hdbscan.cluster([[0], [1], [2], [9]], apart, 2, allow_single_cluster: true, fringe: 25)
+  Console.print("{trimmed.noise} {trimmed.place([9]) is none}")
 }
 END
 
 stet release
 test "$(out/main)" = "[6] 1 0.5
-[20, 20]"
+[20, 20]
+[3] true"

@@ -14,6 +14,7 @@ pub data Trimmed {
 // What's left is numbered in the order of the first members.
 pub fn trim_all(take clusters: List<Cluster>, exits: [Distance], fringe: Fringe) -> List<Trimmed> {
   var left = List<Trimmed>()
+  left.reserve(clusters.size)
   for cluster in take clusters { left.push(trim(cluster, exits, fringe)) }
   left.sort_by(trimmed => trimmed.cluster.members[0])
   left
@@ -30,4 +31,13 @@ fn trim(take whole: Cluster, exits: [Distance], fringe: Fringe) -> Trimmed {
   members = whole.members.filter(member => strength(whole, exits[member]) >= cutoff)
   least_strength = if members.size < whole.members.size { cutoff } else { 0.0 }
   Trimmed { cluster: Cluster { ..whole, members }, least_strength }
+}
+
+// This moves each list of members, where `map` would copy it.
+pub fn unzip(take all: List<Trimmed>) -> (List<Cluster>, List<F64>) {
+  least_strengths = all.map(trimmed => trimmed.least_strength)
+  var clusters = List<Cluster>()
+  clusters.reserve(all.size)
+  for trimmed in take all { clusters.push(trimmed.cluster) }
+  (clusters, least_strengths)
 }

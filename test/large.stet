@@ -22,10 +22,12 @@ fn timed(title: Str, take points: List<Point>, min_size: Int) -> Clustering<Poin
 fn choose_again(first: Clustering<Point>) {
   start = Clock.monotonic()
   steered = first.choose_again(2, max_cluster_size: 100, min_distance: 0.01)
-  again = steered.choose_again(first.min_cluster_size)
+  trimmed = steered.choose_again(first.min_cluster_size, fringe: 50)
+  again = trimmed.choose_again(first.min_cluster_size)
   elapsed = Clock.monotonic() - start
-  Console.print("  chosen again twice in {elapsed}")
+  Console.print("  chosen again three times in {elapsed}")
   if again.clusters != first.clusters { panic("the same settings gave other clusters") }
+  if trimmed.noise.size - first.noise.size > first.items.size / 2 { panic("too many were lost") }
   if elapsed >= 1s { panic("choosing again was too slow") }
 }
 
