@@ -122,16 +122,22 @@ pub type Clustering<Item: Owned> {
     @exits.get(visit.item) is some(exit) and runs.is_exit(@stages.gaps, @min_cluster_size, at, exit)
   }
 
-  // The clusters are the most persistent of the groups that aren't too large.
+  // With their fringes, the clusters are the most persistent of the groups that aren't too large.
   claim identical(@stages.candidates, choice.within_limit(@stages.groups, @max_cluster_size))
   claim choice.are_most_persistent(@stages.chosen, @stages.candidates)
-  claim labeling.stand_for(@clusters, @stages.chosen, @visits)
+  claim labeling.stand_for(@stages.untrimmed, @stages.chosen, @visits)
 
-  // None of those is left as nothing but noise, so if there's one, there's a cluster.
+  // None of those is passed over altogether, so if there's one, there's a cluster.
   claim @clusters.is_empty() == @stages.candidates.is_empty()
   claim every group in @stages.candidates {
     any kept in @stages.chosen { kept.span.overlaps(group.span) }
   }
+
+  // Each cluster has lost no more than its share, only members that are weaker than all the rest,
+  // and as many of those as it could. If it lost any, a new item has to match its weakest.
+  claim trimming.are_left_of(@stages.trimmed, @stages.untrimmed, @exits, @fringe)
+  claim identical(@clusters, trimming.clusters_of(@stages.trimmed))
+  claim identical(@least_strengths, @stages.trimmed.map(trimmed => trimmed.least_strength))
 
 // What each stage of choosing found, for the claims.
 spec data Stages {
@@ -139,6 +145,8 @@ spec data Stages {
   groups: List<hierarchy.Group>,
   candidates: List<hierarchy.Group>,
   chosen: List<hierarchy.Group>,
+  untrimmed: List<Cluster>,
+  trimmed: List<trimming.Trimmed>,
 }
 
 // The items once they're measured. No other setting than `min_samples` has gone into this.
@@ -293,11 +301,31 @@ fn Survey.choose(
   candidates = selection.candidates(tree.groups, max_cluster_size)
   chosen = selection.most_persistent(candidates)
   proof choice.no_group_is_lost(chosen, candidates)
-  untrimmed = labeling.clusters(chosen, visits)
+  wholes = labeling.clusters(chosen, visits)
+  spec untrimmed = wholes
   prove every found in untrimmed { min_distance <= found.peak_distance }
+  prove if max_cluster_size is some(most) {
+    every found in untrimmed { found.members.size <= most }
+  }
+
   exits = labeling.by_item(tree.exits, visits)
   prove every visit in visits { exits[visit.item] >= min_distance }
-  (clusters, least_strengths) = trimming.unzip(trimming.trim_all(untrimmed, exits, fringe))
+  prove every found in untrimmed {
+    every member in found.members { exits[member] >= min_distance }
+  }
+
+  left = trimming.trim_all(wholes, exits, fringe)
+  spec trimmed = left
+  proof trimming.enough_are_left(
+    trimmed, untrimmed, chosen, gaps, visits, exits, min_cluster_size, fringe,
+  )
+  (clusters, least_strengths) = trimming.unzip(left)
+  prove every found in clusters {
+    every member in found.members { exits[member] >= min_distance }
+  }
+
+  prove every found in clusters { labeling.lists_items(found.members, exits.size) }
+  prove every found in clusters { found.members.all(member => member < exits.size) }
 
   // allow(slow-guard): the call goes through every member anyway.
   memberships = labeling.memberships(clusters, exits)
@@ -318,7 +346,9 @@ fn Survey.choose(
     visits,
     exits,
     least_strengths,
-    stages: proof_only(Stages { gaps, groups: tree.groups, candidates, chosen }),
+    stages: proof_only(
+      Stages { gaps, groups: tree.groups, candidates, chosen, untrimmed, trimmed }
+    ),
   }
 }
 
@@ -341,7 +371,14 @@ pub fn Clustering.place(self, item: Item) -> Membership? fails BadDistance {
   // It joins the best cluster that's within reach, and is noise only if none is.
   claim if succeeds {
     core = density.core_distance(measured, @min_samples)
-    placement.Arrival { distances: measured, core, exits: @exits }.gets(result, @clusters)
+    arrival = placement.Arrival {
+      distances: measured,
+      core,
+      exits: @exits,
+      least_strengths: @least_strengths,
+    }
+
+    arrival.gets(result, @clusters)
   }
 
   // It fails just when some item's distance is negative or NaN, and then names such an item.

@@ -55,6 +55,7 @@ pub fn build(gaps: [Distance], min_size: Int, include_whole: Bool = false) -> Hi
   claim every group in result.groups { group.has_sound_numbers() }
   claim every group in result.groups { group.span.fits(min_size, gaps.size) }
   claim every group in result.groups { runs.has_its_peak(gaps, min_size, group) }
+  claim every group in result.groups { runs.has_a_heart(gaps, min_size, group) }
   claim every group in result.groups { has_gap_up_to(gaps, group.peak) }
   claim are_nested(result.groups)
   claim runs.are_the_groups(result.groups, gaps, min_size, include_whole)
@@ -138,6 +139,7 @@ fn follow(
     and identical(result.0.birth, newborn.birth)
     and result.0.has_sound_numbers()
   claim runs.has_its_peak(gaps, min_size, result.0)
+  claim runs.has_a_heart(gaps, min_size, result.0)
   claim has_gap_up_to(gaps, result.0.peak)
   claim every child in result.1 { is_large_run(gaps, min_size, child.span, child.birth) }
   claim every child in result.1 { splits_off(gaps, min_size, child.span, child.birth) }
@@ -210,6 +212,8 @@ fn follow(
     proof cut_loses_nothing(gaps, min_size, remaining, cut, pieces)
     proof pieces_split_off(pieces, gaps, min_size, remaining.span, cut)
     proof the_rest_exit(pieces, gaps, min_size, remaining.span, cut)
+    prove runs.lasts_until(gaps, min_size, remaining.span, group.peak)
+    prove runs.has_a_heart(gaps, min_size, group)
     [survivor] = pieces else return (group, pieces)
     remaining = survivor
   }

@@ -40,7 +40,7 @@ pub fn clusters(chosen: [Group], visits: [Visit]) -> List<Cluster> {
   var found = List<Cluster>()
   for at, group in chosen {
     invariant found.size == at
-    invariant every i in 0..at { found[i].stands_for(chosen[i], visits) }
+    invariant every i in 0..at { stands_for(found[i], chosen[i], visits) }
 
     found.push(Cluster {
       members: members(group.span, visits),
@@ -171,7 +171,7 @@ pub spec fn are_disjoint(clusters: [Cluster]) -> Bool {
   }
 }
 
-spec fn share_nothing(one: Cluster, other: Cluster) -> Bool {
+pub spec fn share_nothing(one: Cluster, other: Cluster) -> Bool {
   every a in one.members {
     every b in other.members { a != b }
   }
@@ -190,23 +190,25 @@ pub spec fn agree(clusters: [Cluster], memberships: [Membership?]) -> Bool {
 // There's a cluster for each group, and no other.
 pub spec fn stand_for(clusters: [Cluster], groups: [Group], visits: [Visit]) -> Bool {
   (every cluster in clusters {
-    any group in groups { cluster.stands_for(group, visits) }
+    any group in groups { stands_for(cluster, group, visits) }
   })
     and every group in groups {
-      any cluster in clusters { cluster.stands_for(group, visits) }
+      any cluster in clusters { stands_for(cluster, group, visits) }
     }
 }
 
-spec fn Cluster.stands_for(self, group: Group, visits: [Visit]) -> Bool {
-  @members.size == group.span.size()
-    and comes_from(@members, group.span, visits)
-    and identical(@persistence, group.reported_persistence())
-    and @birth_distance == group.birth
-    and @peak_distance == group.peak
+pub spec fn stands_for(cluster: Cluster, group: Group, visits: [Visit]) -> Bool {
+  cluster.members.size == group.span.size()
+    and comes_from(cluster.members, group.span, visits)
+    and identical(cluster.persistence, group.reported_persistence())
+    and cluster.birth_distance == group.birth
+    and cluster.peak_distance == group.peak
 }
 
 spec fn comes_from(members: [Size], span: Span, visits: [Visit]) -> Bool {
-  span.end <= visits.size and every item in members {
-    any at in span.start..span.end { visits[at].item == item }
-  }
+  span.end <= visits.size
+    and (every item in members {
+      any at in span.start..span.end { visits[at].item == item }
+    })
+    and every at in span.start..span.end { members.has(visits[at].item) }
 }

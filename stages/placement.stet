@@ -17,16 +17,18 @@ pub fn place(
 ) -> Membership? {
   require min_samples >= 1, distances.size == exits.size, least_strengths.size == clusters.size
   require clusters.all(cluster => cluster.members.all(member => member < exits.size))
-  claim if every cluster in clusters { cluster.has_sound_numbers() } {
-    Arrival { distances, core: density.core_distance(distances, min_samples), exits }.gets(
-      result, clusters,
-    )
-  }
+  proved require every cluster in clusters { cluster.has_sound_numbers() }
+  claim Arrival {
+    distances,
+    core: density.core_distance(distances, min_samples),
+    exits,
+    least_strengths,
+  }.gets(result, clusters)
 
   // The new item isn't counted in its own crowd. An old item counted itself, and here its copy
   // counts the original, so the copy gets the same membership.
   core = density.core_distance(distances, min_samples)
-  spec arrival = Arrival { distances, core, exits }
+  spec arrival = Arrival { distances, core, exits, least_strengths }
 
   var best: Link? = none
   for index, cluster in clusters {
@@ -61,31 +63,41 @@ fn Link.beats(self, rival: Link?) -> Bool {
 
 // The claims are written in terms of these definitions.
 
-// A new item's distances to the old items, its core distance, and the old items' exits.
-pub spec data Arrival { distances: List<F64>, core: F64, exits: List<F64> }
+// A new item's distances to the old items, its core distance, the old items' exits, and the
+// strength that each cluster asks of it.
+pub spec data Arrival {
+  distances: List<F64>,
+  core: F64,
+  exits: List<F64>,
+  least_strengths: List<F64>,
+}
 
 // The new item is noise just if no member leads it into a cluster. Otherwise it comes in through
 // the best one that does, and has the strength that goes with that.
 pub spec fn Arrival.gets(self, placed: Membership?, clusters: [Cluster]) -> Bool {
   match placed {
-    none => every cluster in clusters {
-      every member in cluster.members { not @can_enter(cluster, member) }
+    none => every index, cluster in clusters {
+      every member in cluster.members { not @can_enter(index, cluster, member) }
     }
     some(joined) => clusters.get(joined.cluster) is some(cluster)
       and any member in cluster.members {
-        @can_enter(cluster, member)
+        @can_enter(joined.cluster, cluster, member)
           and joined.strength == cluster.share_of_peak(@exit_through(member))
           and every index, rival in clusters {
             every other in rival.members {
-              if @can_enter(rival, other) { @rank(joined.cluster, member) <= @rank(index, other) }
+              if @can_enter(index, rival, other) {
+                @rank(joined.cluster, member) <= @rank(index, other)
+              }
             }
           }
       }
   }
 }
 
-spec fn Arrival.can_enter(self, cluster: Cluster, member: Size) -> Bool {
+spec fn Arrival.can_enter(self, index: Int, cluster: Cluster, member: Size) -> Bool {
   @exit_through(member) < cluster.birth_distance
+    and @least_strengths.get(index) is some(least)
+    and cluster.share_of_peak(@exit_through(member)) >= least
 }
 
 // The highest density comes first, then the nearest member, and then the earliest cluster.
@@ -105,7 +117,7 @@ spec fn Arrival.distance_to(self, member: Size) -> F64 {
 spec fn Arrival.is_offered(self, best: Link?, clusters: [Cluster]) -> Bool {
   link = best else return true
   clusters.get(link.cluster) is some(cluster) and any member in cluster.members {
-    @can_enter(cluster, member)
+    @can_enter(link.cluster, cluster, member)
       and link.exit == @exit_through(member)
       and link.distance == @distance_to(member)
   }
@@ -114,7 +126,7 @@ spec fn Arrival.is_offered(self, best: Link?, clusters: [Cluster]) -> Bool {
 // None of the first `count` members of this cluster is a better way in.
 spec fn Arrival.prefers(self, best: Link?, clusters: [Cluster], index: Int, count: Int) -> Bool {
   clusters.get(index) is some(cluster) and every at, member in cluster.members {
-    if at < count and @can_enter(cluster, member) {
+    if at < count and @can_enter(index, cluster, member) {
       best is some(link) and (link.exit, link.distance, link.cluster) <= @rank(index, member)
     }
   }

@@ -76,6 +76,15 @@ pub spec fn has_its_peak(gaps: [Distance], min_size: Int, group: Group) -> Bool 
     }
 }
 
+// A large enough part of it lasts until its peak.
+pub spec fn has_a_heart(gaps: [Distance], min_size: Int, group: Group) -> Bool {
+  opaque
+
+  any heart: Span {
+    group.span.contains(heart) and lasts_until(gaps, min_size, heart, group.peak)
+  }
+}
+
 // The group with this span and birth doesn't split before `cut`, and what's left of it parts there.
 pub spec fn loses_items(
   gaps: [Distance],
