@@ -325,7 +325,6 @@ fn Survey.choose(
   }
 
   prove every found in clusters { labeling.lists_items(found.members, exits.size) }
-  prove every found in clusters { found.members.all(member => member < exits.size) }
 
   // allow(slow-guard): the call goes through every member anyway.
   memberships = labeling.memberships(clusters, exits)

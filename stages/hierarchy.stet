@@ -212,9 +212,14 @@ fn follow(
     proof cut_loses_nothing(gaps, min_size, remaining, cut, pieces)
     proof pieces_split_off(pieces, gaps, min_size, remaining.span, cut)
     proof the_rest_exit(pieces, gaps, min_size, remaining.span, cut)
-    prove runs.lasts_until(gaps, min_size, remaining.span, group.peak)
-    prove runs.has_a_heart(gaps, min_size, group)
+    prove runs.has_a_heart(gaps, min_size, group) by {
+      prove runs.lasts_until(gaps, min_size, remaining.span, group.peak)
+    }
+
     [survivor] = pieces else return (group, pieces)
+
+    // A piece holds together below the cut, so the cut wasn't 0. This keeps the proof quick.
+    prove cut > 0.0 and identical(survivor.birth, cut)
     remaining = survivor
   }
 }

@@ -15,20 +15,17 @@ pub fn place(
   min_samples: Int,
   distances: [Distance],
 ) -> Membership? {
+  spec own_core = density.core_distance(distances, min_samples)
+  spec arrival = Arrival { distances, core: own_core, exits, least_strengths }
+
   require min_samples >= 1, distances.size == exits.size, least_strengths.size == clusters.size
   require clusters.all(cluster => cluster.members.all(member => member < exits.size))
   proved require every cluster in clusters { cluster.has_sound_numbers() }
-  claim Arrival {
-    distances,
-    core: density.core_distance(distances, min_samples),
-    exits,
-    least_strengths,
-  }.gets(result, clusters)
+  claim arrival.gets(result, clusters)
 
   // The new item isn't counted in its own crowd. An old item counted itself, and here its copy
   // counts the original, so the copy gets the same membership.
   core = density.core_distance(distances, min_samples)
-  spec arrival = Arrival { distances, core, exits, least_strengths }
 
   var best: Link? = none
   for index, cluster in clusters {

@@ -30,7 +30,6 @@ pub fn trim_all(take wholes: List<Cluster>, exits: [Distance], fringe: Fringe) -
   for at, whole in take wholes {
     invariant left.size == at
     invariant every i in 0..at { left[i].is_left_of((old wholes)[i], exits, fringe) }
-    invariant every trimmed in left { can_be_trimmed(trimmed.cluster, exits) }
 
     left.push(trim(whole, exits, fringe))
   }
@@ -52,22 +51,18 @@ fn trim(take whole: Cluster, exits: [Distance], fringe: Fringe) -> Trimmed {
   claim can_be_trimmed(result.cluster, exits)
 
   most_lost = whole.members.size * fringe / 100
-  proof sorting_finds_the_cutoff(whole, exits, most_lost)
   if most_lost == 0 {
-    spec weakest = strengths_in(whole, exits).sorted()[0]
-    spec untouched = Trimmed { cluster: whole, least_strength: 0.0 }
-    proof cutting_there_trims(untouched, whole, exits, fringe, weakest)
+    proof no_room_means_no_loss(whole, exits, fringe)
     return Trimmed { cluster: whole, least_strength: 0.0 }
   }
 
-  cutoff = whole.members.map(member => strength(whole, exits[member])).sorted()[most_lost]
+  strengths = whole.members.map(member => strength(whole, exits[member]))
+  prove identical(strengths, strengths_in(whole, exits))
+  proof sorting_finds_the_cutoff(whole, exits, most_lost)
+  cutoff = strengths.sorted()[most_lost]
   members = whole.members.filter(member => strength(whole, exits[member]) >= cutoff)
   least_strength = if members.size < whole.members.size { cutoff } else { 0.0 }
   trimmed = Trimmed { cluster: Cluster { ..whole, members }, least_strength }
-  prove identical(
-    whole.members.map(member => strength(whole, exits[member])),
-    strengths_in(whole, exits),
-  )
   prove trimmed.cluster.members == as_strong_as(cutoff, whole, exits)
   proof cutting_there_trims(trimmed, whole, exits, fringe, cutoff)
   trimmed

@@ -51,6 +51,17 @@ proof fn cutting_there_trims(
   prove trimmed.stops_at_its_weakest(whole, exits, fringe)
 }
 
+proof fn no_room_means_no_loss(whole: Cluster, exits: [Distance], fringe: Fringe) {
+  spec untouched = Trimmed { cluster: whole, least_strength: 0.0 }
+
+  require can_be_trimmed(whole, exits), whole.members.size * fringe / 100 == 0
+
+  claim untouched.is_left_of(whole, exits, fringe)
+
+  sorting_finds_the_cutoff(whole, exits, 0)
+  cutting_there_trims(untouched, whole, exits, fringe, strengths_in(whole, exits).sorted()[0])
+}
+
 // Trimming never takes a cluster below the minimum, because the members in its heart are all tied.
 pub proof fn enough_are_left(
   all: [Trimmed],
