@@ -1,3 +1,4 @@
+import random
 import sim
 import tasks
 
@@ -460,6 +461,15 @@ test "an item that's too weak for the nearer cluster may join one that's within 
 
   trimmed = plain.choose_again(2, fringe: 20)
   expect trimmed.place(40.0)?.cluster == trimmed.memberships[1]?.cluster
+}
+
+test "a fringe of a tenth parts a cloud from its far strays, and placing agrees" {
+  var rng = random.new(1)
+  cloud = List.filled_by(500, _ => rng.normal())
+  strays = List.filled_by(50, at => 100.0 * F64(at + 1).powi(2))
+  clustering = cluster(cloud + strays, apart, 100, allow_single_cluster: true, fringe: 10)
+  expect clustering.noise.size == 55 and clustering.noise.count(item => item >= 500) == 50
+  expect clustering.items.map(item => clustering.place(item)) == clustering.memberships
 }
 
 test "a fringe outside 0 to 50 is refused, in either call" {
