@@ -34,20 +34,21 @@ demo/main.stet clusters a ring, a clump and a cloud, and draws them. Build it wi
 | `distance` | A named function, since it's kept for `place`. Give it settings as in `weighted(_, _, weights)`. It should be symmetric, which isn't checked, or the clusters depend on the items' order. It may return infinity for items that are unrelated. NaN or any negative number fails with `BadDistance`, so use `max(d, 0.0)` if yours can round below 0, as cosine distance can. |
 | `min_cluster_size` | The smallest group worth reporting, which is at least 2. |
 | `min_samples` | Optional. How many items make a crowd, counting the one at its center. More means more noise. It defaults to `min_cluster_size`. |
-| `allow_single_cluster` | Optional. Without it, **a collection that never splits into two groups is all noise.** With it, the whole collection may be one cluster, whose strays are weak members. |
+| `allow_single_cluster` | Optional. Without it, **a collection that never splits into two groups is all noise.** With it, the whole collection may be one cluster, whose strays are weak members unless you set a `fringe`. |
 | `max_cluster_size` | Optional. A group with more members is never chosen, even the whole collection. It's at least `min_cluster_size`, and by default there's no limit. |
 | `min_distance` | Optional. The least distance, below which density stops rising. Any smaller distance counts as this one, so no group splits at or below it. It's finite, and 0 or more. The default of 0 changes nothing. |
+| `fringe` | Optional. A whole percentage from 0 to 50. Once the groups are chosen, each loses that share of its members as noise, weakest first, rounded down. A tie can make it fewer. The default of 0 changes nothing. |
 
 ## What you get
 | Name | Meaning |
 |-|-|
 | `clusters` | Each has its `members` and its `persistence`, which is how long it lasts. They're in the order of their first members. |
-| `memberships` | For each item, its `cluster` and its `strength`, or none for noise. Strength is 1 in a cluster's heart, and falls toward 0 on its fringe. |
+| `memberships` | For each item, its `cluster` and its `strength`, or none for noise. Strength is 1 in a cluster's heart, and falls toward 0 at its edge. |
 | `noise` | The items that are in no cluster. |
 | `place(item)` | The membership that a new item would have, or none. The item isn't remembered, so cluster again if you want new groups to be found. |
 | `choose_again(…)` | Another clustering of the same items, with other settings. See below. |
 
-A clustering also tells its five settings, by the names above. **It can't be saved,** since it holds
+A clustering also tells its six settings, by the names above. **It can't be saved,** since it holds
 your distance function. To place items or choose again after a restart, call `cluster` again.
 
 Equal distances are handled together, so the order of the items affects only the clusters' numbers,
@@ -71,11 +72,24 @@ or three times. `place` measures the distance to each item once.
 | Some clusters are too small to matter | `min_cluster_size`, to the smallest group that you'd act on. |
 | Trails of strays join your groups | `min_samples` higher, or lower if too much is noise. Only this one needs a new call of `cluster`. |
 | A cloud breaks into specks and strays | `min_distance`, to the largest distance that means nothing in your data, such as its error of measurement. For rounded data, start a little above the rounding step, since 0.8 - 0.7 is just over 0.1 as a float. Keep it below the gaps between groups that should stay apart. |
-| Neighboring clumps come back as one | `max_cluster_size`, between the size of the largest clump and that of any two together. Nothing is trimmed to fit, so the items of an oversized group are noise unless they're in a chosen group inside it. `place` ignores the limit. |
+| Neighboring clumps come back as one | `max_cluster_size`, between the size of the largest clump and that of any two together. It counts a group's fringe too. Nothing is cut to fit, so the items of an oversized group are noise unless they're in a chosen group inside it. `place` ignores the limit. |
 | Your items may all be one group | `allow_single_cluster`. |
+| Strays come back as weak members, and you know about what share they are | `fringe`, to that percentage or a little more. For one cloud of 500 points with 50 far strays, allow a single cluster and set it to 10. |
+
+**Use the fringe in place of cutting off weak members by hand,** so that `noise` and `place` agree
+with what's kept.
+- Every cluster loses its share, whether or not it has strays. So it suits one cloud, or clusters with
+  similar shares of strays. If strays join your groups together, raise `min_samples` instead.
+- **Equally strong members stay or go together.** If the cut falls among them, they all stay, and the
+  cluster loses less than its share. So a member of strength 1 is never lost, and no cluster falls
+  below the minimum. A stray beside a heart of duplicates needs a `min_distance` to count as weak.
+- Persistences, peaks and the remaining members' strengths don't change.
+- A cluster that lost members only takes a new item that would be at least as strong as its weakest
+  remaining member. One that lost none reaches as far as it would without a fringe.
 
 `choose_again` tries other settings without calling your distance function. It takes
-`min_cluster_size`, and optionally `max_cluster_size`, `min_distance` and `allow_single_cluster`.
+`min_cluster_size`, and optionally `max_cluster_size`, `min_distance`, `allow_single_cluster` and
+`fringe`.
 
 ```stet
 readings: List<F64> = [0.0, 0.0, 1.0, 1.0, 2.0, 10.0, 10.0, 11.0, 11.0]
@@ -100,12 +114,15 @@ These are proved of every clustering that `cluster` or `choose_again` returns:
   that split off from another such set, and the whole collection if you allow it.
 - A distance below your least distance counts as that distance in forming the groups. No cluster
   peaks below it, and no member stays in its cluster below it.
-- Given each group's persistence, which is only tested, the clusters are the most persistent of the
-  groups that aren't oversized. One of those is chosen just when no choice of the groups inside it
+- Given each group's persistence, which is only tested, the chosen groups are the most persistent of
+  those that aren't oversized. One of those is chosen just when no choice of the groups inside it
   adds up to more, and it isn't inside another such group. Totals within (the group's size + 8) parts
   in 2^52 count as a tie.
-- Every group that isn't oversized shares items with some cluster. So everything is noise only if
+- Every group that isn't oversized shares items with a chosen one. Everything is noise only if
   there's no such group.
+- Each cluster is a chosen group without its fringe, and has that group's persistence and peak.
+- A cluster never loses more than your percentage of its members, and each one that it loses is weaker
+  than all that it keeps. It loses as many as those two rules allow.
 - A member's strength is the density at which it leaves its cluster, as a share of the cluster's peak
   density, and is from 0 to 1.
 - No strength, persistence or distance in the result is negative or NaN.
@@ -120,6 +137,8 @@ These are proved of `place`:
 - It returns none only if no cluster is within reach. Among several, it picks the one that holds the
   item to the highest density, then the one with the nearer such member as measured, then the
   earlier one.
+- A cluster that lost members is within reach only if the item would be at least as strong as its
+  weakest remaining member. One that lost none has no such limit.
 - It changes no membership. The compiler ensures that, since it can only read the clustering.
 
 `cluster` and `place` are proved to fail just when a distance is negative or NaN, and to name such a
@@ -135,6 +154,7 @@ only tested, mostly against a slow version that follows HDBSCAN's definition in 
 - The clusters are the ones that exact arithmetic gives, even where a group ties with its parts, and
   however small or large the distances are.
 - Shuffling the items changes neither the clusters nor the strengths.
+- Placing an item that was clustered gives its own membership, or none if it's noise or was lost.
 - Choosing again never calls your distance function, and takes under a second. Run `sh slow/large.sh`
   by hand to try that on 100,000 items.
 - Adding the package warns of no guard or loop. Run `sh slow/add.sh` by hand for that, since it takes

@@ -20,7 +20,7 @@ pub data Cluster {
 pub data Membership {
   // An index into the list of clusters.
   cluster: Size,
-  // This is 1 in the heart of the cluster, and falls toward 0 on its fringe.
+  // This is 1 in the heart of the cluster, and falls toward 0 at its edge.
   strength: F64,
 }
 
