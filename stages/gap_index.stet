@@ -51,6 +51,7 @@ pub fn GapIndex.widest(self, start: Size, end: Size) -> Distance {
 
   var widest = @gaps[start], at = start + 1
   while at < end {
+    // The first gap is already counted, and no step goes past the end.
     invariant start < at <= end
     decreases end - at
 

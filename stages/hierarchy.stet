@@ -211,6 +211,8 @@ fn follow(
     // Whatever splits off inside this span is one of the pieces, or is inside one.
     proof cut_loses_nothing(gaps, min_size, remaining, cut, pieces)
     proof pieces_split_off(pieces, gaps, min_size, remaining.span, cut)
+
+    // The items that are in no piece leave at this cut.
     proof the_rest_exit(pieces, gaps, min_size, remaining.span, cut)
     prove runs.has_a_heart(gaps, min_size, group) by {
       prove runs.lasts_until(gaps, min_size, remaining.span, group.peak)
