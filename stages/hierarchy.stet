@@ -221,7 +221,7 @@ fn follow(
     [survivor] = pieces else return (group, pieces)
 
     // A piece holds together below the cut, so the cut wasn't 0. This keeps the proof quick.
-    prove cut > 0.0 and identical(survivor.birth, cut)
+    prove 0.0 <= gaps[survivor.span.start + 1] < cut and identical(survivor.birth, cut)
     remaining = survivor
   }
 }
