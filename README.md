@@ -105,60 +105,70 @@ small = whole.choose_again(2, max_cluster_size: 4, min_distance: 1.0)  // [5, 6,
 - With 100,000 points, it takes about a tenth of a second.
 
 ## What's proved, and what's tested
+Density is one over distance. A cluster's *peak* is the density at which it splits or dissolves,
+leaving exact duplicates aside. A group is *oversized* if it's larger than your `max_cluster_size`.
+
 These are proved of every clustering that `cluster` or `choose_again` returns:
 - Each item is in exactly one cluster or is noise, and `clusters`, `memberships` and `noise` agree.
-- No cluster has fewer different items than the minimum that you asked for, or more than your
-  largest size.
+- No cluster has fewer members than your minimum, even after losing its fringe, or more than your
+  largest size. No index is listed twice, but equal items each count.
 - No cluster contains another, or shares an item with it.
 - The groups to choose from are just HDBSCAN's. They're the large enough sets of crowded, linked items
   that split off from another such set, and the whole collection if you allow it.
-- A distance below your least distance counts as that distance in forming the groups. No cluster
-  peaks below it, and no member stays in its cluster below it.
-- Given each group's persistence, which is only tested, the chosen groups are the most persistent of
-  those that aren't oversized. One of those is chosen just when no choice of the groups inside it
-  adds up to more, and it isn't inside another such group. Totals within (the group's size + 8) parts
-  in 2^52 count as a tie.
+- A distance below your `min_distance` counts as `min_distance`, in the groups, peaks and strengths.
+- Going by the persistences that the code works out, the chosen groups are the most persistent of
+  those that aren't oversized. A group gives way only to groups inside it that add up to more, or to
+  a chosen group around it. Totals within (the group's size + 8) parts in 2^52 count as a tie.
 - Every group that isn't oversized shares items with a chosen one. Everything is noise only if
   there's no such group.
 - Each cluster is a chosen group without its fringe, and has that group's persistence and peak.
 - A cluster never loses more than your percentage of its members, and each one that it loses is weaker
-  than all that it keeps. It loses as many as those two rules allow.
-- A member's strength is the density at which it leaves its cluster, as a share of the cluster's peak
-  density, and is from 0 to 1.
+  than all that it keeps. It loses as many as those two rules allow, which may be none.
+- A member's strength is the density at which it leaves its cluster, as a share of the cluster's
+  peak, and is from 0 to 1.
 - No strength, persistence or distance in the result is negative or NaN.
 - The clusters are in the order of their first members.
 
 Choosing again is proved to give exactly the clustering that `cluster` gives with those settings and
-the same `min_samples`, so the two place new items alike. Like `place`, it can only read the earlier
-clustering.
+the same `min_samples`, so the two place new items alike.
 
 These are proved of `place`:
-- The cluster that it names exists, and the strength is from 0 to 1.
-- It returns none only if no cluster is within reach. Among several, it picks the one that holds the
-  item to the highest density, then the one with the nearer such member as measured, then the
-  earlier one.
-- A cluster that lost members is within reach only if the item would be at least as strong as its
-  weakest remaining member. One that lost none has no such limit.
-- It changes no membership. The compiler ensures that, since it can only read the clustering.
+- It names a cluster that's within reach, or returns none if there isn't one. The strength is from
+  0 to 1.
+- A cluster is *within reach* if the new item is in a crowd and linked to a member, at a distance
+  below the one where that cluster split off. **A new item doesn't count toward its own crowd,** so
+  it can be weaker than the members around it.
+- If the cluster lost members to its fringe, the item also has to be at least as strong as the
+  weakest one left. A cluster that lost none has no such limit.
+- Among several, it picks the one that holds the item to the highest density. A tie goes to the
+  nearer member, and then to the earlier cluster.
 
-`cluster` and `place` are proved to fail just when a distance is negative or NaN, and to name such a
-pair. With valid settings, all three calls end and don't panic, as long as that's true of your
-distance function and memory doesn't run out.
-The proofs are checked for any table of distances (proved.stet), and for the points in demo/ and test/.
-They trust Stet's own library, such as its sort.
+Neither `place` nor `choose_again` changes the clustering that you call it on. The compiler ensures
+that, since they can only read it.
 
-**Where the proofs stop.** Each group's persistence is taken as the code works it out, and only proved
-to be 0 or more. A slip there could choose the wrong groups and still pass every proof. So these are
-only tested, mostly against a slow version that follows HDBSCAN's definition in exact arithmetic:
+`cluster` and `place` are proved to fail just when they measure a negative or NaN distance, and to
+name such a pair. With valid settings, all three calls end and don't panic, as long as that's true of
+your distance function and memory doesn't run out.
+
+The proofs are checked for any table of distances (proved.stet), which stands for your items and
+distance function. They go by each pair's distance with the earlier item first, and the other
+direction is never measured. They trust Stet's own library, such as its sort.
+
+**Where the proofs stop.** A persistence is only proved to be 0 or more. A slip in working one out, or
+in rescaling it to compare it with another, could choose the wrong groups and still pass every proof.
+
+These are only tested, mostly against a slow version that follows HDBSCAN's definition in exact
+arithmetic:
 - Each persistence has the right value.
 - The clusters are the ones that exact arithmetic gives, even where a group ties with its parts, and
   however small or large the distances are.
-- Shuffling the items changes neither the clusters nor the strengths.
-- Placing an item that was clustered gives its own membership, or none if it's noise or was lost.
-- Choosing again never calls your distance function, and takes under a second. Run `sh slow/large.sh`
-  by hand to try that on 100,000 items.
-- Adding the package warns of no guard or loop. Run `sh slow/add.sh` by hand for that, since it takes
-  minutes.
+- With a symmetric distance, shuffling the items changes neither the clusters nor the strengths.
+- With a symmetric distance, placing an item that was clustered gives its own membership, or none if
+  it's noise.
+- Choosing again never calls your distance function, and takes under a second for points in a plane.
+  Run `sh slow/large.sh` by hand to try that on 100,000.
+- Adding the package gives no warning that it could panic or never end. Run `sh slow/add.sh` by hand
+  for that, since it can take minutes.
 
 The limits on the settings are checked at run time, at your call, unless the compiler proves them
 there. A setting that's out of range panics, so check one that comes from outside first.
