@@ -49,3 +49,51 @@ minimum is 2 unless stated, and one cluster is allowed wherever there's a fringe
 6. **A distance that differs by direction gives no warning,** as the owner has settled. If going down
    costs ten times as much as going up, 0, 1, 2, 10, 11, 12 are two clusters, and 2, 1, 0, 10, 11, 12
    are all noise. In the first, placing 0 gives none, though 0 is a member.
+
+## 2027-01-07, at b96203a
+One minor bug, in placing with cosine distance. No wrong cluster and no panic was found. The code
+hasn't changed since the review above, so its two bugs and six cases still stand.
+
+### What was tried
+- 240 collections of 2,500 to 8,192 points in eight shapes, against a new model in 70-digit
+  arithmetic. Each was clustered and chosen again, with all the settings drawn, and 56 were large
+  enough to be measured in batches. Every member, persistence, peak and strength agreed, and placing
+  every seventh item gave its own membership.
+- Users' projects, through `stet add` and `stet release`, one of them under `must not panic`. Items
+  were texts, vectors, sets, optionals, trees, empty records and other clusterings. Distances included
+  edit distance, cosine distance and one that calls `place`. Several tasks placed items at once.
+- Settings that a released program only learns at run time. Each one out of range was refused, and the
+  largest allowed ones worked.
+- One program built with the package as it was before each of the last two tickets, and as it is now.
+  It gave the same answers about as quickly.
+- Times with items of 12 KB and 20 KB, and with `min_samples` from 1 to more than there are items.
+- hdbscan.tests as JavaScript, and the tests that can run as Wasm.
+
+### Bugs
+1. **With cosine distance, placing a clustered item can give strength 0 in place of its own 1.**
+   - Input: the vectors (1, 1), (3, 3), (1, 0) and (2, 0), with a minimum of 2. The distance is
+     `max(1.0 - dot / (aa.sqrt() * bb.sqrt()), 0.0)`, where `aa` and `bb` are the sums of squares.
+     It's symmetric, and kept from going below 0 as README.md advises. Place (1, 1).
+   - Right: cluster 0 with strength 1, which is `memberships[0]`. README.md says, "With a symmetric
+     distance, placing an item that was clustered gives its own membership."
+   - Seen: cluster 0 with strength 0. Placing (3, 3) gives strength 1. This distance puts (1, 1) at
+     2.2e-16 from itself, and (3, 3) at 0.
+   - How often: in 21 of 200 collections of 200 vectors, each of three whole numbers from 1 to 9, with
+     a minimum of 3. In all, 25 items were placed with a strength that was off by more than 0.4. None
+     went to the wrong cluster, and with a `min_distance` of 1e-12 none was off.
+
+### For the owner to decide
+1. **With cosine distance, repeating an item can leave the rest of its cluster almost no strength.**
+   Take the distance above, a minimum of 2, and (1, 1), (1, 1), (9, 10), (8, 10), (1, 0), (10, 1).
+   The third and fourth have strengths 1.6e-13 and 1.3e-13. With (3, 3) for both copies, which points
+   the same way, they have 1 and 0.82. NOTES.md says that beside exact duplicates "the other members
+   keep their strengths", but that's only so if the copies measure exactly 0 apart. With three clouds
+   of 100 vectors, one vector there five times and a minimum of 5, a whole cloud fell below 1e-9 in
+   6 of 100 trials. A `min_distance` of 1e-12 only raises the two strengths to 7e-10 and 6e-10.
+2. **A fringe can send a new item to a far cluster that it otherwise wouldn't join.** In the ticket's
+   case 3, the clusters are 0, 1, 2, 4 and 100, 101, 102, 104, and the fringe of 20 drops 8. Placing 7
+   or 8 gives none, but placing 9 joins the hundreds, with strength 0.011. With no fringe it joins
+   the near cluster, with 0.2. The ticket's rules require this, and a test expects such a move, but a
+   user who sets a fringe to keep strays out gets one in the wrong cluster.
+3. **README.md says that `items` is "a list of any type", but borrowed ones don't compile.** That
+   rules out the `List<Str>` from `text.lines()`. The compiler's message does say to copy them.
