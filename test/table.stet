@@ -1,0 +1,46 @@
+// Gives the distance function a table of 500 MB, and keeps ten results of choosing again.
+import hdbscan { Clustering }
+import random
+import unix { Process }
+
+const count = 8000
+const crowd = 10
+
+fn look_up(a: Int, b: Int, table: List<List<F64>>) -> F64 { table[a][b] }
+
+// The items lie on a line, in clumps of 5 to 24, so each minimum gives other clusters.
+fn cluster_by_table(min_size: Int) -> Clustering<Int> {
+  var rng = random.new(1), spots = List<F64>()
+  while spots.size < count {
+    center = 10.0 * F64(spots.size)
+    for _ in 0..5 + rng.below(20) { spots.push(center + rng.normal()) }
+  }
+
+  table = List.filled_by(count, a => List.filled_by(count, b => (spots[a] - spots[b]).abs()))
+  hdbscan.cluster(List.filled_by(count, item => item), look_up(_, _, table), min_size, crowd)
+}
+
+fn peak_bytes() -> Int {
+  :ok(_, _, peak) = Process.resource_usage() else panic("the memory in use is unknown")
+  peak
+}
+
+// The first clustering is gone once this returns.
+fn ten_choices() -> List<Clustering<Int>> {
+  first = cluster_by_table(crowd)
+  alone = peak_bytes()
+  choices = List.filled_by(10, step => first.choose_again(crowd + step))
+  added = peak_bytes() - alone
+  Console.print("clustering took {alone / 1_000_000} MB, and ten choices {added / 1_000_000} more")
+  if added > 20_000_000 { panic("choosing again took too much memory") }
+  choices
+}
+
+fn main() {
+  for again in ten_choices() {
+    afresh = cluster_by_table(again.min_cluster_size)
+    for item in 0..count by 7 {
+      if again.place(item) != afresh.place(item) { panic("{item} was placed differently") }
+    }
+  }
+}
