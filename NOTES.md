@@ -1,10 +1,14 @@
 # Notes
 
-## Open question
+## Open questions
 - Is it right that a cluster loses fewer members than the fringe asks for, when the cut falls among
   equally strong ones? The ticket gives an exact number, but picking among equals would go by the
   items' order (rule 6), and could leave too few (rule 2). Dropping them all would break rule 10. So
   they all stay. With items 0, 1, 2, 3, 4 as one cluster and a fringe of 50, none is lost.
+- Is it all right that a clustering can no longer be a `const` if its distance is given settings, as in
+  `weighted(_, _, weights)`? The ticket says that today's programs still build, but rule 12 needs the
+  settings to be shared, and Stet lets no constant hold a shared value. Rule 12 is kept. A distance
+  with no settings still works in a constant, and can read other constants.
 
 ## Rules that must always hold
 1. Each of my items is in exactly one cluster, or else is noise.
@@ -20,6 +24,7 @@
 9. Choosing again never calls my distance function, and leaves the earlier clustering as it was.
 10. A cluster never loses more than my percentage of its members.
 11. No member that a cluster loses is stronger than one that it keeps.
+12. Choosing again takes no memory for what my distance carries.
 
 ## Other rules
 - Density is one over distance. Persistence is the range of density over which each member stays in

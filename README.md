@@ -50,6 +50,8 @@ demo/main.stet clusters a ring, a clump and a cloud, and draws them. Build it wi
 
 A clustering also tells its six settings, by the names above. **It can't be saved,** since it holds
 your distance function. To place items or choose again after a restart, call `cluster` again.
+It can be a `const` only if that function is given no settings, since a constant can't hold what's
+shared. There, have the function read its settings from other constants.
 
 Equal distances are handled together, so the order of the items affects only the clusters' numbers,
 and which one `place` picks in an exact tie. Implementations that break ties by order can differ from
@@ -102,6 +104,7 @@ small = whole.choose_again(2, max_cluster_size: 4, min_distance: 1.0)  // [5, 6,
 - `min_samples` stays what it was, even if it came from the first `min_cluster_size` by default.
 - The earlier clustering stays as it was. The new one has its own copy of the items, so their type
   has to allow copying. If they're large, make each one a `Frozen`, which is shared.
+- The two share your distance function, so its settings take no more memory, however large they are.
 - With 100,000 points, it takes about a tenth of a second.
 
 ## What's proved, and what's tested
@@ -167,6 +170,7 @@ arithmetic:
   it's noise.
 - Choosing again never calls your distance function, and takes under a second for points in a plane.
   Run `sh slow/large.sh` by hand to try that on 100,000.
+- Choosing again takes no memory for what your distance function carries.
 - Adding the package gives no warning that it could panic or never end. Run `sh slow/add.sh` by hand
   for that, since it can take minutes.
 

@@ -16,6 +16,7 @@ import ./stages/ordering
 import ./stages/placement
 import ./stages/runs
 import ./stages/selection
+import ./stages/sharing { KeptDistance }
 import ./stages/trimming
 
 pub type Cluster = labeling.Cluster
@@ -52,7 +53,7 @@ pub type Clustering<Item: Owned> {
   pub readonly max_cluster_size: Int?,
   pub readonly min_distance: MinDistance,
   pub readonly fringe: Fringe,
-  distance: fn(Item, Item) -> F64,
+  distance: KeptDistance<Item>,
   cores: ProofOnly<List<Distance>>,
   visits: List<ordering.Visit>,
   // For each item, the least distance at which it's still in some group.
@@ -152,7 +153,7 @@ spec data Stages {
 // The items once they're measured. No other setting than `min_samples` has gone into this.
 type Survey<Item: Owned> {
   items: List<Item>,
-  distance: fn(Item, Item) -> F64,
+  distance: KeptDistance<Item>,
   min_samples: MinSamples,
   cores: ProofOnly<List<Distance>>,
   visits: List<ordering.Visit>,
@@ -199,7 +200,7 @@ pub fn cluster<Item: Owned>(
   }
 
   // `place` will measure a new item in the same way as these.
-  claim if succeeds { identical(result.distance, old distance) }
+  claim if succeeds { identical(result.distance.function(), old distance) }
 
   // Each item's core distance is the least that takes in a crowd.
   claim if succeeds {
@@ -238,7 +239,8 @@ pub fn cluster<Item: Owned>(
 
 // Returns what `cluster` would give for the same items and `min_samples` with these settings, but
 // measures nothing. A setting that you leave out takes its default, and not its value in this
-// clustering. This one stays as it is, and the new one has its own copy of the items.
+// clustering. This one stays as it is, and the new one has its own copy of the items. The two
+// share the distance function, with any settings that it carries.
 pub fn Clustering.choose_again<Item: Owned + Copy>(
   self,
   min_cluster_size: MinClusterSize,
@@ -280,7 +282,7 @@ fn measure<Item: Owned>(
 
   // Every pair has been checked by now, and a stored function always gives the same answer.
   visits = ordering.visit_all(cores, (first, second) => distance(items[first], items[second]))
-  Survey { items, distance, min_samples, cores: proof_only(cores), visits }
+  Survey { items, distance: sharing.keep(distance), min_samples, cores: proof_only(cores), visits }
 }
 
 fn Survey.choose(
@@ -360,7 +362,7 @@ fn Survey.choose(
 // A cluster that lost members to its fringe is only within reach if the item would be at least as
 // strong as the weakest one that it kept.
 pub fn Clustering.place(self, item: Item) -> Membership? fails BadDistance {
-  spec measured = @items.map(known => @distance(known, item))
+  spec measured = @items.map(known => @distance.between(known, item))
 
   // The cluster that it names exists, and the strength is from 0 to 1.
   claim if succeeds and result is some(member) {
@@ -381,11 +383,11 @@ pub fn Clustering.place(self, item: Item) -> Membership? fails BadDistance {
   }
 
   // It fails just when some item's distance is negative or NaN, and then names such an item.
-  claim succeeds == every known in @items { @distance(known, item) >= 0.0 }
+  claim succeeds == every known in @items { @distance.between(known, item) >= 0.0 }
   claim if fails bad {
     bad.first < bad.second
       and bad.second == @items.size
-      and identical(bad.distance, @distance(@items[bad.first], item))
+      and identical(bad.distance, @distance.between(@items[bad.first], item))
       and not (bad.distance >= 0.0)
   }
 
@@ -393,7 +395,7 @@ pub fn Clustering.place(self, item: Item) -> Membership? fails BadDistance {
   for index, known in @items {
     invariant identical(distances, measured[..index])
 
-    distances.push(checked(index, @items.size, @distance(known, item)))
+    distances.push(checked(index, @items.size, @distance.between(known, item)))
   }
 
   // No exit is below `min_distance`, so these needn't be raised to it, and can still break a tie.

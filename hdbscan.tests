@@ -1,6 +1,8 @@
+import cores
 import random
 import sim
 import tasks
+import ./stages/sharing
 
 fn apart(a: F64, b: F64) -> F64 { (a - b).abs() }
 
@@ -345,7 +347,7 @@ test "a clustering tells its settings, and one that's left out takes its default
 fn never_measured(_a: F64, _b: F64) -> F64 { panic("a distance was measured") }
 
 test "choosing again never calls the distance function" {
-  first = Clustering { ..cluster(rounded, apart, 2), distance: never_measured }
+  first = Clustering { ..cluster(rounded, apart, 2), distance: sharing.keep(never_measured) }
   expect first.choose_again(2, min_distance: 1.0).clusters.size == 2
 }
 
@@ -357,6 +359,22 @@ test "choosing again refuses a largest size below the new minimum" {
 test "choosing again refuses a bad minimum or least distance" {
   (minimum, least) = each((1, 0.0), (2, -1.0), (2, F64.infinity()), (2, F64.nan()))
   expect is_refused(() => cluster(rounded, apart, 2).choose_again(minimum, min_distance: least))
+}
+
+const built_in = cluster(rounded, apart, 2)
+
+test "a clustering can be a constant, if its distance has no settings" {
+  expect built_in.place(10.0) == Membership { cluster: 2, strength: 1.0 }
+  expect built_in.choose_again(2, min_distance: 1.0).place(4.0)?.cluster == 0
+}
+
+test "several tasks can choose again from one clustering, and share its distance's settings" {
+  first = cluster(rounded, apart_or(_, _, 5.0, F64.infinity()), 2)
+  simulate(only: [], () => {
+    placed =
+      cores.map([0.0, 1.0, 2.0], least => first.choose_again(2, min_distance: least).place(4.0))
+    expect placed.map(member => member?.strength) == [none, 1.0 / 3.0, 2.0 / 3.0]
+  })
 }
 
 unique type Token { position: F64 }

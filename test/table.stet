@@ -8,16 +8,21 @@ const crowd = 10
 
 fn look_up(a: Int, b: Int, table: List<List<F64>>) -> F64 { table[a][b] }
 
+fn apart(a: Int, b: Int, spots: [F64]) -> F64 { (spots[a] - spots[b]).abs() }
+
+fn items() -> List<Int> { List.filled_by(count, item => item) }
+
 // The items lie on a line, in clumps of 5 to 24, so each minimum gives other clusters.
-fn cluster_by_table(min_size: Int) -> Clustering<Int> {
+fn clumps() -> List<F64> {
   var rng = random.new(1), spots = List<F64>()
   while spots.size < count {
     center = 10.0 * F64(spots.size)
     for _ in 0..5 + rng.below(20) { spots.push(center + rng.normal()) }
   }
 
-  table = List.filled_by(count, a => List.filled_by(count, b => (spots[a] - spots[b]).abs()))
-  hdbscan.cluster(List.filled_by(count, item => item), look_up(_, _, table), min_size, crowd)
+  spots.truncate(count)
+  rng.shuffle(edit spots)
+  spots
 }
 
 fn peak_bytes() -> Int {
@@ -26,8 +31,9 @@ fn peak_bytes() -> Int {
 }
 
 // The first clustering is gone once this returns.
-fn ten_choices() -> List<Clustering<Int>> {
-  first = cluster_by_table(crowd)
+fn ten_choices(spots: [F64]) -> List<Clustering<Int>> {
+  table = List.filled_by(count, a => List.filled_by(count, b => apart(a, b, spots)))
+  first = hdbscan.cluster(items(), look_up(_, _, table), crowd)
   alone = peak_bytes()
   choices = List.filled_by(10, step => first.choose_again(crowd + step))
   added = peak_bytes() - alone
@@ -37,8 +43,10 @@ fn ten_choices() -> List<Clustering<Int>> {
 }
 
 fn main() {
-  for again in ten_choices() {
-    afresh = cluster_by_table(again.min_cluster_size)
+  spots = clumps()
+  for again in ten_choices(spots) {
+    // These are the table's distances, which are quicker to work out than to look up.
+    afresh = hdbscan.cluster(items(), apart(_, _, copy spots), again.min_cluster_size, crowd)
     for item in 0..count by 7 {
       if again.place(item) != afresh.place(item) { panic("{item} was placed differently") }
     }
