@@ -481,6 +481,25 @@ test "an item that's too weak for the nearer cluster may join one that's within 
   expect trimmed.place(40.0)?.cluster == trimmed.memberships[1]?.cluster
 }
 
+test "a stray that's too weak for its own cluster is noise, and tries no other" {
+  clustering = cluster(stray_first, apart, 2, fringe: 20)
+  expect clustering.place(each(7.0, 8.0, 9.0, 40.0, 50.0)) is none
+  expect clustering.place(6.0) == Membership { cluster: 1, strength: 0.5 }
+  expect clustering.place(60.0) == Membership { cluster: 0, strength: 1.0 / 41.0 }
+  expect clustering.place(110.0) == Membership { cluster: 0, strength: 0.125 }
+}
+
+test "a tie in placing goes to the same cluster, even if the fringe changes its number" {
+  points: List<F64> = [-6.0, 14.0, 15.0, 16.0, 0.0, 1.0, 2.0, 6.0]
+  plain = cluster(points, apart, 2)
+  expect members(plain) == [[0, 4, 5, 6, 7], [1, 2, 3]]
+  expect plain.place(10.0) == Membership { cluster: 0, strength: 0.25 }
+
+  trimmed = each(cluster(points, apart, 2, fringe: 20), plain.choose_again(2, fringe: 20))
+  expect members(trimmed) == [[1, 2, 3], [4, 5, 6, 7]]
+  expect trimmed.place(10.0) == Membership { cluster: 1, strength: 0.25 }
+}
+
 test "a fringe of a tenth parts a cloud from its far strays, and placing agrees" {
   var rng = random.new(1)
   cloud = List.filled_by(500, _ => rng.normal())
