@@ -153,9 +153,9 @@ that, since they can only read it.
 name such a pair. With valid settings, all three calls end and don't panic, as long as that's true of
 your distance function and memory doesn't run out.
 
-The proofs are checked for any table of distances (proved.stet), which stands for your items and
-distance function. They go by each pair's distance with the earlier item first, and the other
-direction is never measured. They trust Stet's own library, such as its sort.
+The proofs are checked for any table of distances (proved.stet and laws.stet), which stands for
+your items and distance function. They go by each pair's distance with the earlier item first, and
+the other direction is never measured. They trust Stet's own library, such as its sort.
 
 **Where the proofs stop.** A persistence is only proved to be 0 or more. A slip in working one out, or
 in rescaling it to compare it with another, could choose the wrong groups and still pass every proof.

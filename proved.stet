@@ -39,20 +39,3 @@ pub fn choose_again_by_table(clustering: Clustering<Int>, settings: Settings) ->
 pub fn place_by_table(clustering: Clustering<Int>, item: Int) -> Membership? fails BadDistance {
   clustering.place(item)
 }
-
-// The two are the same in every field, even the private ones. So they place every item alike, and
-// this holds however often you choose again.
-pub proof fn choosing_again_is_clustering_afresh(
-  items: List<Int>,
-  answers: Map<(Int, Int), F64>,
-  min_samples: MinSamples?,
-  first: Settings,
-  next: Settings,
-) {
-  claim if cluster_by_table(items, answers, min_samples, first) returns earlier {
-    identical(
-      choose_again_by_table(earlier, next),
-      cluster_by_table(items, answers, min_samples else first.min_size, next),
-    )
-  }
-}

@@ -6,9 +6,12 @@ import unix { Process }
 const count = 8000
 const crowd = 10
 
-fn look_up(a: Int, b: Int, table: List<List<F64>>) -> F64 { table[a][b] }
+// `cluster` is proved here too, for distances that can't panic. NaN fails the test just as well.
+fn look_up(a: Int, b: Int, table: List<List<F64>>) -> F64 { table.get(a)?.get(b) else F64.nan() }
 
-fn apart(a: Int, b: Int, spots: [F64]) -> F64 { (spots[a] - spots[b]).abs() }
+fn apart(a: Int, b: Int, spots: [F64]) -> F64 {
+  ((spots.get(a) else F64.nan()) - (spots.get(b) else F64.nan())).abs()
+}
 
 fn items() -> List<Int> { List.filled_by(count, item => item) }
 
