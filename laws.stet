@@ -7,7 +7,7 @@
 must terminate
 
 import ./hdbscan { MinSamples }
-import ./proved { Settings, choose_again_by_table, cluster_by_table }
+import ./proved { Settings, choose_again_by_table, cluster_by_table, place_by_table }
 
 fn main() {}
 
@@ -25,5 +25,26 @@ pub proof fn choosing_again_is_clustering_afresh(
       choose_again_by_table(earlier, next),
       cluster_by_table(items, answers, min_samples else first.min_size, next),
     )
+  }
+}
+
+// If a new item joins a cluster, then with no fringe it joins the same one, just as strongly.
+pub proof fn a_fringe_never_moves_a_new_item(
+  items: List<Int>,
+  answers: Map<(Int, Int), F64>,
+  min_samples: MinSamples?,
+  settings: Settings,
+  item: Int,
+) {
+  spec no_fringe = Settings { ..settings, fringe: 0 }
+
+  claim if cluster_by_table(items, answers, min_samples, settings) returns trimmed
+      and cluster_by_table(items, answers, min_samples, no_fringe) returns plain
+      and place_by_table(trimmed, item) returns some(joined) {
+    place_by_table(plain, item) returns some(unfringed)
+      and unfringed.strength == joined.strength
+      and every member in trimmed.clusters[joined.cluster].members {
+        plain.clusters[unfringed.cluster].members.has(member)
+      }
   }
 }

@@ -219,6 +219,25 @@ test "a cluster loses no more than its share, and only members weaker than the r
   }
 }
 
+// Clusters two thirds of the items, and places every item with and without the fringe.
+fn check_nothing_moves(world: World) {
+  known = world.items()[..world.distances.size * 2 / 3]
+  (plain, trimmed) = (cluster(World { ..world, fringe: 0 }, known), cluster(world, known))
+  for item in world.items() {
+    joined = trimmed.place(item) else continue
+    member = trimmed.clusters[joined.cluster].members[0]
+    expect plain.place(item)
+      == plain.memberships[member].map(own => hdbscan.Membership { ..joined, cluster: own.cluster })
+  }
+}
+
+test "a fringe never moves a new item to another cluster, or changes its strength" (seed: Int) {
+  var rng = random.new(seed)
+  for _ in 0..40 {
+    check_nothing_moves(worlds.generate(edit rng).with_a_fringe(edit rng))
+  }
+}
+
 test "a fringe often drops members, meets a tie, and turns a new item away" {
   var rng = random.new(1), trimmed = 0, tied = 0, turned_away = 0
   for _ in 0..300 {
