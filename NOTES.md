@@ -1,10 +1,6 @@
 # Notes
 
 ## Open questions
-- Is it right that a cluster loses fewer members than the fringe asks for, when the cut falls among
-  equally strong ones? The ticket gives an exact number, but picking among equals would go by the
-  items' order (rule 6), and could leave too few (rule 2). Dropping them all would break rule 10. So
-  they all stay. With items 0, 1, 2, 3, 4 as one cluster and a fringe of 50, none is lost.
 - Is it all right that a clustering can no longer be a `const` if its distance is given settings, as in
   `weighted(_, _, weights)`? The ticket says that today's programs still build, but rule 12 needs the
   settings to be shared, and Stet lets no constant hold a shared value. Rule 12 is kept. A distance
@@ -25,6 +21,8 @@
 10. A cluster never loses more than my percentage of its members.
 11. No member that a cluster loses is stronger than one that it keeps.
 12. Choosing again takes no memory for what my distance carries.
+13. A fringe never moves a new item to another cluster or changes its strength. It can only make it
+    noise.
 
 ## Other rules
 - Density is one over distance. Persistence is the range of density over which each member stays in
@@ -62,6 +60,8 @@
   distance below the one where that cluster split off. Among several, it joins the one that holds it
   to the highest density, then the one with the nearer such member, then the earlier one. A cluster
   that was kept whole still holds an item while any group inside it does.
-- A cluster that lost members is within reach of a new item only if the item would be at least as
-  strong as its weakest remaining member. One that lost none, even because of a tie, has no such
-  limit. Lost members still count toward a new item's crowd, as all noise does.
+- A fringe has no part in that choice: lost members still count toward a new item's crowd and lead it
+  in, and "earlier" goes by the clusters' order with no fringe. The item joins that cluster, under its
+  present number, or else is noise. It never tries another.
+- A cluster that lost no members, even because of a tie, always takes the item. One that lost some
+  takes it only if it's at least as strong as the weakest remaining member.

@@ -86,8 +86,9 @@ with what's kept.
   cluster loses less than its share. So a member of strength 1 is never lost, and no cluster falls
   below the minimum. A stray beside a heart of duplicates needs a `min_distance` to count as weak.
 - Persistences, peaks and the remaining members' strengths don't change.
-- A cluster that lost members only takes a new item that would be at least as strong as its weakest
-  remaining member. One that lost none reaches as far as it would without a fringe.
+- **A new item gets the cluster and strength that it would with no fringe, or else is noise.** It never
+  tries another cluster. A cluster that lost no members always takes it. One that lost some takes it
+  only if it's at least as strong as the weakest remaining member.
 
 `choose_again` tries other settings without calling your distance function. It takes
 `min_cluster_size`, and optionally `max_cluster_size`, `min_distance`, `allow_single_cluster` and
@@ -136,15 +137,15 @@ Choosing again is proved to give exactly the clustering that `cluster` gives wit
 the same `min_samples`, so the two place new items alike.
 
 These are proved of `place`:
-- It names a cluster that's within reach, or returns none if there isn't one. The strength is from
-  0 to 1.
+- With no fringe, it names a cluster that's within reach, or returns none if there isn't one. The
+  strength is from 0 to 1.
 - A cluster is *within reach* if the new item is in a crowd and linked to a member, at a distance
   below the one where that cluster split off. **A new item doesn't count toward its own crowd,** so
   it can be weaker than the members around it.
-- If the cluster lost members to its fringe, the item also has to be at least as strong as the
-  weakest one left. A cluster that lost none has no such limit.
 - Among several, it picks the one that holds the item to the highest density. A tie goes to the
   nearer member, and then to the earlier cluster.
+- A fringe never moves the item to another cluster or changes its strength. It makes it noise just if
+  that cluster lost members, and the item is weaker than the weakest one left.
 
 Neither `place` nor `choose_again` changes the clustering that you call it on. The compiler ensures
 that, since they can only read it.

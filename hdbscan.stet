@@ -58,16 +58,19 @@ pub type Clustering<Item: Owned> {
   visits: List<ordering.Visit>,
   // For each item, the least distance at which it's still in some group.
   exits: List<Distance>,
+  // Each cluster with its fringe, which is what a new item is measured against.
+  wholes: List<Cluster>,
   // For each cluster, how strong a new item has to be to join it. This isn't a field of Cluster,
   // since callers build those and take them apart.
   least_strengths: List<F64>,
   stages: ProofOnly<Stages>,
 }
   where exits.size == items.size
-    and least_strengths.size == clusters.size
+    and least_strengths.size == wholes.size == clusters.size
     and visits.size == items.size
     and visits.all(visit => visit.item < visits.size)
     and clusters.all(found => found.members.all(member => member < items.size))
+    and wholes.all(whole => whole.members.all(member => member < items.size))
   // Each item is in the one cluster that its membership names, or else is noise.
   claim @memberships.size == @items.size and labeling.agree(@clusters, @memberships)
   claim labeling.lists_items(@noise, @items.size)
@@ -138,6 +141,7 @@ pub type Clustering<Item: Owned> {
   // and as many of those as it could. If it lost any, a new item has to match its weakest.
   claim trimming.are_left_of(@stages.trimmed, @stages.untrimmed, @exits, @fringe)
   claim identical(@clusters, trimming.clusters_of(@stages.trimmed))
+  claim identical(@wholes, trimming.wholes_of(@stages.trimmed))
   claim identical(@least_strengths, @stages.trimmed.map(trimmed => trimmed.least_strength))
 
 // What each stage of choosing found, for the claims.
@@ -303,8 +307,8 @@ fn Survey.choose(
   candidates = selection.candidates(tree.groups, max_cluster_size)
   chosen = selection.most_persistent(candidates)
   proof choice.no_group_is_lost(chosen, candidates)
-  wholes = labeling.clusters(chosen, visits)
-  spec untrimmed = wholes
+  labeled = labeling.clusters(chosen, visits)
+  spec untrimmed = labeled
   prove every found in untrimmed { min_distance <= found.peak_distance }
   prove if max_cluster_size is some(most) {
     every found in untrimmed { found.members.size <= most }
@@ -316,12 +320,12 @@ fn Survey.choose(
     every member in found.members { exits[member] >= min_distance }
   }
 
-  left = trimming.trim_all(wholes, exits, fringe)
+  left = trimming.trim_all(labeled, exits, fringe)
   spec trimmed = left
   proof trimming.enough_are_left(
     trimmed, untrimmed, chosen, gaps, visits, exits, min_cluster_size, fringe,
   )
-  (clusters, least_strengths) = trimming.unzip(left)
+  (clusters, wholes, least_strengths) = trimming.unzip(left)
   prove every found in clusters {
     every member in found.members { exits[member] >= min_distance }
   }
@@ -346,6 +350,7 @@ fn Survey.choose(
     cores,
     visits,
     exits,
+    wholes,
     least_strengths,
     stages: proof_only(
       Stages { gaps, groups: tree.groups, candidates, chosen, untrimmed, trimmed }
@@ -359,8 +364,8 @@ fn Survey.choose(
 // If the item is within reach of several clusters, it goes to the one that holds it to the highest
 // density. A tie goes to the member that measures nearer, and then to the earlier cluster.
 //
-// A cluster that lost members to its fringe is only within reach if the item would be at least as
-// strong as the weakest one that it kept.
+// A fringe has no part in that, or in the strength, and can only turn the item away as noise. A
+// cluster that lost members does so if the item would be weaker than the weakest one that it kept.
 pub fn Clustering.place(self, item: Item) -> Membership? fails BadDistance {
   spec measured = @items.map(known => @distance.between(known, item))
 
@@ -369,17 +374,12 @@ pub fn Clustering.place(self, item: Item) -> Membership? fails BadDistance {
     member.cluster < @clusters.size and 0.0 <= member.strength <= 1.0
   }
 
-  // It joins the best cluster that's within reach, and is noise only if none is.
+  // It joins the best cluster that's within reach, and is noise only if there's none, or that one's
+  // fringe turns it away.
   claim if succeeds {
     core = density.core_distance(measured, @min_samples)
-    arrival = placement.Arrival {
-      distances: measured,
-      core,
-      exits: @exits,
-      least_strengths: @least_strengths,
-    }
-
-    arrival.gets(result, @clusters)
+    arrival = placement.Arrival { distances: measured, core, exits: @exits }
+    arrival.gets(result, @wholes, @least_strengths)
   }
 
   // It fails just when some item's distance is negative or NaN, and then names such an item.
@@ -399,7 +399,7 @@ pub fn Clustering.place(self, item: Item) -> Membership? fails BadDistance {
   }
 
   // No exit is below `min_distance`, so these needn't be raised to it, and can still break a tie.
-  placement.place(@clusters, @least_strengths, @exits, @min_samples, distances)
+  placement.place(@wholes, @least_strengths, @exits, @min_samples, distances)
 }
 
 fn checked(first: Size, second: Size, distance: F64) -> Distance fails BadDistance {

@@ -473,14 +473,6 @@ test "each cluster has its own reach, which choosing again works out afresh" {
   expect clustering.choose_again(2, fringe: 40).place(110.0) is none
 }
 
-test "an item that's too weak for the nearer cluster may join one that's within reach" {
-  plain = cluster(stray_first, apart, 2)
-  expect plain.place(40.0)?.cluster == plain.memberships[5]?.cluster
-
-  trimmed = plain.choose_again(2, fringe: 20)
-  expect trimmed.place(40.0)?.cluster == trimmed.memberships[1]?.cluster
-}
-
 test "a stray that's too weak for its own cluster is noise, and tries no other" {
   clustering = cluster(stray_first, apart, 2, fringe: 20)
   expect clustering.place(each(7.0, 8.0, 9.0, 40.0, 50.0)) is none

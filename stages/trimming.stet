@@ -13,6 +13,8 @@ pub type Fringe = Int where 0 <= it <= 50
 
 pub data Trimmed {
   cluster: Cluster,
+  // The same cluster with its fringe.
+  whole: Cluster,
   // A new item has to be this strong to join. It's 0 if the cluster lost no members.
   least_strength: F64,
 }
@@ -53,7 +55,7 @@ fn trim(take whole: Cluster, exits: [Distance], fringe: Fringe) -> Trimmed {
   most_lost = whole.members.size * fringe / 100
   if most_lost == 0 {
     proof no_room_means_no_loss(whole, exits, fringe)
-    return Trimmed { cluster: whole, least_strength: 0.0 }
+    return Trimmed { cluster: whole, whole, least_strength: 0.0 }
   }
 
   strengths = whole.members.map(member => strength(whole, exits[member]))
@@ -62,27 +64,35 @@ fn trim(take whole: Cluster, exits: [Distance], fringe: Fringe) -> Trimmed {
   cutoff = strengths.sorted()[most_lost]
   members = whole.members.filter(member => strength(whole, exits[member]) >= cutoff)
   least_strength = if members.size < whole.members.size { cutoff } else { 0.0 }
-  trimmed = Trimmed { cluster: Cluster { ..whole, members }, least_strength }
-  prove trimmed.cluster.members == as_strong_as(cutoff, whole, exits)
-  proof cutting_there_trims(trimmed, whole, exits, fringe, cutoff)
+  trimmed = Trimmed { cluster: Cluster { ..whole, members }, whole, least_strength }
+  prove trimmed.cluster.members == as_strong_as(cutoff, old whole, exits)
+  proof cutting_there_trims(trimmed, old whole, exits, fringe, cutoff)
   trimmed
 }
 
 // This moves each list of members, where `map` would copy it.
-pub fn unzip(take all: List<Trimmed>) -> (List<Cluster>, List<F64>) {
-  claim result.0.size == result.1.size and identical(result.0, clusters_of(old all))
-  claim identical(result.1, (old all).map(trimmed => trimmed.least_strength))
+pub fn unzip(take all: List<Trimmed>) -> (List<Cluster>, List<Cluster>, List<F64>) {
+  claim result.0.size == result.1.size == result.2.size
+  claim identical(result.0, clusters_of(old all)) and identical(result.1, wholes_of(old all))
+  claim identical(result.2, (old all).map(trimmed => trimmed.least_strength))
 
   least_strengths = all.map(trimmed => trimmed.least_strength)
-  var clusters = List<Cluster>()
+  var clusters = List<Cluster>(), wholes = List<Cluster>()
   clusters.reserve(all.size)
-  for trimmed in take all { clusters.push(trimmed.cluster) }
-  (clusters, least_strengths)
+  wholes.reserve(all.size)
+  for trimmed in take all {
+    clusters.push(trimmed.cluster)
+    wholes.push(trimmed.whole)
+  }
+
+  (clusters, wholes, least_strengths)
 }
 
 // The claims are written in terms of these definitions.
 
 pub spec fn clusters_of(all: [Trimmed]) -> [Cluster] { all.map(trimmed => trimmed.cluster) }
+
+pub spec fn wholes_of(all: [Trimmed]) -> [Cluster] { all.map(trimmed => trimmed.whole) }
 
 pub spec fn can_be_trimmed(whole: Cluster, exits: [Distance]) -> Bool {
   whole.has_sound_numbers() and whole.members.size > 0 and lists_items(whole.members, exits.size)
@@ -113,7 +123,8 @@ spec fn Trimmed.is_left_of(self, whole: Cluster, exits: [Distance], fringe: Int)
     }
   }
 
-  only_loses_members
+  identical(@whole, whole)
+    and only_loses_members
     and loses_no_more_than_its_share
     and loses_only_weaker_members
     and @stops_at_its_weakest(whole, exits, fringe)

@@ -95,7 +95,8 @@ pub fn Group.kept(self, world: World) -> List<Size> {
   @members
 }
 
-fn Group.is_strong_enough(self, exit: Int, world: World) -> Bool {
+// Whether a new item that would join this group with no fringe still does.
+pub fn Group.admits(self, exit: Int, world: World) -> Bool {
   kept = @kept(world)
   kept == @members or kept.any(item => @weakness(exit) <= @weakness(@exits[item]))
 }
@@ -109,7 +110,7 @@ pub data Entry { cluster: Size, exit: Int, distance: Int }
 
 // The ways for a new item to join these clusters, with the best first. It has to be in a crowd, and
 // next to an item that's still in the cluster or a group inside it, below the cluster's birth.
-// If the cluster lost members, it also has to be as strong as one that's left.
+// The fringe has no part in this.
 pub fn entries(clusters: [Group], distances: [Int], world: World) -> List<Entry> {
   var found = List<Entry>()
   for exit in 0..=farthest {
@@ -127,7 +128,7 @@ pub fn entries(clusters: [Group], distances: [Int], world: World) -> List<Entry>
     }
   }
 
-  found.filter(entry => clusters[entry.cluster].is_strong_enough(entry.exit, world))
+  found
 }
 
 // Any distance below the least one counts as the least one.

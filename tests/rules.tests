@@ -117,32 +117,37 @@ test "placing an item that was clustered gives its own membership" (seed: Int) {
   }
 }
 
+// The ways into the clusters that a new item had, and whether it joined by the first.
+data Placing { entries: List<model.Entry>, has_joined: Bool }
+
 // Clusters two thirds of the items, and expects each of the rest to be placed as the model says.
-// Returns the ways into the clusters that each one had.
-fn check_placements(world: World) -> List<List<model.Entry>> {
+fn check_placements(world: World) -> List<Placing> {
   count = world.distances.size * 2 / 3
   known = World { ..world, distances: world.distances[..count].map(row => copy row[..count]) }
   clustering = cluster(world, known.items())
-  groups = model.findings(known).chosen.sorted_by(group => group.kept(known)[0])
+  groups = model.findings(known).chosen.sorted_by(group => group.members[0])
 
-  var choices = List<List<model.Entry>>()
+  var placings = List<Placing>()
   for item in count..world.distances.size {
     entries = model.entries(groups, world.distances[item][..count], world)
-    expect clustering.place(item) == entries.first().map(best => {
-      hdbscan.Membership {
-        cluster: best.cluster,
-        strength: strength_at(best.exit, groups[best.cluster]),
+    var expected: hdbscan.Membership? = none
+    if entries.first() is some(best) and groups[best.cluster].admits(best.exit, world) {
+      group = groups[best.cluster]
+      expected = hdbscan.Membership {
+        cluster: groups.count(other => other.kept(known)[0] < group.kept(known)[0]),
+        strength: strength_at(best.exit, group),
       }
-    })
+    }
 
-    choices.push(entries)
+    expect clustering.place(item) == expected
+    placings.push(Placing { entries, has_joined: expected is not none })
   }
 
   expect clustering.memberships == cluster(known, known.items()).memberships
-  choices
+  placings
 }
 
-test "a new item joins the best cluster that's within reach, if there is one" (seed: Int) {
+test "a new item joins the best cluster within reach, unless its fringe refuses" (seed: Int) {
   var rng = random.new(seed)
   for world in some_worlds(edit rng) { _ = check_placements(world) }
 }
@@ -152,8 +157,8 @@ test "each rule for choosing among clusters often decides where a new item goes"
 
   var rng = random.new(1), by_density = 0, by_nearness = 0, by_number = 0
   for _ in 0..1500 {
-    for entries in check_placements(worlds.generate(edit rng)) {
-      [best, next, ..] = entries else continue
+    for placing in check_placements(worlds.generate(edit rng)) {
+      [best, next, ..] = placing.entries else continue
 
       // A rule only counts where the one after it would have chosen otherwise.
       by_density += Int(best.distance > next.distance)
@@ -249,8 +254,8 @@ test "a fringe often drops members, meets a tie, and turns a new item away" {
       tied += Int(0 < lost < group.members.size * world.fringe / 100)
     }
 
-    turned_away += check_placements(world).count(entries => entries.is_empty())
-      - check_placements(plain).count(entries => entries.is_empty())
+    turned_away += check_placements(plain).count(placing => placing.has_joined)
+      - check_placements(world).count(placing => placing.has_joined)
   }
 
   expect trimmed >= 30 and tied >= 10 and turned_away >= 10

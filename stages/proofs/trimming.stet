@@ -39,6 +39,7 @@ proof fn cutting_there_trims(
 
   require can_be_trimmed(whole, exits)
   require is_cutoff(cutoff, whole, exits, whole.members.size * fringe / 100)
+  require identical(trimmed.whole, whole)
   require identical(trimmed.cluster, Cluster { ..whole, members: kept })
   require kept == as_strong_as(cutoff, whole, exits)
   require trimmed.least_strength == if kept.size < whole.members.size { cutoff } else { 0.0 }
@@ -52,7 +53,7 @@ proof fn cutting_there_trims(
 }
 
 proof fn no_room_means_no_loss(whole: Cluster, exits: [Distance], fringe: Fringe) {
-  spec untouched = Trimmed { cluster: whole, least_strength: 0.0 }
+  spec untouched = Trimmed { cluster: whole, whole, least_strength: 0.0 }
 
   require can_be_trimmed(whole, exits), whole.members.size * fringe / 100 == 0
 
