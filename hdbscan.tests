@@ -454,11 +454,38 @@ test "a fringe never takes a cluster below the minimum" {
   expect members(clustering) == [[0, 1, 2, 3, 4]]
 }
 
-test "a new item has to be as strong as the weakest member that a trimmed cluster kept" {
+test "a new item may be just as strong as the weakest member that a trimmed cluster kept" {
   clustering = as_one(trailing_off, fringe: 30)
   expect clustering.place(-7.0) == Membership { cluster: 0, strength: 0.125 }
   expect clustering.place(each(-8.0, 129.0)) is none
   expect as_one(trailing_off, fringe: 29).place(-8.0)?.strength == 1.0 / 9.0
+}
+
+const ten_in_a_row = List.filled_by(10, at => F64(at))
+
+test "a new item that's too weak still joins a trimmed cluster if it's inside" {
+  clustering = cluster(ten_in_a_row, apart, 3, allow_single_cluster: true, fringe: 20)
+  expect members(clustering) == [[1, 2, 3, 4, 5, 6, 7, 8]]
+  expect [4.0, 4.5, 0.75].map(item => clustering.place(item)?.strength) == [1.0, 2.0 / 3.0, 0.8]
+  expect clustering.place(each(0.5, 0.25, 0.0, 9.0)) is none
+  expect cluster(stray_first, apart, 2, fringe: 20).place(5.0)
+    == Membership { cluster: 1, strength: 1.0 / 3.0 }
+}
+
+test "inside is strictly nearer than where the weakest remaining member leaves" {
+  clustering = as_one(trailing_off, fringe: 30)
+  expect [-7.5, 24.0].map(item => clustering.place(item)?.strength) == [2.0 / 17.0, 1.0 / 9.0]
+  expect clustering.place(each(-8.0, 25.0, 26.0, 129.0)) is none
+}
+
+test "a tie at the cut leaves a cluster its whole reach, and losing both strays takes it away" {
+  points = ten_in_a_row[..8] + [-1000.0, 1007.0]
+  tied = as_one(points, fringe: 10)
+  expect tied.noise.is_empty() and tied.place(2007.0)?.strength == 0.0005
+
+  trimmed = as_one(points, fringe: 20)
+  expect trimmed.noise == [8, 9] and trimmed.place(7.5)?.strength == 2.0 / 3.0
+  expect trimmed.place(each(8.0, 900.0, 2007.0)) is none
 }
 
 test "a cluster that lost no members reaches as far as it does without a fringe" {
