@@ -95,10 +95,25 @@ pub fn Group.kept(self, world: World) -> List<Size> {
   @members
 }
 
-// Whether a new item that would join this group with no fringe still does.
-pub fn Group.admits(self, exit: Int, world: World) -> Bool {
+// What a group makes of a new item that would join it with no fringe.
+pub type Verdict = lost_none | strong_enough | inside | near_another | too_far
+
+pub fn Verdict.admits(self) -> Bool { self is :lost_none | :strong_enough | :inside }
+
+pub fn Group.verdict(self, exit: Int, distances: [Int], world: World) -> Verdict {
   kept = @kept(world)
-  kept == @members or kept.any(item => @weakness(exit) <= @weakness(@exits[item]))
+  if kept == @members { return :lost_none }
+
+  weakest = kept.sorted_by(item => (@weakness(@exits[item]), @exits[item]))[kept.size - 1]
+  if @weakness(exit) <= @weakness(@exits[weakest]) { return :strong_enough }
+
+  nearest = distances.sorted()[0]
+  if nearest >= @exits[weakest] { return :too_far }
+  for item, distance in distances {
+    if distance == nearest and not kept.has(item) { return :near_another }
+  }
+
+  :inside
 }
 
 fn density(distance: Int) -> Int {

@@ -117,8 +117,10 @@ test "placing an item that was clustered gives its own membership" (seed: Int) {
   }
 }
 
-// The ways into the clusters that a new item had, and whether it joined by the first.
-data Placing { entries: List<model.Entry>, has_joined: Bool }
+// The ways into the clusters that a new item had, and what the first of those made of it.
+data Placing { entries: List<model.Entry>, verdict: model.Verdict? }
+
+fn Placing.has_joined(self) -> Bool { @verdict?.admits() else false }
 
 // Clusters two thirds of the items, and expects each of the rest to be placed as the model says.
 fn check_placements(world: World) -> List<Placing> {
@@ -129,9 +131,12 @@ fn check_placements(world: World) -> List<Placing> {
 
   var placings = List<Placing>()
   for item in count..world.distances.size {
-    entries = model.entries(groups, world.distances[item][..count], world)
+    distances = world.distances[item][..count]
+    entries = model.entries(groups, distances, world)
+    verdict = entries.first().map(best => groups[best.cluster].verdict(best.exit, distances, world))
+    placing = Placing { entries, verdict }
     var expected: hdbscan.Membership? = none
-    if entries.first() is some(best) and groups[best.cluster].admits(best.exit, world) {
+    if placing.has_joined() and entries.first() is some(best) {
       group = groups[best.cluster]
       expected = hdbscan.Membership {
         cluster: groups.count(other => other.kept(known)[0] < group.kept(known)[0]),
@@ -140,7 +145,7 @@ fn check_placements(world: World) -> List<Placing> {
     }
 
     expect clustering.place(item) == expected
-    placings.push(Placing { entries, has_joined: expected is not none })
+    placings.push(placing)
   }
 
   expect clustering.memberships == cluster(known, known.items()).memberships
@@ -254,11 +259,25 @@ test "a fringe often drops members, meets a tie, and turns a new item away" {
       tied += Int(0 < lost < group.members.size * world.fringe / 100)
     }
 
-    turned_away += check_placements(plain).count(placing => placing.has_joined)
-      - check_placements(world).count(placing => placing.has_joined)
+    turned_away += check_placements(plain).count(placing => placing.has_joined())
+      - check_placements(world).count(placing => placing.has_joined())
   }
 
   expect trimmed >= 30 and tied >= 10 and turned_away >= 10
+}
+
+test "each rule for a trimmed cluster often decides whether a new item joins it" {
+  set_time_limit(120s)
+
+  var rng = random.new(1), verdicts = List<model.Verdict>()
+  for _ in 0..1000 {
+    plain = worlds.generate(edit rng).with_a_fringe(edit rng)
+    for world in [plain, plain.steered(edit rng)] {
+      verdicts += check_placements(world).filter_map(placing => placing.verdict)
+    }
+  }
+
+  for verdict in model.Verdict.all { expect verdicts.count(given => given == verdict) >= 10 }
 }
 
 test "choosing again gives just what clustering afresh does, however often" (seed: Int) {
