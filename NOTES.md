@@ -5,6 +5,9 @@
   `weighted(_, _, weights)`? The ticket says that today's programs still build, but rule 12 needs the
   settings to be shared, and Stet lets no constant hold a shared value. Rule 12 is kept. A distance
   with no settings still works in a constant, and can read other constants.
+- Should "inside" go by the distances as measured, even below the least distance? It does. If they
+  counted as the least distance, then with items 0 to 9, minimum 3, fringe 20 and a least distance of
+  1, nothing could be strictly nearer than 1, and 4.5 would still be turned away.
 
 ## Rules that must always hold
 1. Each of my items is in exactly one cluster, or else is noise.
@@ -36,7 +39,8 @@
   their strengths. In a cluster of nothing but duplicates, a placed item that isn't one of them then
   has strength 0.
 - A distance below the least distance counts as the least distance, in groups, persistences, peaks and
-  strengths, and for a placed item. But a tie in placing goes to the member that measures nearer.
+  strengths, and for a placed item. But a tie in placing goes to the member that measures nearer,
+  and whether an item is inside goes by its distances as measured.
 - A group with more members than the largest size is never chosen or cut to fit, and changes no
   other group's persistence. Its items are noise unless they're in a chosen group inside it. A placed
   item may join a cluster of the largest size.
@@ -64,4 +68,8 @@
   in, and "earlier" goes by the clusters' order with no fringe. The item joins that cluster, under its
   present number, or else is noise. It never tries another.
 - A cluster that lost no members, even because of a tie, always takes the item. One that lost some
-  takes it only if it's at least as strong as the weakest remaining member.
+  takes it only if it's at least as strong as the weakest remaining member, or is inside.
+- A new item is inside if the old item nearest to it is a remaining member, and is strictly nearer
+  than the distance at which the weakest remaining member leaves the cluster. If several old items tie
+  for nearest, all have to be remaining members. If equally weak members leave at different distances,
+  as duplicates and their neighbor do, the greatest counts.

@@ -88,7 +88,10 @@ with what's kept.
 - Persistences, peaks and the remaining members' strengths don't change.
 - **A new item gets the cluster and strength that it would with no fringe, or else is noise.** It never
   tries another cluster. A cluster that lost no members always takes it. One that lost some takes it
-  only if it's at least as strong as the weakest remaining member.
+  only if it's at least as strong as the weakest remaining member, or is inside.
+- It's *inside* if the old item nearest to it is a remaining member, and is strictly nearer than the
+  distance at which the weakest remaining member leaves the cluster. If several tie for nearest, all
+  have to be remaining members. This goes by the distances as measured, even below `min_distance`.
 
 `choose_again` tries other settings without calling your distance function. It takes
 `min_cluster_size`, and optionally `max_cluster_size`, `min_distance`, `allow_single_cluster` and
@@ -145,7 +148,7 @@ These are proved of `place`:
 - Among several, it picks the one that holds the item to the highest density. A tie goes to the
   nearer member, and then to the earlier cluster.
 - A fringe never moves the item to another cluster or changes its strength. It makes it noise just if
-  that cluster lost members, and the item is weaker than the weakest one left.
+  that cluster lost members, and the item is weaker than the weakest one left and isn't inside.
 
 Neither `place` nor `choose_again` changes the clustering that you call it on. The compiler ensures
 that, since they can only read it.

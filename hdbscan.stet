@@ -60,12 +60,12 @@ pub type Clustering<Item: Owned> {
   exits: List<Distance>,
   // Each cluster with its fringe, which is what a new item is measured against.
   wholes: List<Cluster>,
-  // For each cluster, how strong a new item has to be to join it. This isn't a field of Cluster,
-  // since callers build those and take them apart.
+  // For each cluster, how strong a new item has to be to join it from outside. This isn't a field
+  // of Cluster, since callers build those and take them apart.
   least_strengths: List<F64>,
   stages: ProofOnly<Stages>,
 }
-  where exits.size == items.size
+  where exits.size == memberships.size == items.size
     and least_strengths.size == wholes.size == clusters.size
     and visits.size == items.size
     and visits.all(visit => visit.item < visits.size)
@@ -138,7 +138,7 @@ pub type Clustering<Item: Owned> {
   }
 
   // Each cluster has lost no more than its share, only members that are weaker than all the rest,
-  // and as many of those as it could. If it lost any, a new item has to match its weakest.
+  // and as many of those as it could. If it lost any, its weakest sets the least strength.
   claim trimming.are_left_of(@stages.trimmed, @stages.untrimmed, @exits, @fringe)
   claim identical(@clusters, trimming.clusters_of(@stages.trimmed))
   claim identical(@wholes, trimming.wholes_of(@stages.trimmed))
@@ -365,7 +365,9 @@ fn Survey.choose(
 // density. A tie goes to the member that measures nearer, and then to the earlier cluster.
 //
 // A fringe has no part in that, or in the strength, and can only turn the item away as noise. A
-// cluster that lost members does so if the item would be weaker than the weakest one that it kept.
+// cluster that lost members does so if the item would be weaker than the weakest one that it kept,
+// and isn't inside. It's inside if each old item that's nearest to it is one that the cluster kept,
+// and is nearer than the distance at which that weakest one leaves.
 pub fn Clustering.place(self, item: Item) -> Membership? fails BadDistance {
   spec measured = @items.map(known => @distance.between(known, item))
 
@@ -379,7 +381,8 @@ pub fn Clustering.place(self, item: Item) -> Membership? fails BadDistance {
   claim if succeeds {
     core = density.core_distance(measured, @min_samples)
     arrival = placement.Arrival { distances: measured, core, exits: @exits }
-    arrival.gets(result, @wholes, @least_strengths)
+    remains = placement.Remains { least_strengths: @least_strengths, memberships: @memberships }
+    arrival.gets(result, @wholes, remains)
   }
 
   // It fails just when some item's distance is negative or NaN, and then names such an item.
@@ -398,8 +401,9 @@ pub fn Clustering.place(self, item: Item) -> Membership? fails BadDistance {
     distances.push(checked(index, @items.size, @distance.between(known, item)))
   }
 
-  // No exit is below `min_distance`, so these needn't be raised to it, and can still break a tie.
-  placement.place(@wholes, @least_strengths, @exits, @min_samples, distances)
+  // No exit is below `min_distance`, so these needn't be raised to it, and still show what's
+  // nearest.
+  placement.place(@wholes, @least_strengths, @memberships, @exits, @min_samples, distances)
 }
 
 fn checked(first: Size, second: Size, distance: F64) -> Distance fails BadDistance {

@@ -475,7 +475,19 @@ test "a new item that's too weak still joins a trimmed cluster if it's inside" {
 test "inside is strictly nearer than where the weakest remaining member leaves" {
   clustering = as_one(trailing_off, fringe: 30)
   expect [-7.5, 24.0].map(item => clustering.place(item)?.strength) == [2.0 / 17.0, 1.0 / 9.0]
-  expect clustering.place(each(-8.0, 25.0, 26.0, 129.0)) is none
+  expect clustering.place(each(-8.0, 26.0, 129.0)) is none
+}
+
+test "inside goes by the distances as measured, even below the least distance" {
+  clustering = cluster(ten_in_a_row, apart, 3, none, true, min_distance: 1.0, fringe: 20)
+  expect [4.5, 0.75, 0.5].map(item => clustering.place(item)?.strength) == [2.0 / 3.0, 0.8, none]
+}
+
+test "a member leaves a cluster that was kept whole where it splits, and not where its part ends" {
+  // The pairs last down to 2, but the first cluster splits at 3.
+  clustering = cluster(five_and_two, apart, 2, fringe: 20)
+  expect clustering.place(-2.5) == Membership { cluster: 0, strength: 3.0 / 4.5 }
+  expect clustering.place(-3.0) is none
 }
 
 test "a tie at the cut leaves a cluster its whole reach, and losing both strays takes it away" {

@@ -13,19 +13,49 @@ data Link { cluster: Size, exit: F64, distance: F64, first: Size }
 pub fn place(
   wholes: [Cluster],
   least_strengths: [F64],
+  memberships: [Membership?],
   exits: [Distance],
   min_samples: Int,
   distances: [Distance],
 ) -> Membership? {
   spec arrival = Arrival { distances, core: density.core_distance(distances, min_samples), exits }
 
-  require min_samples >= 1, distances.size == exits.size, least_strengths.size == wholes.size
+  require min_samples >= 1, distances.size == exits.size == memberships.size
+  require least_strengths.size == wholes.size
   require wholes.all(whole => whole.members.all(member => member < exits.size))
   proved require every whole in wholes { whole.has_sound_numbers() }
-  claim arrival.gets(result, wholes, least_strengths)
+  claim arrival.gets(result, wholes, Remains { least_strengths, memberships })
 
   joined = try place_without_fringe(wholes, exits, min_samples, distances)
-  if joined.strength >= least_strengths[joined.cluster] { joined } else { none }
+  is_admitted = joined.strength >= least_strengths[joined.cluster]
+    or is_inside(joined.cluster, wholes[joined.cluster], memberships, exits, distances)
+
+  if is_admitted { joined } else { none }
+}
+
+// A new item can be weaker than all the members around it, since it isn't in its own crowd.
+fn is_inside(
+  cluster: Size,
+  whole: Cluster,
+  memberships: [Membership?],
+  exits: [Distance],
+  distances: [Distance],
+) -> Bool {
+  require distances.size == exits.size == memberships.size
+  require whole.members.all(member => member < exits.size)
+
+  var nearest = density.out_of_reach, is_kept = false
+  for item, distance in distances {
+    if distance <= nearest {
+      is_kept = memberships[item]?.cluster == cluster and (is_kept or distance < nearest)
+      nearest = distance
+    }
+  }
+
+  // No member stays in the cluster past its peak, though it may stay in a group inside it.
+  is_kept and whole.members.any(member => {
+    memberships[member]?.cluster == cluster and nearest < max(exits[member], whole.peak_distance)
+  })
 }
 
 fn place_without_fringe(
@@ -77,23 +107,40 @@ fn Link.beats(self, rival: Link?) -> Bool {
 // A new item's distances to the old items, its core distance, and the old items' exits.
 pub spec data Arrival { distances: List<F64>, core: F64, exits: List<F64> }
 
+// What the fringe has left: the strength that each cluster asks for, and the old items'
+// memberships.
+pub spec data Remains { least_strengths: List<F64>, memberships: List<Membership?> }
+
+spec fn Remains.keeps(self, cluster: Size, item: Int) -> Bool {
+  @memberships.get(item) is some(some(member)) and member.cluster == cluster
+}
+
 // The new item gets what it would with no fringe, unless that cluster turns it away as noise.
-pub spec fn Arrival.gets(
-  self,
-  placed: Membership?,
-  wholes: [Cluster],
-  least_strengths: [F64],
-) -> Bool {
+pub spec fn Arrival.gets(self, placed: Membership?, wholes: [Cluster], remains: Remains) -> Bool {
   match placed {
-    some(joined) => @is_led_to(joined, wholes) and is_admitted(joined, least_strengths)
+    some(joined) => @is_led_to(joined, wholes) and @is_admitted(joined, wholes, remains)
     none => @is_led_to(none, wholes) or any refused: Membership {
-      @is_led_to(refused, wholes) and not is_admitted(refused, least_strengths)
+      @is_led_to(refused, wholes) and not @is_admitted(refused, wholes, remains)
     }
   }
 }
 
-spec fn is_admitted(joined: Membership, least_strengths: [F64]) -> Bool {
-  least_strengths.get(joined.cluster) is some(least) and joined.strength >= least
+spec fn Arrival.is_admitted(self, joined: Membership, wholes: [Cluster], remains: Remains) -> Bool {
+  remains.least_strengths.get(joined.cluster) is some(least)
+    and wholes.get(joined.cluster) is some(whole)
+    and (joined.strength >= least or @is_inside(joined.cluster, whole, remains))
+}
+
+// Each of the nearest old items is a remaining member, and is nearer than the distance at which the
+// first of those leaves the cluster.
+spec fn Arrival.is_inside(self, cluster: Size, whole: Cluster, remains: Remains) -> Bool {
+  every item, distance in @distances {
+    if every other in @distances { distance <= other } {
+      remains.keeps(cluster, item) and any member in whole.members {
+        remains.keeps(cluster, member) and distance < max(@exit_of(member), whole.peak_distance)
+      }
+    }
+  }
 }
 
 // With no fringe, the new item is noise just if no member leads it into a cluster. Otherwise it
@@ -126,8 +173,10 @@ spec fn Arrival.rank(self, cluster: Cluster, member: Size) -> (F64, F64, Int) {
 }
 
 spec fn Arrival.exit_through(self, member: Size) -> F64 {
-  max(@distance_to(member), max(@core, @exits.get(member) else F64.infinity()))
+  max(@distance_to(member), max(@core, @exit_of(member)))
 }
+
+spec fn Arrival.exit_of(self, member: Size) -> F64 { @exits.get(member) else F64.infinity() }
 
 spec fn Arrival.distance_to(self, member: Size) -> F64 {
   @distances.get(member) else F64.infinity()

@@ -15,7 +15,7 @@ pub data Trimmed {
   cluster: Cluster,
   // The same cluster with its fringe.
   whole: Cluster,
-  // A new item has to be this strong to join. It's 0 if the cluster lost no members.
+  // A new item from outside has to be this strong to join. It's 0 if the cluster lost no members.
   least_strength: F64,
 }
 
