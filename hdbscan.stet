@@ -335,6 +335,8 @@ fn Survey.choose(
   // allow(slow-guard): the call goes through every member anyway.
   memberships = labeling.memberships(clusters, exits)
   noise = labeling.noise(memberships)
+
+  // allow(slow-guard): the clusters have just been gone through, with their fringes.
   Clustering {
     items,
     clusters,

@@ -25,6 +25,9 @@ pub fn place(
   require wholes.all(whole => whole.members.all(member => member < exits.size))
   proved require every whole in wholes { whole.has_sound_numbers() }
   claim arrival.gets(result, wholes, Remains { least_strengths, memberships })
+  claim if result is some(joined) {
+    joined.cluster < wholes.size and 0.0 <= joined.strength <= 1.0
+  }
 
   joined = try place_without_fringe(wholes, exits, min_samples, distances)
   is_admitted = joined.strength >= least_strengths[joined.cluster]
@@ -43,9 +46,20 @@ fn is_inside(
 ) -> Bool {
   require distances.size == exits.size == memberships.size
   require whole.members.all(member => member < exits.size)
+  claim if distances.size > 0 {
+    result == lies_inside(cluster, whole, memberships, exits, distances)
+  }
 
   var nearest = density.out_of_reach, is_kept = false
   for item, distance in distances {
+    invariant every earlier in 0..item { nearest <= distances[earlier] }
+    invariant nearest == density.out_of_reach
+      or any earlier in 0..item { distances[earlier] == nearest }
+    invariant nearest == density.out_of_reach
+      or is_kept == every earlier in 0..item {
+        if distances[earlier] == nearest { keeps(cluster, earlier, memberships) }
+      }
+
     if distance <= nearest {
       is_kept = memberships[item]?.cluster == cluster and (is_kept or distance < nearest)
       nearest = distance
@@ -70,7 +84,9 @@ fn place_without_fringe(
   require clusters.all(cluster => cluster.members.all(member => member < exits.size))
   proved require every cluster in clusters { cluster.has_sound_numbers() }
   claim arrival.is_led_to(result, clusters)
-  claim if result is some(joined) { joined.cluster < clusters.size }
+  claim if result is some(joined) {
+    joined.cluster < clusters.size and 0.0 <= joined.strength <= 1.0
+  }
 
   // The new item isn't counted in its own crowd. An old item counted itself, and here its copy
   // counts the original, so the copy gets the same membership.
@@ -111,10 +127,6 @@ pub spec data Arrival { distances: List<F64>, core: F64, exits: List<F64> }
 // memberships.
 pub spec data Remains { least_strengths: List<F64>, memberships: List<Membership?> }
 
-spec fn Remains.keeps(self, cluster: Size, item: Int) -> Bool {
-  @memberships.get(item) is some(some(member)) and member.cluster == cluster
-}
-
 // The new item gets what it would with no fringe, unless that cluster turns it away as noise.
 pub spec fn Arrival.gets(self, placed: Membership?, wholes: [Cluster], remains: Remains) -> Bool {
   match placed {
@@ -128,19 +140,32 @@ pub spec fn Arrival.gets(self, placed: Membership?, wholes: [Cluster], remains: 
 spec fn Arrival.is_admitted(self, joined: Membership, wholes: [Cluster], remains: Remains) -> Bool {
   remains.least_strengths.get(joined.cluster) is some(least)
     and wholes.get(joined.cluster) is some(whole)
-    and (joined.strength >= least or @is_inside(joined.cluster, whole, remains))
+    and (joined.strength >= least
+      or lies_inside(joined.cluster, whole, remains.memberships, @exits, @distances))
 }
 
 // Each of the nearest old items is a remaining member, and is nearer than the distance at which the
 // first of those leaves the cluster.
-spec fn Arrival.is_inside(self, cluster: Size, whole: Cluster, remains: Remains) -> Bool {
-  every item, distance in @distances {
-    if every other in @distances { distance <= other } {
-      remains.keeps(cluster, item) and any member in whole.members {
-        remains.keeps(cluster, member) and distance < max(@exit_of(member), whole.peak_distance)
+spec fn lies_inside(
+  cluster: Size,
+  whole: Cluster,
+  memberships: [Membership?],
+  exits: [F64],
+  distances: [F64],
+) -> Bool {
+  every item, distance in distances {
+    if every other in distances { distance <= other } {
+      keeps(cluster, item, memberships) and any member in whole.members {
+        keeps(cluster, member, memberships)
+          and exits.get(member) is some(exit)
+          and distance < max(exit, whole.peak_distance)
       }
     }
   }
+}
+
+spec fn keeps(cluster: Size, item: Int, memberships: [Membership?]) -> Bool {
+  memberships.get(item) is some(some(member)) and member.cluster == cluster
 }
 
 // With no fringe, the new item is noise just if no member leads it into a cluster. Otherwise it
@@ -173,10 +198,8 @@ spec fn Arrival.rank(self, cluster: Cluster, member: Size) -> (F64, F64, Int) {
 }
 
 spec fn Arrival.exit_through(self, member: Size) -> F64 {
-  max(@distance_to(member), max(@core, @exit_of(member)))
+  max(@distance_to(member), max(@core, @exits.get(member) else F64.infinity()))
 }
-
-spec fn Arrival.exit_of(self, member: Size) -> F64 { @exits.get(member) else F64.infinity() }
 
 spec fn Arrival.distance_to(self, member: Size) -> F64 {
   @distances.get(member) else F64.infinity()
