@@ -19,6 +19,8 @@ import ./stages/selection
 import ./stages/sharing { KeptDistance }
 import ./stages/trimming
 
+part proofs/fringe
+
 pub type Cluster = labeling.Cluster
 pub type Membership = labeling.Membership
 
@@ -143,6 +145,12 @@ pub type Clustering<Item: Owned> {
   claim identical(@clusters, trimming.clusters_of(@stages.trimmed))
   claim identical(@wholes, trimming.wholes_of(@stages.trimmed))
   claim identical(@least_strengths, @stages.trimmed.map(trimmed => trimmed.least_strength))
+
+  // Even with their fringes, the clusters share no items. And a fringe of 0 changes nothing.
+  claim labeling.are_disjoint(@stages.untrimmed)
+  claim if @fringe == 0 {
+    every trimmed in @stages.trimmed { trimmed.is_untouched() }
+  }
 
 // What each stage of choosing found, for the claims.
 spec data Stages {

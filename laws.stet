@@ -47,4 +47,9 @@ pub proof fn a_fringe_never_moves_a_new_item(
         plain.clusters[unfringed.cluster].members.has(member)
       }
   }
+
+  if cluster_by_table(items, answers, min_samples, settings) returns trimmed
+      and cluster_by_table(items, answers, min_samples, no_fringe) returns plain {
+    hdbscan.places_alike(trimmed, plain, item)
+  }
 }

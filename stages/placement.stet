@@ -3,6 +3,8 @@ import ./density { Distance }
 import ./labeling { Cluster, Membership }
 import ./ordering
 
+part proofs/placement
+
 // A way into a cluster through one of its members. The new item would be in the cluster down to a
 // distance of `exit`, and is `distance` from that member. `first` is the cluster's first member,
 // which orders the clusters as they'd be with no fringe.
@@ -170,7 +172,7 @@ spec fn keeps(cluster: Size, item: Int, memberships: [Membership?]) -> Bool {
 
 // With no fringe, the new item is noise just if no member leads it into a cluster. Otherwise it
 // comes in through the best one that does, and has the strength that goes with that.
-spec fn Arrival.is_led_to(self, placed: Membership?, clusters: [Cluster]) -> Bool {
+pub spec fn Arrival.is_led_to(self, placed: Membership?, clusters: [Cluster]) -> Bool {
   match placed {
     none => every cluster in clusters {
       every member in cluster.members { not @can_enter(cluster, member) }

@@ -24,6 +24,10 @@ pub fn trim_all(take wholes: List<Cluster>, exits: [Distance], fringe: Fringe) -
   proved require every whole in wholes { can_be_trimmed(whole, exits) }
   claim are_left_of(result, old wholes, exits, fringe)
   claim every trimmed in result { can_be_trimmed(trimmed.cluster, exits) }
+  claim if fringe == 0 {
+    every trimmed in result { trimmed.is_untouched() }
+  }
+
   claim labeling.are_in_order(clusters_of(result))
   claim if are_disjoint(old wholes) { are_disjoint(clusters_of(result)) }
 
@@ -51,6 +55,7 @@ fn trim(take whole: Cluster, exits: [Distance], fringe: Fringe) -> Trimmed {
   proved require can_be_trimmed(whole, exits)
   claim result.is_left_of(old whole, exits, fringe)
   claim can_be_trimmed(result.cluster, exits)
+  claim if fringe == 0 { result.is_untouched() }
 
   most_lost = whole.members.size * fringe / 100
   if most_lost == 0 {
@@ -93,6 +98,10 @@ pub fn unzip(take all: List<Trimmed>) -> (List<Cluster>, List<Cluster>, List<F64
 pub spec fn clusters_of(all: [Trimmed]) -> [Cluster] { all.map(trimmed => trimmed.cluster) }
 
 pub spec fn wholes_of(all: [Trimmed]) -> [Cluster] { all.map(trimmed => trimmed.whole) }
+
+pub spec fn Trimmed.is_untouched(self) -> Bool {
+  identical(@cluster, @whole) and @least_strength == 0.0
+}
 
 pub spec fn can_be_trimmed(whole: Cluster, exits: [Distance]) -> Bool {
   whole.has_sound_numbers() and whole.members.size > 0 and lists_items(whole.members, exits.size)

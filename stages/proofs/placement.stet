@@ -1,0 +1,56 @@
+// Lemmas for placement.stet.
+part of placement
+
+// Each of these clusters is one of those, and the other way round.
+pub spec fn are_the_same(these: [Cluster], those: [Cluster]) -> Bool {
+  (every this in these {
+    any that in those { identical(this, that) }
+  })
+    and every that in those {
+      any this in these { identical(this, that) }
+    }
+}
+
+// However the clusters are numbered, a new item is led to the same one.
+pub proof fn numbering_is_ignored(
+  arrival: Arrival,
+  joined: Membership,
+  these: [Cluster],
+  placed: Membership?,
+  those: [Cluster],
+) {
+  require are_the_same(these, those)
+  require every this in these, that in those {
+    identical(this, that) or labeling.share_nothing(this, that)
+  }
+
+  require every this in these { this.has_sound_numbers() }
+  require arrival.is_led_to(joined, these), arrival.is_led_to(placed, those)
+  claim placed is some(other)
+    and other.strength == joined.strength
+    and identical(those[other.cluster], these[joined.cluster])
+
+  other = placed else return
+  (this, that) = (these[joined.cluster], those[other.cluster])
+  prove any member in this.members, rival in that.members {
+    arrival.rank(this, member) == arrival.rank(that, rival)
+      and joined.strength == this.share_of_peak(arrival.exit_through(member))
+      and other.strength == that.share_of_peak(arrival.exit_through(rival))
+  }
+
+  prove identical(this, that)
+}
+
+// Clusters that ask for no strength turn nothing away.
+pub proof fn none_is_refused(
+  arrival: Arrival,
+  placed: Membership?,
+  wholes: [Cluster],
+  remains: Remains,
+) {
+  require remains.least_strengths.size == wholes.size
+  require every least in remains.least_strengths { least == 0.0 }
+  require every whole in wholes { whole.has_sound_numbers() }
+  require arrival.gets(placed, wholes, remains)
+  claim arrival.is_led_to(placed, wholes)
+}
