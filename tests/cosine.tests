@@ -1,5 +1,6 @@
 // Tries the cosine distance that README.md advises.
 import hdbscan { Clustering }
+import random
 
 fn cosine_distance(a: List<F64>, b: List<F64>) -> F64 {
   if a.size != b.size { return F64.nan() }
@@ -32,4 +33,29 @@ test "a repeated vector leaves the other members their strengths" {
   strengths = clustering.memberships.map(membership => membership?.strength else 0.0)
   expect strengths[3].to_fixed(2) == "0.82"
   expect strengths[..3] + strengths[4..] == [1.0, 1.0, 1.0, 1.0, 1.0]
+}
+
+test "the distance is symmetric, and exactly 0 for any copy or multiple" (seed: Int) {
+  var rng = random.new(seed)
+  (size, scale) = (1 + rng.below(2000), 10.0.powi(rng.below(201) - 100))
+  one = List.filled_by(size, _ => scale * rng.normal())
+  other = List.filled_by(size, _ => rng.normal())
+  factor = 0.01 + 100.0 * rng.float()
+  expect cosine_distance(one, one) == 0.0
+  expect cosine_distance(one, one.map(x => x * factor)) == 0.0
+  expect cosine_distance(one, other) == cosine_distance(other, one)
+}
+
+test "placing a clustered vector gives its own membership" (seed: Int) {
+  var rng = random.new(seed)
+  vectors = List.filled_by(40, _ => List.filled_by(2, _ => F64(1 + rng.below(9))))
+  clustering = cluster(vectors, min_size: 2 + rng.below(3))
+  trimmed = clustering.choose_again(clustering.min_cluster_size, fringe: rng.below(51))
+  expect vectors.map(vector => clustering.place(vector)) == clustering.memberships
+  expect vectors.map(vector => trimmed.place(vector)) == trimmed.memberships
+}
+
+test "a vector with no direction, or of another size, is reported" {
+  odd: List<F64> = each([0.0, 0.0], [1.0], [1.0, 1.0, 1.0], [F64.nan(), 1.0])
+  expect cluster([[1.0, 1.0], odd]) fails hdbscan.BadDistance { first: 0, second: 1, .. }
 }
