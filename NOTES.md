@@ -26,6 +26,8 @@
 12. Choosing again takes no memory for what my distance carries.
 13. A fringe never moves a new item to another cluster or changes its strength. It can only make it
     noise.
+14. With a symmetric distance that puts copies at 0, placing a clustered item gives its own
+    membership, or none if it's noise.
 
 ## Other rules
 - Density is one over distance. Persistence is the range of density over which each member stays in
@@ -35,6 +37,8 @@
   0, but the clusters are still chosen by its real value.
 - Strength is the density at which an item leaves its cluster, over the cluster's peak density, and
   at most 1. The peak is where the cluster splits or dissolves.
+- Every distance is taken as given, however small. So rule 14 and the rules on duplicates need copies
+  to measure exactly 0 apart.
 - Without a least distance, exact duplicates don't count toward the peak, so the other members keep
   their strengths. In a cluster of nothing but duplicates, a placed item that isn't one of them then
   has strength 0.

@@ -31,7 +31,7 @@ demo/main.stet clusters a ring, a clump and a cloud, and draws them. Build it wi
 | Argument | Meaning |
 |-|-|
 | `items` | A list of any type. The result keeps it, and refers to each item by its index. |
-| `distance` | A named function, since it's kept for `place`. Give it settings as in `weighted(_, _, weights)`. It should be symmetric, which isn't checked, or the clusters depend on the items' order. It may return infinity for items that are unrelated. NaN or any negative number fails with `BadDistance`, so use `max(d, 0.0)` if yours can round below 0, as cosine distance can. |
+| `distance` | A named function, since it's kept for `place`. Give it settings as in `weighted(_, _, weights)`. It should be symmetric, which isn't checked, or the clusters depend on the items' order. It may return infinity for items that are unrelated. NaN or any negative number fails with `BadDistance`. It should put copies at exactly 0, so if yours rounds, see "Distances that round" below. |
 | `min_cluster_size` | The smallest group worth reporting, which is at least 2. |
 | `min_samples` | Optional. How many items make a crowd, counting the one at its center. More means more noise. It defaults to `min_cluster_size`. |
 | `allow_single_cluster` | Optional. Without it, **a collection that never splits into two groups is all noise.** With it, the whole collection may be one cluster, whose strays are weak members unless you set a `fringe`. |
@@ -57,7 +57,8 @@ Equal distances are handled together, so the order of the items affects only the
 and which one `place` picks in an exact tie. Implementations that break ties by order can differ from
 this one on a few items.
 
-**Without a `min_distance`, exact duplicates are infinitely dense,** which matters in rounded data:
+*Duplicates* are items that measure exactly 0 apart. **Without a `min_distance`, they're infinitely
+dense,** which matters in rounded data:
 - A group with enough of them always beats the wider group that it split from, so a cloud can break
   into small clusters and noise.
 - They don't count toward a cluster's peak density. So if its heart is nothing but duplicates, the
@@ -67,6 +68,30 @@ this one on a few items.
 is over 4 million. With points in a plane, 20,000 take about 2 seconds and 100,000 about a minute,
 in under 60 MB. A minimum in the thousands takes three times as long, and a long chain of pairs two
 or three times. `place` measures the distance to each item once.
+
+## Distances that round
+Every distance is taken as given, since the package can't tell a rounding error from a real distance.
+**So the promises about duplicates, and about placing a clustered item, need copies to measure exactly
+0 apart.** Plain cosine distance puts (1, 1) at 2.2e-16 from itself. Placing that item can then give
+strength 0 where its own is 1, and repeating it can leave the rest of its cluster almost no strength.
+Copy this one, which counts anything below 1e-12 as 0:
+
+```stet
+fn cosine_distance(a: List<F64>, b: List<F64>) -> F64 {
+  if a.size != b.size { return F64.nan() }
+  var ab = 0.0, aa = 0.0, bb = 0.0
+  for at, x in a {
+    ab += x * b[at]
+    aa += x * x
+    bb += b[at] * b[at]
+  }
+
+  distance = 1.0 - ab / (aa.sqrt() * bb.sqrt())
+  if distance < 1e-12 { 0.0 } else { distance }
+}
+```
+
+A vector of zeros, or one of another size, gives NaN, so it fails with `BadDistance`.
 
 ## Picking the settings
 | If | Set |
@@ -170,8 +195,9 @@ arithmetic:
 - The clusters are the ones that exact arithmetic gives, even where a group ties with its parts, and
   however small or large the distances are.
 - With a symmetric distance, shuffling the items changes neither the clusters nor the strengths.
-- With a symmetric distance, placing an item that was clustered gives its own membership, or none if
-  it's noise.
+- With a symmetric distance that puts copies at exactly 0, placing an item that was clustered gives
+  its own membership, or none if it's noise.
+- The cosine distance above is such a distance.
 - Choosing again never calls your distance function, and takes under a second for points in a plane.
   Run `sh slow/large.sh` by hand to try that on 100,000.
 - Choosing again takes no memory for what your distance function carries.

@@ -176,7 +176,8 @@ type Survey<Item: Owned> {
 //
 // `distance` should give the same answer whichever way round a pair is. It may be infinite, for
 // items that have nothing in common, and needn't obey the triangle inequality. It's called about
-// twice for each pair, so the time grows with the square of the number of items.
+// twice for each pair, so the time grows with the square of the number of items. Copies only count
+// as duplicates if it puts them at exactly 0.
 //
 // `min_samples` is how many items make a crowd, counting the one at its center. A larger number
 // treats more items as noise. It's `min_cluster_size` if you leave it out.

@@ -12,7 +12,19 @@ fn cosine_distance(a: List<F64>, b: List<F64>) -> F64 {
   }
 
   distance = 1.0 - ab / (aa.sqrt() * bb.sqrt())
-  max(distance, 0.0)
+  if distance < 1e-12 { 0.0 } else { distance }
+}
+
+const readme: Str = embed "../README.md"
+const this_file: Str = embed "cosine.tests"
+
+fn first_function_in(text: Str) -> Str? {
+  rest = try text.cut_text("\nfn cosine_distance").1
+  rest.cut_text("\n}\n").0
+}
+
+test "the distance above is the one in README.md, word for word" {
+  expect first_function_in(readme) is some(advised) and first_function_in(this_file) == advised
 }
 
 fn cluster(vectors: [List<F64>], min_size: Int = 2) -> Clustering<List<F64>> {
