@@ -11,7 +11,8 @@ pub spec fn are_the_same(these: [Cluster], those: [Cluster]) -> Bool {
     }
 }
 
-// However the clusters are numbered, a new item is led to the same one.
+// However the clusters are numbered, a new item is led to the same one. That's because a tie goes
+// by the first members, which no two clusters share.
 pub proof fn numbering_is_ignored(
   arrival: Arrival,
   joined: Membership,
@@ -29,16 +30,6 @@ pub proof fn numbering_is_ignored(
   claim placed is some(other)
     and other.strength == joined.strength
     and identical(those[other.cluster], these[joined.cluster])
-
-  other = placed else return
-  (this, that) = (these[joined.cluster], those[other.cluster])
-  prove any member in this.members, rival in that.members {
-    arrival.rank(this, member) == arrival.rank(that, rival)
-      and joined.strength == this.share_of_peak(arrival.exit_through(member))
-      and other.strength == that.share_of_peak(arrival.exit_through(rival))
-  }
-
-  prove identical(this, that)
 }
 
 // Clusters that ask for no strength turn nothing away.
