@@ -1,10 +1,9 @@
 # Notes
 
 ## Open questions
-- Is it all right that a clustering can no longer be a `const` if its distance is given settings, as in
-  `weighted(_, _, weights)`? The ticket says that today's programs still build, but rule 12 needs the
-  settings to be shared, and Stet lets no constant hold a shared value. Rule 12 is kept. A distance
-  with no settings still works in a constant, and can read other constants.
+- Is it all right that a clustering can't be a `const`? The ticket says that today's programs still
+  build, and one with such a constant did, though `stet release` refused it. But rule 12 needs the
+  distance to be shared, and Stet lets no constant hold a shared value. Rule 12 is kept.
 - Should "inside" go by the distances as measured, even below the least distance? It does. If they
   counted as the least distance, then with items 0 to 9, minimum 3, fringe 20 and a least distance of
   1, nothing could be strictly nearer than 1, and 4.5 would still be turned away.

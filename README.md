@@ -50,8 +50,7 @@ demo/main.stet clusters a ring, a clump and a cloud, and draws them. Build it wi
 
 A clustering also tells its six settings, by the names above. **It can't be saved,** since it holds
 your distance function. To place items or choose again after a restart, call `cluster` again.
-It can be a `const` only if that function is given no settings, since a constant can't hold what's
-shared. There, have the function read its settings from other constants.
+Nor can it be a `const`.
 
 Equal distances are handled together, so the order of the items affects only the clusters' numbers,
 and which one `place` picks in an exact tie. Implementations that break ties by order can differ from
@@ -182,9 +181,9 @@ that, since they can only read it.
 name such a pair. With valid settings, all three calls end and don't panic, as long as that's true of
 your distance function and memory doesn't run out.
 
-The proofs are checked for any table of distances (proved.stet and laws.stet), which stands for
-your items and distance function. They go by each pair's distance with the earlier item first, and
-the other direction is never measured. They trust Stet's own library, such as its sort.
+The proofs are checked for any table of distances (proved.stet), which stands for your items and
+distance function. They go by each pair's distance with the earlier item first, and the other
+direction is never measured. They trust Stet's own library, such as its sort.
 
 **Where the proofs stop.** A persistence is only proved to be 0 or more. A slip in working one out, or
 in rescaling it to compare it with another, could choose the wrong groups and still pass every proof.

@@ -16,7 +16,6 @@ import ./stages/ordering
 import ./stages/placement
 import ./stages/runs
 import ./stages/selection
-import ./stages/sharing { KeptDistance }
 import ./stages/trimming
 
 part proofs/fringe
@@ -55,7 +54,7 @@ pub type Clustering<Item: Owned> {
   pub readonly max_cluster_size: Int?,
   pub readonly min_distance: MinDistance,
   pub readonly fringe: Fringe,
-  distance: KeptDistance<Item>,
+  distance: Frozen<Ruler<Item>>,
   cores: ProofOnly<List<Distance>>,
   visits: List<ordering.Visit>,
   // For each item, the least distance at which it's still in some group.
@@ -152,6 +151,10 @@ pub type Clustering<Item: Owned> {
     every trimmed in @stages.trimmed { trimmed.is_untouched() }
   }
 
+// The caller's distance function. Clusterings share it in a Frozen, since a copy would take with it
+// all the settings that it carries, which may be a table of every pair.
+type Ruler<Item: Owned> { between: fn(Item, Item) -> F64 }
+
 // What each stage of choosing found, for the claims.
 spec data Stages {
   gaps: List<Distance>,
@@ -165,7 +168,7 @@ spec data Stages {
 // The items once they're measured. No other setting than `min_samples` has gone into this.
 type Survey<Item: Owned> {
   items: List<Item>,
-  distance: KeptDistance<Item>,
+  distance: Frozen<Ruler<Item>>,
   min_samples: MinSamples,
   cores: ProofOnly<List<Distance>>,
   visits: List<ordering.Visit>,
@@ -213,7 +216,7 @@ pub fn cluster<Item: Owned>(
   }
 
   // `place` will measure a new item in the same way as these.
-  claim if succeeds { identical(result.distance.function(), old distance) }
+  claim if succeeds { identical(result.distance.between, old distance) }
 
   // Each item's core distance is the least that takes in a crowd.
   claim if succeeds {
@@ -295,7 +298,8 @@ fn measure<Item: Owned>(
 
   // Every pair has been checked by now, and a stored function always gives the same answer.
   visits = ordering.visit_all(cores, (first, second) => distance(items[first], items[second]))
-  Survey { items, distance: sharing.keep(distance), min_samples, cores: proof_only(cores), visits }
+  ruler = Frozen.of(Ruler { between: distance })
+  Survey { items, distance: ruler, min_samples, cores: proof_only(cores), visits }
 }
 
 fn Survey.choose(
@@ -391,9 +395,7 @@ pub fn Clustering.place(self, item: Item) -> Membership? fails BadDistance {
   // fringe turns it away.
   claim if succeeds {
     core = density.core_distance(measured, @min_samples)
-    arrival = placement.Arrival { distances: measured, core, exits: @exits }
-    remains = placement.Remains { least_strengths: @least_strengths, memberships: @memberships }
-    arrival.gets(result, @wholes, remains)
+    @arrival(measured, core).gets(result, @wholes, @remains())
   }
 
   // It fails just when some item's distance is negative or NaN, and then names such an item.
@@ -421,6 +423,14 @@ fn checked(first: Size, second: Size, distance: F64) -> Distance fails BadDistan
   claim if distance >= 0.0 { succeeds and result == distance } else { fails }
 
   Distance.of(distance) else fail BadDistance { first, second, distance }
+}
+
+internal spec fn Clustering.arrival(self, distances: [F64], core: F64) -> placement.Arrival {
+  placement.Arrival { distances, core, exits: @exits }
+}
+
+spec fn Clustering.remains(self) -> placement.Remains {
+  placement.Remains { least_strengths: @least_strengths, memberships: @memberships }
 }
 
 spec fn Clustering.has_settings(

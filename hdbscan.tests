@@ -2,7 +2,6 @@ import cores
 import random
 import sim
 import tasks
-import ./stages/sharing
 
 fn apart(a: F64, b: F64) -> F64 { (a - b).abs() }
 
@@ -347,7 +346,8 @@ test "a clustering tells its settings, and one that's left out takes its default
 fn never_measured(_a: F64, _b: F64) -> F64 { panic("a distance was measured") }
 
 test "choosing again never calls the distance function" {
-  first = Clustering { ..cluster(rounded, apart, 2), distance: sharing.keep(never_measured) }
+  distance = Frozen.of(Ruler { between: never_measured })
+  first = Clustering { ..cluster(rounded, apart, 2), distance }
   expect first.choose_again(2, min_distance: 1.0).clusters.size == 2
 }
 
@@ -359,13 +359,6 @@ test "choosing again refuses a largest size below the new minimum" {
 test "choosing again refuses a bad minimum or least distance" {
   (minimum, least) = each((1, 0.0), (2, -1.0), (2, F64.infinity()), (2, F64.nan()))
   expect is_refused(() => cluster(rounded, apart, 2).choose_again(minimum, min_distance: least))
-}
-
-const built_in = cluster(rounded, apart, 2)
-
-test "a clustering can be a constant, if its distance has no settings" {
-  expect built_in.place(10.0) == Membership { cluster: 2, strength: 1.0 }
-  expect built_in.choose_again(2, min_distance: 1.0).place(4.0)?.cluster == 0
 }
 
 test "several tasks can choose again from one clustering, and share its distance's settings" {

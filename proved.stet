@@ -4,6 +4,7 @@
 import ./hdbscan {
   BadDistance, Clustering, Fringe, Membership, MinClusterSize, MinDistance, MinSamples,
 }
+import ./stages/density
 
 fn look_up(first: Int, second: Int, answers: Map<(Int, Int), F64>) -> F64 {
   answers.get((first, second)) else F64.infinity()
@@ -38,4 +39,53 @@ pub fn choose_again_by_table(clustering: Clustering<Int>, settings: Settings) ->
 
 pub fn place_by_table(clustering: Clustering<Int>, item: Int) -> Membership? fails BadDistance {
   clustering.place(item)
+}
+
+// The two are the same in every field, even the private ones. So they place every item alike, and
+// this holds however often you choose again.
+pub proof fn choosing_again_is_clustering_afresh(
+  items: List<Int>,
+  answers: Map<(Int, Int), F64>,
+  min_samples: MinSamples?,
+  first: Settings,
+  next: Settings,
+) {
+  claim if cluster_by_table(items, answers, min_samples, first) returns earlier {
+    identical(
+      choose_again_by_table(earlier, next),
+      cluster_by_table(items, answers, min_samples else first.min_size, next),
+    )
+  }
+}
+
+// If a new item joins a cluster, then with no fringe it joins the same one, just as strongly.
+// Whether `place` fails goes by the distances alone, as it claims itself.
+pub proof fn a_fringe_never_moves_a_new_item(
+  items: List<Int>,
+  answers: Map<(Int, Int), F64>,
+  min_samples: MinSamples?,
+  settings: Settings,
+  item: Int,
+) {
+  spec no_fringe = Settings { ..settings, fringe: 0 }
+
+  claim if cluster_by_table(items, answers, min_samples, settings) returns trimmed
+      and cluster_by_table(items, answers, min_samples, no_fringe) returns plain
+      and place_by_table(trimmed, item) returns some(joined)
+      and place_by_table(plain, item) returns placed {
+    placed is some(unfringed)
+      and unfringed.strength == joined.strength
+      and every member in trimmed.clusters[joined.cluster].members {
+        plain.clusters[unfringed.cluster].members.has(member)
+      }
+  }
+
+  if cluster_by_table(items, answers, min_samples, settings) returns trimmed
+      and cluster_by_table(items, answers, min_samples, no_fringe) returns plain
+      and place_by_table(trimmed, item) returns some(joined)
+      and place_by_table(plain, item) returns placed {
+    measured = items.map(known => look_up(known, item, answers))
+    arrival = trimmed.arrival(measured, density.core_distance(measured, trimmed.min_samples))
+    hdbscan.places_alike(trimmed, plain, arrival, joined, placed)
+  }
 }

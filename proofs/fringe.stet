@@ -1,4 +1,4 @@
-// Lemmas for laws.stet, which can't see a clustering's private fields.
+// Lemmas for proved.stet, which can't see a clustering's private fields.
 part of hdbscan
 
 // The two were alike until their fringes were dropped.
@@ -13,16 +13,18 @@ internal spec fn Clustering.has_the_groups_of(self, other: Clustering<Item>) -> 
 internal proof fn places_alike<Item: Owned>(
   trimmed: Clustering<Item>,
   plain: Clustering<Item>,
-  item: Item,
+  arrival: placement.Arrival,
+  joined: Membership,
+  placed: Membership?,
 ) {
   require trimmed.has_the_groups_of(plain), plain.fringe == 0
-  claim if trimmed.place(item) returns some(joined) and plain.place(item) returns placed {
-    placed is some(unfringed)
-      and unfringed.strength == joined.strength
-      and every member in trimmed.clusters[joined.cluster].members {
-        plain.clusters[unfringed.cluster].members.has(member)
-      }
-  }
+  require arrival.gets(joined, trimmed.wholes, trimmed.remains())
+  require arrival.gets(placed, plain.wholes, plain.remains())
+  claim placed is some(unfringed)
+    and unfringed.strength == joined.strength
+    and every member in trimmed.clusters[joined.cluster].members {
+      plain.clusters[unfringed.cluster].members.has(member)
+    }
 
   prove placement.are_the_same(trimmed.wholes, plain.wholes)
   prove every this in trimmed.wholes, that in plain.wholes {
@@ -34,17 +36,6 @@ internal proof fn places_alike<Item: Owned>(
     every member in found.members { trimmed.wholes[index].members.has(member) }
   }
 
-  measured = trimmed.items.map(known => trimmed.distance.between(known, item))
-  if trimmed.place(item) returns some(joined) and plain.place(item) returns placed {
-    core = density.core_distance(measured, trimmed.min_samples)
-    arrival = placement.Arrival { distances: measured, core, exits: trimmed.exits }
-    prove arrival.is_led_to(joined, trimmed.wholes)
-    remains = placement.Remains {
-      least_strengths: plain.least_strengths,
-      memberships: plain.memberships,
-    }
-
-    placement.none_is_refused(arrival, placed, plain.wholes, remains)
-    placement.numbering_is_ignored(arrival, joined, trimmed.wholes, placed, plain.wholes)
-  }
+  placement.none_is_refused(arrival, placed, plain.wholes, plain.remains())
+  placement.numbering_is_ignored(arrival, joined, trimmed.wholes, placed, plain.wholes)
 }
