@@ -30,7 +30,7 @@ demo/main.stet clusters a ring, a clump and a cloud, and draws them. Build it wi
 ## What you pass to `cluster`
 | Argument | Meaning |
 |-|-|
-| `items` | A list of any type. The result keeps it, and refers to each item by its index. |
+| `items` | A list of any type that owns its data, so `Text` and not `Str`. The result keeps it, and refers to each item by its index. |
 | `distance` | A named function, since it's kept for `place`. Give it settings as in `weighted(_, _, weights)`. It should be symmetric, which isn't checked, or the clusters depend on the items' order. It may return infinity for items that are unrelated. NaN or any negative number fails with `BadDistance`. It should put copies at exactly 0, so if yours rounds, see "Distances that round" below. |
 | `min_cluster_size` | The smallest group worth reporting, which is at least 2. |
 | `min_samples` | Optional. How many items make a crowd, counting the one at its center. More means more noise. It defaults to `min_cluster_size`. |
@@ -65,8 +65,8 @@ dense,** which matters in rounded data:
 
 `cluster` measures each pair twice, or up to three times if the number of items times `min_samples`
 is over 4 million. With points in a plane, 20,000 take about 2 seconds and 100,000 about a minute,
-in under 60 MB. A minimum in the thousands takes three times as long, and a long chain of pairs two
-or three times. `place` measures the distance to each item once.
+in up to about 110 MB, depending on `min_samples`. A minimum in the thousands takes three times as
+long, and a long chain of pairs two or three times. `place` measures the distance to each item once.
 
 ## Distances that round
 Every distance is taken as given, since the package can't tell a rounding error from a real distance.
