@@ -1,16 +1,8 @@
 import cores
 import random
-import sim
-import tasks
-
-fn apart(a: F64, b: F64) -> F64 { (a - b).abs() }
-
-fn members<Item: Owned>(clustering: Clustering<Item>) -> List<List<Size>> {
-  clustering.clusters.map(found => found.members)
-}
-
-fn strengths<Item: Owned>(clustering: Clustering<Item>) -> List<F64> {
-  clustering.memberships.map(membership => membership?.strength else 0.0)
+import ./tests/helpers {
+  apart, apart_or, as_one, five_and_two, is_refused, members, persistences, rounded, stray_first,
+  strengths, trailing_off,
 }
 
 test "a tight clump and a loose cloud are both found, and a stray is left out" {
@@ -97,10 +89,6 @@ test "duplicates break up a cloud, unless they're too few to make a crowd" {
   points: List<F64> = [0.0, 0.0, 1.0, 2.0, 2.0, 100.0, 101.0, 102.0]
   expect members(cluster(points, apart, 2)) == [[0, 1], [3, 4], [5, 6, 7]]
   expect members(cluster(points, apart, 2, min_samples: 3)) == [[0, 1, 2, 3, 4], [5, 6, 7]]
-}
-
-fn apart_or(a: F64, b: F64, limit: F64, beyond: F64) -> F64 {
-  if apart(a, b) > limit { beyond } else { apart(a, b) }
 }
 
 test "items at an infinite distance are never linked" {
@@ -210,8 +198,6 @@ test "a bad distance to a new item is reported" {
   expect clustering.place(F64.nan()) fails BadDistance { first: 0, second: 4, .. }
 }
 
-const five_and_two: List<F64> = [0.0, 2.0, 5.0, 7.0, 11.0, 100.0, 102.0]
-
 test "a group of just the largest size may be chosen, and a new item may join it" {
   clustering = cluster(five_and_two, apart, 2, max_cluster_size: 5)
   expect members(clustering) == [[0, 1, 2, 3, 4], [5, 6]]
@@ -232,23 +218,15 @@ test "the largest size applies to the whole collection too" {
     == [[0, 1], [2, 3]]
 }
 
-fn is_refused<E: Copy>(call: concurrent fn() -> Clustering<F64> fails E) -> Bool {
-  sim.allow_panics(1)
-  _ = tasks.isolated(() => call().noise) catch tasks.StopReport(_) { return true }
-  false
-}
-
 test "a largest size below the minimum is refused" {
   most = each(-1, 0, 2, 3)
   expect is_refused(() => cluster(five_and_two, apart, 3, max_cluster_size: most)) == (most < 3)
 }
 
-const rounded: List<F64> = [0.0, 0.0, 1.0, 1.0, 2.0, 10.0, 10.0, 11.0, 11.0]
-
 test "a least distance keeps duplicates from breaking up a cloud" {
   clustering = cluster(rounded, apart, 2, min_distance: 1.0)
   expect members(clustering) == [[0, 1, 2, 3, 4], [5, 6, 7, 8]] and clustering.noise.is_empty()
-  expect clustering.clusters.map(found => found.persistence) == [4.375, 3.5]
+  expect persistences(clustering) == [4.375, 3.5]
   expect clustering.place(4.0) == Membership { cluster: 0, strength: 1.0 / 3.0 }
 }
 
@@ -320,7 +298,7 @@ test "choosing again keeps the crowd, even if it came from the first minimum" {
 
   again = first.choose_again(3)
   expect members(again) == [[0, 1, 2], [3, 4, 5]] and again.noise == [6, 7]
-  expect again.clusters.map(found => found.persistence) == [2.625, 2.625]
+  expect persistences(again) == [2.625, 2.625]
   expect again.place(14.0) == Membership { cluster: 1, strength: 1.0 / 3.0 }
   expect cluster(points, apart, 3).place(14.0) == Membership { cluster: 1, strength: 0.5 }
   expect again.place(33.0) is none
@@ -379,12 +357,6 @@ test "items that can't be copied can still be clustered and placed" {
   expect clustering.place(Token { position: 101.0 })?.cluster == 1
 }
 
-const trailing_off: List<F64> = [0.0, 1.0, 2.0, 3.0, 5.0, 9.0, 17.0, 33.0, 65.0, 129.0]
-
-fn as_one(points: [F64], fringe: Fringe) -> Clustering<F64> {
-  cluster(points, apart, 2, allow_single_cluster: true, fringe: fringe)
-}
-
 test "a cluster's fringe becomes noise, and the rest of it stays as it was" {
   clustering = as_one(trailing_off, fringe: 30)
   expect members(clustering) == [[0, 1, 2, 3, 4, 5, 6]] and clustering.noise == [7, 8, 9]
@@ -397,8 +369,6 @@ test "the number that a cluster loses is rounded down" {
   expect as_one(trailing_off, fringe: 29).noise == [8, 9]
   expect as_one(trailing_off, fringe: 50).noise == [5, 6, 7, 8, 9]
 }
-
-const stray_first: List<F64> = [8.0, 100.0, 101.0, 102.0, 104.0, 0.0, 1.0, 2.0, 4.0]
 
 test "the clusters are in the order of their first remaining members" {
   expect members(cluster(stray_first, apart, 2)) == [[0, 5, 6, 7, 8], [1, 2, 3, 4]]

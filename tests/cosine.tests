@@ -1,6 +1,7 @@
 // Tries the cosine distance that README.md advises.
 import hdbscan { Clustering }
 import random
+import ./helpers { members, strengths }
 
 fn cosine_distance(a: List<F64>, b: List<F64>) -> F64 {
   if a.size != b.size { return F64.nan() }
@@ -33,7 +34,7 @@ fn cluster(vectors: [List<F64>], min_size: Int = 2) -> Clustering<List<F64>> {
 
 test "vectors that point the same way are placed with their own strength" {
   clustering = cluster([[1.0, 1.0], [3.0, 3.0], [1.0, 0.0], [2.0, 0.0]])
-  expect clustering.clusters.map(found => found.members) == [[0, 1], [2, 3]]
+  expect members(clustering) == [[0, 1], [2, 3]]
   for item, vector in clustering.items {
     expect clustering.place(vector) == hdbscan.Membership { cluster: item / 2, strength: 1.0 }
   }
@@ -41,10 +42,10 @@ test "vectors that point the same way are placed with their own strength" {
 
 test "a repeated vector leaves the other members their strengths" {
   clustering = cluster([[1.0, 1.0], [1.0, 1.0], [9.0, 10.0], [8.0, 10.0], [1.0, 0.0], [10.0, 1.0]])
-  expect clustering.clusters.map(found => found.members) == [[0, 1, 2, 3], [4, 5]]
-  strengths = clustering.memberships.map(membership => membership?.strength else 0.0)
-  expect strengths[3].to_fixed(2) == "0.82"
-  expect strengths[..3] + strengths[4..] == [1.0, 1.0, 1.0, 1.0, 1.0]
+  expect members(clustering) == [[0, 1, 2, 3], [4, 5]]
+  all = strengths(clustering)
+  expect all[3].to_fixed(2) == "0.82"
+  expect all[..3] + all[4..] == [1.0, 1.0, 1.0, 1.0, 1.0]
 }
 
 test "the distance is symmetric, and exactly 0 for any copy or multiple" (seed: Int) {

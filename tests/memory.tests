@@ -1,5 +1,5 @@
 // Checks that choosing again takes no memory for what the distance function carries.
-import hdbscan { Clustering }
+import hdbscan
 import random
 import sim
 import ./worlds { World }
@@ -21,17 +21,7 @@ fn loaded(a: Size, b: Size, world: World, _load: Load) -> F64 { worlds.look_up(a
 // Chooses again from the first clustering, and then from the result.
 fn bytes_to_choose_again(world: World, load: Load) -> Int {
   first = hdbscan.cluster(world.items(), loaded(_, _, world, load), 2, world.min_samples)
-  sim.bytes_allocated(() => { _ = choose_as(world, choose_as(world, first)) })
-}
-
-fn choose_as(world: World, earlier: Clustering<Size>) -> Clustering<Size> {
-  earlier.choose_again(
-    world.min_size,
-    world.max_size,
-    F64(world.min_distance),
-    world.allows_whole,
-    world.fringe,
-  )
+  sim.bytes_allocated(() => { _ = world.choose_again(world.choose_again(first)) })
 }
 
 test "choosing again takes the same memory, whatever the distance carries" (seed: Int, size: u8) {

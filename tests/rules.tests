@@ -1,8 +1,9 @@
 // Tries the package's rules on generated collections.
 import hdbscan { Clustering }
 import random
+import ./helpers { members, strengths }
 import ./model
-import ./worlds { World, as_float, look_up }
+import ./worlds { World, as_float }
 
 const worlds_per_seed = 5
 
@@ -12,19 +13,6 @@ fn some_worlds(edit rng: random.Rng) -> List<World> {
   plain = List.filled_by(worlds_per_seed, _ => worlds.generate(edit rng))
   unfringed = plain + plain.map(world => world.steered(edit rng))
   unfringed + unfringed.map(world => world.with_a_fringe(edit rng))
-}
-
-fn cluster(world: World, items: [Size]) -> Clustering<Size> {
-  hdbscan.cluster(
-    items,
-    look_up(_, _, world),
-    world.min_size,
-    world.min_samples,
-    world.allows_whole,
-    world.max_size,
-    F64(world.min_distance),
-    world.fringe,
-  )
 }
 
 fn group_of(found: hdbscan.Cluster, groups: [model.Group], world: World) -> model.Group {
@@ -39,7 +27,7 @@ fn strength_at(exit: Int, group: model.Group) -> F64 {
 test "the clusters are the most persistent groups, by the definition" (seed: Int) {
   var rng = random.new(seed)
   for world in some_worlds(edit rng) {
-    clustering = cluster(world, world.items())
+    clustering = world.cluster(world.items())
     findings = model.findings(world)
 
     var total = 0, memberships = List<hdbscan.Membership?>.filled(world.distances.size, none)
@@ -64,7 +52,7 @@ test "the clusters are the most persistent groups, by the definition" (seed: Int
     }
 
     expect total == findings.best
-    expect clustering.clusters.map(found => found.members) == findings.chosen_members(world)
+    expect members(clustering) == findings.chosen_members(world)
     expect clustering.memberships == memberships
     expect clustering.noise == world.items().filter(item => memberships[item] is none)
     expect clustering.clusters.map(found => found.members[0]).is_sorted()
@@ -80,8 +68,7 @@ test "a group that ties with its parts is kept whole, however the sums round" {
     world = worlds.on_a_line(edit rng)
     findings = model.findings(world)
     ties += findings.chosen.count(group => group.persistence == group.best_inside)
-    expect cluster(world, world.items()).clusters.map(found => found.members)
-      == findings.chosen_members(world)
+    expect members(world.cluster(world.items())) == findings.chosen_members(world)
   }
 
   expect ties >= 20
@@ -105,14 +92,14 @@ test "shuffling the items changes nothing but the numbering" (seed: Int) {
   for world in some_worlds(edit rng) {
     var shuffled = world.items()
     rng.shuffle(edit shuffled)
-    expect without_order(cluster(world, shuffled)) == without_order(cluster(world, world.items()))
+    expect without_order(world.cluster(shuffled)) == without_order(world.cluster(world.items()))
   }
 }
 
 test "placing an item that was clustered gives its own membership" (seed: Int) {
   var rng = random.new(seed)
   for world in some_worlds(edit rng) {
-    clustering = cluster(world, world.items())
+    clustering = world.cluster(world.items())
     expect world.items().map(item => clustering.place(item)) == clustering.memberships
   }
 }
@@ -124,9 +111,9 @@ fn Placing.has_joined(self) -> Bool { @verdict?.admits() else false }
 
 // Clusters two thirds of the items, and expects each of the rest to be placed as the model says.
 fn check_placements(world: World) -> List<Placing> {
-  count = world.distances.size * 2 / 3
+  count = world.old_items().size
   known = World { ..world, distances: world.distances[..count].map(row => copy row[..count]) }
-  clustering = cluster(world, known.items())
+  clustering = world.cluster(known.items())
   groups = model.findings(known).chosen.sorted_by(group => group.members[0])
 
   var placings = List<Placing>()
@@ -148,7 +135,7 @@ fn check_placements(world: World) -> List<Placing> {
     placings.push(placing)
   }
 
-  expect clustering.memberships == cluster(known, known.items()).memberships
+  expect clustering.memberships == known.cluster(known.items()).memberships
   placings
 }
 
@@ -179,9 +166,9 @@ test "the generated collections often have clusters, noise and a choice to make"
   var rng = random.new(1), with_noise = 0, with_whole_kept = 0, with_whole_dropped = 0
   for _ in 0..100 {
     world = worlds.generate(edit rng)
-    clustering = cluster(world, world.items())
+    clustering = world.cluster(world.items())
     groups = model.findings(world).groups.map(group => group.members)
-    chosen = clustering.clusters.map(found => found.members)
+    chosen = members(clustering)
     with_noise += Int(chosen.size > 0 and clustering.noise.size > 0)
     with_whole_kept += Int(chosen.any(outer => groups.any(inner => is_inside(inner, outer))))
     with_whole_dropped += Int(groups.any(outer => chosen.any(inner => is_inside(inner, outer))))
@@ -198,8 +185,9 @@ test "each setting often changes the clusters, with or without the other" {
   var rng = random.new(1), by_size = 0, by_distance = 0, by_both = 0
   for _ in 0..300 {
     world = worlds.generate(edit rng).steered(edit rng)
-    size_matters = members(world) != members(World { ..world, max_size: none })
-    distance_matters = members(world) != members(World { ..world, min_distance: 0 })
+    found = members(world.cluster(world.items()))
+    size_matters = found != members(World { ..world, max_size: none }.cluster(world.items()))
+    distance_matters = found != members(World { ..world, min_distance: 0 }.cluster(world.items()))
     by_size += Int(size_matters)
     by_distance += Int(distance_matters)
     by_both += Int(size_matters and distance_matters)
@@ -208,31 +196,27 @@ test "each setting often changes the clusters, with or without the other" {
   expect by_size >= 30 and by_distance >= 30 and by_both >= 10
 }
 
-fn members(world: World) -> List<List<Size>> {
-  cluster(world, world.items()).clusters.map(found => found.members)
-}
-
 test "a cluster loses no more than its share, and only members weaker than the rest" (seed: Int) {
   var rng = random.new(seed)
   for world in some_worlds(edit rng).filter(drawn => drawn.fringe > 0) {
-    before = cluster(World { ..world, fringe: 0 }, world.items())
-    after = cluster(world, world.items())
+    before = World { ..world, fringe: 0 }.cluster(world.items())
+    after = world.cluster(world.items())
     for whole in before.clusters {
       lost = whole.members.filter(item => after.noise.has(item))
       kept = whole.members.filter(item => not lost.has(item))
       expect after.clusters.has(hdbscan.Cluster { ..whole, members: kept })
       expect lost.size * 100 <= whole.members.size * world.fringe and kept.size >= world.min_size
 
-      strengths = before.memberships.map(membership => membership?.strength else 0.0)
-      expect lost.all(item => kept.all(other => strengths[item] < strengths[other]))
+      strength_of = strengths(before)
+      expect lost.all(item => kept.all(other => strength_of[item] < strength_of[other]))
     }
   }
 }
 
 // Clusters two thirds of the items, and places every item with and without the fringe.
 fn check_nothing_moves(world: World) {
-  known = world.items()[..world.distances.size * 2 / 3]
-  (plain, trimmed) = (cluster(World { ..world, fringe: 0 }, known), cluster(world, known))
+  known = world.old_items()
+  (plain, trimmed) = (World { ..world, fringe: 0 }.cluster(known), world.cluster(known))
   for item in world.items() {
     joined = trimmed.place(item) else continue
     member = trimmed.clusters[joined.cluster].members[0]
@@ -282,20 +266,13 @@ test "each rule for a trimmed cluster often decides whether a new item joins it"
 
 test "choosing again gives just what clustering afresh does, however often" (seed: Int) {
   var rng = random.new(seed), world = worlds.generate(edit rng).steered(edit rng)
-  known = world.items()[..world.distances.size * 2 / 3]
-  var again = cluster(world, known)
+  known = world.old_items()
+  var again = world.cluster(known)
   for _ in 0..5 {
     world = World { ..world, min_size: 2 + rng.below(5), allows_whole: rng.chance(0.5) }
     world = world.steered(edit rng).with_a_fringe(edit rng)
-    again = again.choose_again(
-      world.min_size,
-      world.max_size,
-      F64(world.min_distance),
-      world.allows_whole,
-      world.fringe,
-    )
-
-    afresh = cluster(world, known)
+    again = world.choose_again(again)
+    afresh = world.cluster(known)
     expect again.items == afresh.items and again.clusters == afresh.clusters
     expect again.memberships == afresh.memberships and again.noise == afresh.noise
     for item in world.items() { expect again.place(item) == afresh.place(item) }

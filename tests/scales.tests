@@ -1,6 +1,7 @@
 // Tries generated collections with distances from the whole range of floats.
 import hdbscan { Clustering }
 import random
+import ./helpers { members, persistences }
 import ./model
 import ./worlds { World, farthest }
 
@@ -18,16 +19,7 @@ fn measure(a: Size, b: Size, world: World, ruler: Ruler) -> F64 {
 
 // The least distance is counted in the far unit.
 fn cluster(world: World, ruler: Ruler) -> Clustering<Size> {
-  hdbscan.cluster(
-    world.items(),
-    measure(_, _, world, ruler),
-    world.min_size,
-    world.min_samples,
-    world.allows_whole,
-    world.max_size,
-    F64(world.min_distance) * ruler.far_unit,
-    world.fringe,
-  )
+  world.cluster_by(world.items(), measure(_, _, world, ruler), ruler.far_unit)
 }
 
 // `powi` can't reach the least floats in one step.
@@ -42,7 +34,7 @@ test "the unit of distance changes no membership, and only scales each persisten
   unfringed = some_worlds(edit rng).flat_map(drawn => [drawn, drawn.steered(edit rng)])
   for world in unfringed + unfringed.map(drawn => drawn.with_a_fringe(edit rng)) {
     plain = cluster(world, Ruler {})
-    expect plain.clusters.map(found => found.members) == model.findings(world).chosen_members(world)
+    expect members(plain) == model.findings(world).chosen_members(world)
 
     // The distances lie at the bottom of the range, on both sides of 1, at the top, and anywhere.
     anywhere = least_power + rng.below(1021 - least_power)
@@ -51,8 +43,7 @@ test "the unit of distance changes no membership, and only scales each persisten
       scaled = cluster(world, Ruler { far_unit: unit })
       expect scaled.memberships == plain.memberships
       expect world.items().map(item => scaled.place(item)) == plain.memberships
-      expect scaled.clusters.map(found => found.persistence)
-        == plain.clusters.map(found => found.persistence / unit)
+      expect persistences(scaled) == persistences(plain).map(persistence => persistence / unit)
     }
   }
 }
@@ -65,8 +56,7 @@ test "one collection can have both the least and the greatest distances" (seed: 
       last_near = rng.below(farthest / 2)
       mild = Ruler { offset, last_near, near_unit: 1.0, far_unit: two_to(300) }
       wild = Ruler { ..mild, near_unit: two_to(least_power), far_unit: two_to(top_power) }
-      expect cluster(world, wild).clusters.map(found => found.members)
-        == cluster(world, mild).clusters.map(found => found.members)
+      expect members(cluster(world, wild)) == members(cluster(world, mild))
     }
   }
 }

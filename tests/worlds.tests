@@ -1,4 +1,5 @@
 // Makes small collections with whole-number distances, so that ties and duplicates are common.
+import hdbscan { Clustering }
 import random
 
 // Two items that are farther apart than this are at an infinite distance.
@@ -16,6 +17,36 @@ pub data World {
 }
 
 pub fn World.items(self) -> List<Size> { List.filled_by(@distances.size, item => item) }
+
+// Two thirds of the items, for a test that places the rest as new ones.
+pub fn World.old_items(self) -> List<Size> { List.filled_by(@distances.size * 2 / 3, item => item) }
+
+pub fn World.cluster(self, items: [Size]) -> Clustering<Size> {
+  @cluster_by(items, look_up(_, _, self))
+}
+
+// The world's least distance is counted in `unit`.
+pub fn World.cluster_by(
+  self,
+  items: [Size],
+  take distance: fn(Size, Size) -> F64,
+  unit: F64 = 1.0,
+) -> Clustering<Size> {
+  hdbscan.cluster(
+    items,
+    distance,
+    @min_size,
+    @min_samples,
+    @allows_whole,
+    @max_size,
+    F64(@min_distance) * unit,
+    @fringe,
+  )
+}
+
+pub fn World.choose_again(self, earlier: Clustering<Size>) -> Clustering<Size> {
+  earlier.choose_again(@min_size, @max_size, F64(@min_distance), @allows_whole, @fringe)
+}
 
 pub fn as_float(distance: Int) -> F64 {
   if distance > farthest { F64.infinity() } else { F64(distance) }
