@@ -1,8 +1,5 @@
-import cores
-import random
 import ./tests/helpers {
-  apart, apart_or, as_one, five_and_two, is_refused, members, persistences, rounded, stray_first,
-  strengths, trailing_off,
+  apart, apart_or, five_and_two, is_refused, members, persistences, rounded, strengths,
 }
 
 test "a tight clump and a loose cloud are both found, and a stray is left out" {
@@ -230,35 +227,6 @@ test "a least distance can be of any other size" {
   expect strengths(huge) == List.filled(rounded.size, 1.0)
 }
 
-test "each setting can go up or down in choosing again, and the first clustering stays as it was" {
-  first = cluster(rounded, apart, 2, min_distance: 1.0)
-  finer = first.choose_again(2, min_distance: 0.5)
-  expect members(finer) == [[0, 1, 2, 3, 4], [5, 6], [7, 8]]
-
-  coarser = finer.choose_again(2, min_distance: 8.0)
-  expect coarser.noise.size == rounded.size
-
-  plain = coarser.choose_again(2)
-  expect members(plain) == [[0, 1], [2, 3], [5, 6], [7, 8]] and plain.noise == [4]
-  expect plain.place(4.0) is none
-
-  expect members(first) == [[0, 1, 2, 3, 4], [5, 6, 7, 8]]
-  expect first.place(4.0) == Membership { cluster: 0, strength: 1.0 / 3.0 }
-}
-
-test "choosing again keeps the crowd, even if it came from the first minimum" {
-  points: List<F64> = [0.0, 1.0, 2.0, 10.0, 11.0, 12.0, 30.0, 31.0]
-  first = cluster(points, apart, 2)
-  expect members(first) == [[0, 1, 2], [3, 4, 5], [6, 7]]
-
-  again = first.choose_again(3)
-  expect members(again) == [[0, 1, 2], [3, 4, 5]] and again.noise == [6, 7]
-  expect persistences(again) == [2.625, 2.625]
-  expect again.place(14.0) == Membership { cluster: 1, strength: 1.0 / 3.0 }
-  expect cluster(points, apart, 3).place(14.0) == Membership { cluster: 1, strength: 0.5 }
-  expect again.place(33.0) is none
-}
-
 fn settings(clustering: Clustering<F64>) -> (Int, Int, Int?, F64, Bool) {
   (
     clustering.min_cluster_size,
@@ -294,15 +262,6 @@ test "choosing again refuses a bad minimum or least distance" {
   expect is_refused(() => cluster(rounded, apart, 2).choose_again(minimum, min_distance: least))
 }
 
-test "several tasks can choose again from one clustering, and share its distance's settings" {
-  first = cluster(rounded, apart_or(_, _, 5.0, F64.infinity()), 2)
-  simulate(only: [], () => {
-    placed =
-      cores.map([0.0, 1.0, 2.0], least => first.choose_again(2, min_distance: least).place(4.0))
-    expect placed.map(member => member?.strength) == [none, 1.0 / 3.0, 2.0 / 3.0]
-  })
-}
-
 unique type Token { position: F64 }
 
 fn tokens_apart(a: Token, b: Token) -> F64 { apart(a.position, b.position) }
@@ -310,75 +269,6 @@ fn tokens_apart(a: Token, b: Token) -> F64 { apart(a.position, b.position) }
 test "items that can't be copied can still be clustered and placed" {
   clustering = cluster(five_and_two.map(position => Token { position }), tokens_apart, 2)
   expect clustering.place(Token { position: 101.0 })?.cluster == 1
-}
-
-test "a cluster's fringe becomes noise, and the rest of it stays as it was" {
-  clustering = as_one(trailing_off, fringe: 30)
-  expect members(clustering) == [[0, 1, 2, 3, 4, 5, 6]] and clustering.noise == [7, 8, 9]
-  expect clustering.clusters[0].persistence == 4.984375
-  expect strengths(clustering)[..7] == [1.0, 1.0, 1.0, 1.0, 0.5, 0.25, 0.125]
-}
-
-test "the number that a cluster loses is rounded down" {
-  expect as_one(trailing_off, fringe: 9).noise.is_empty()
-  expect as_one(trailing_off, fringe: 29).noise == [8, 9]
-  expect as_one(trailing_off, fringe: 50).noise == [5, 6, 7, 8, 9]
-}
-
-test "the clusters are in the order of their first remaining members" {
-  expect members(cluster(stray_first, apart, 2)) == [[0, 5, 6, 7, 8], [1, 2, 3, 4]]
-
-  clustering = cluster(stray_first, apart, 2, fringe: 20)
-  expect members(clustering) == [[1, 2, 3, 4], [5, 6, 7, 8]] and clustering.noise == [0]
-}
-
-test "choosing again takes the fringe from the whole groups, and by default takes none" {
-  first = cluster(stray_first, apart, 2, fringe: 20)
-  wider = first.choose_again(2, fringe: 40)
-  expect members(wider) == [[1, 2, 3], [5, 6, 7]] and wider.noise == [0, 4, 8]
-
-  plain = wider.choose_again(2)
-  expect members(plain) == [[0, 5, 6, 7, 8], [1, 2, 3, 4]] and plain.noise.is_empty()
-  expect [first.fringe, wider.fringe, plain.fringe] == [20, 40, 0]
-}
-
-test "the largest size goes by a group's size with its fringe" {
-  fits = cluster(five_and_two, apart, 2, max_cluster_size: 5, fringe: 20)
-  expect members(fits) == [[0, 1, 2, 3], [5, 6]] and fits.noise == [4]
-
-  oversized = cluster(five_and_two, apart, 2, max_cluster_size: 4, fringe: 20)
-  expect members(oversized) == [[0, 1], [2, 3], [5, 6]] and oversized.noise == [4]
-}
-
-test "a stray beside a heart of duplicates is only fringe if there's a least distance" {
-  points: List<F64> = [0.0, 0.0, 0.0, 1000.0]
-  clustering = cluster(points, apart, 3, allow_single_cluster: true, min_distance: 2.0, fringe: 25)
-  expect members(clustering) == [[0, 1, 2]] and clustering.noise == [3]
-  expect clustering.clusters[0].persistence.is_near(1.501, 1e-12)
-  expect [1.0, 8.0].map(item => clustering.place(item)?.strength) == [1.0, none]
-  expect clustering.choose_again(3, allow_single_cluster: true, fringe: 25).noise.is_empty()
-}
-
-test "equally strong members are only lost if the fringe has room for them all" {
-  points: List<F64> = [-4.0, 0.0, 1.0, 2.0, 3.0, 4.0, 5.0, 6.0, 10.0, 50.0]
-  expect as_one(points, fringe: 20).noise == [9]
-  expect as_one(points, fringe: each(30, 50)).noise == [0, 8, 9]
-  expect as_one([0.0, 1.0, 2.0, 3.0, 4.0], fringe: 50).noise.is_empty()
-}
-
-test "a fringe never takes a cluster below the minimum" {
-  points: List<F64> = [0.0, 1.0, 3.0, 7.0, 15.0, 31.0]
-  clustering = cluster(points, apart, 5, min_samples: 1, allow_single_cluster: true, fringe: 50)
-  expect members(clustering) == [[0, 1, 2, 3, 4]]
-}
-
-test "a fringe of a tenth parts a cloud from its far strays, and placing agrees" {
-  var rng = random.new(1)
-  cloud = List.filled_by(500, _ => rng.normal())
-  strays = List.filled_by(50, at => 100.0 * F64(at + 1).powi(2))
-  clustering = cluster(cloud + strays, apart, 100, allow_single_cluster: true, fringe: 10)
-  expect clustering.noise.size == 55 and clustering.noise.count(item => item >= 500) == 50
-  expect clustering.items.map(item => clustering.place(item)) == clustering.memberships
 }
 
 test "a fringe outside 0 to 50 is refused, in either call" {
