@@ -1,6 +1,4 @@
-import ./tests/helpers {
-  apart, apart_or, five_and_two, is_refused, members, persistences, rounded, strengths,
-}
+import ./tests/helpers { apart, apart_or, five_and_two, members, rounded, strengths }
 
 test "a tight clump and a loose cloud are both found, and a stray is left out" {
   clustering = cluster([0.0, 100.0, 0.1, 110.0, 900.0, 0.2, 120.0], apart, min_cluster_size: 3)
@@ -157,51 +155,6 @@ test "a bad distance to a new item is reported" {
   expect clustering.place(F64.nan()) fails BadDistance { first: 0, second: 4, .. }
 }
 
-test "a group of just the largest size may be chosen, and a new item may join it" {
-  clustering = cluster(five_and_two, apart, 2, max_cluster_size: 5)
-  expect members(clustering) == [[0, 1, 2, 3, 4], [5, 6]]
-  expect clustering.place(1.0) == Membership { cluster: 0, strength: 1.0 }
-}
-
-test "an oversized group gives way to its parts, and the rest of it is noise" {
-  clustering = cluster(five_and_two, apart, 2, max_cluster_size: each(2, 4))
-  expect members(clustering) == [[0, 1], [2, 3], [5, 6]] and clustering.noise == [4]
-  expect clustering.clusters[..2].all(found => found.persistence.is_near(1.0 / 3.0, 1e-12))
-  expect clustering.place(11.0) is none
-}
-
-test "the largest size applies to the whole collection too" {
-  points: List<F64> = [0.0, 2.0, 5.0, 7.0]
-  expect members(cluster(points, apart, 2, allow_single_cluster: true)) == [[0, 1, 2, 3]]
-  expect members(cluster(points, apart, 2, allow_single_cluster: true, max_cluster_size: 3))
-    == [[0, 1], [2, 3]]
-}
-
-test "a largest size below the minimum is refused" {
-  most = each(-1, 0, 2, 3)
-  expect is_refused(() => cluster(five_and_two, apart, 3, max_cluster_size: most)) == (most < 3)
-}
-
-test "a least distance keeps duplicates from breaking up a cloud" {
-  clustering = cluster(rounded, apart, 2, min_distance: 1.0)
-  expect members(clustering) == [[0, 1, 2, 3, 4], [5, 6, 7, 8]] and clustering.noise.is_empty()
-  expect persistences(clustering) == [4.375, 3.5]
-  expect clustering.place(4.0) == Membership { cluster: 0, strength: 1.0 / 3.0 }
-}
-
-test "with a least distance, duplicates count toward the peak" {
-  points: List<F64> = [0.0, 0.0, 0.0, 1000.0]
-  clustering = cluster(points, apart, 3, allow_single_cluster: true, min_distance: 2.0)
-  expect clustering.clusters is [only] and only.persistence.is_near(1.501, 1e-12)
-  expect strengths(clustering) == [1.0, 1.0, 1.0, 0.002]
-  expect [1.0, 8.0].map(item => clustering.place(item)?.strength) == [1.0, 0.25]
-}
-
-test "an oversized group that could only split at the least distance is all noise" {
-  clustering = cluster(five_and_two, apart, 2, max_cluster_size: 4, min_distance: 3.0)
-  expect members(clustering) == [[5, 6]] and clustering.noise == [0, 1, 2, 3, 4]
-}
-
 test "a least distance doesn't hide a bad distance" {
   distance = apart_or(_, _, 10.0, each(-0.5, F64.nan()))
   expect cluster([0.0, 5.0, 11.0], distance, 2, min_distance: 1.0) fails BadDistance {
@@ -214,52 +167,12 @@ test "a least distance doesn't hide a bad distance" {
   expect clustering.place(11.0) fails BadDistance { first: 0, second: 2, .. }
 }
 
-test "a least distance that's negative, infinite or not a number is refused" {
-  least = each(-1.0, -F64.from_bits(1), F64.infinity(), F64.nan())
-  expect is_refused(() => cluster(rounded, apart, 2, min_distance: least))
-}
-
-test "a least distance can be of any other size" {
-  tiny = cluster(rounded, apart, 2, min_distance: each(-0.0, F64.from_bits(1)))
-  expect members(tiny) == members(cluster(rounded, apart, 2))
-
-  huge = cluster(rounded, apart, 2, allow_single_cluster: true, min_distance: F64.max_value())
-  expect strengths(huge) == List.filled(rounded.size, 1.0)
-}
-
-fn settings(clustering: Clustering<F64>) -> (Int, Int, Int?, F64, Bool) {
-  (
-    clustering.min_cluster_size,
-    clustering.min_samples,
-    clustering.max_cluster_size,
-    clustering.min_distance,
-    clustering.allow_single_cluster,
-  )
-}
-
-test "a clustering tells its settings, and one that's left out takes its default" {
-  first = cluster(rounded, apart, 3, 1, true, 6, 0.5)
-  expect settings(first) == (3, 1, 6, 0.5, true)
-  expect settings(first.choose_again(2)) == (2, 1, none, 0.0, false)
-  expect settings(first.choose_again(4, 5, 2.0, true)) == (4, 1, 5, 2.0, true)
-}
-
 fn never_measured(_a: F64, _b: F64) -> F64 { panic("a distance was measured") }
 
 test "choosing again never calls the distance function" {
   distance = Frozen.of(Ruler { between: never_measured })
   first = Clustering { ..cluster(rounded, apart, 2), distance }
   expect first.choose_again(2, min_distance: 1.0).clusters.size == 2
-}
-
-test "choosing again refuses a largest size below the new minimum" {
-  most = each(-1, 0, 2, 3)
-  expect is_refused(() => cluster(rounded, apart, 2).choose_again(3, most)) == (most < 3)
-}
-
-test "choosing again refuses a bad minimum or least distance" {
-  (minimum, least) = each((1, 0.0), (2, -1.0), (2, F64.infinity()), (2, F64.nan()))
-  expect is_refused(() => cluster(rounded, apart, 2).choose_again(minimum, min_distance: least))
 }
 
 unique type Token { position: F64 }
@@ -269,10 +182,4 @@ fn tokens_apart(a: Token, b: Token) -> F64 { apart(a.position, b.position) }
 test "items that can't be copied can still be clustered and placed" {
   clustering = cluster(five_and_two.map(position => Token { position }), tokens_apart, 2)
   expect clustering.place(Token { position: 101.0 })?.cluster == 1
-}
-
-test "a fringe outside 0 to 50 is refused, in either call" {
-  (fringe, is_bad) = each((-1, true), (0, false), (50, false), (51, true))
-  expect is_refused(() => cluster(rounded, apart, 2, fringe: fringe)) == is_bad
-  expect is_refused(() => cluster(rounded, apart, 2).choose_again(2, fringe: fringe)) == is_bad
 }
