@@ -1,171 +1,5 @@
-import ./tests/helpers { apart, apart_or, five_and_two, members, rounded, strengths }
-
-test "a tight clump and a loose cloud are both found, and a stray is left out" {
-  clustering = cluster([0.0, 100.0, 0.1, 110.0, 900.0, 0.2, 120.0], apart, min_cluster_size: 3)
-  expect members(clustering) == [[0, 2, 5], [1, 3, 6]]
-  expect clustering.noise == [4]
-  expect clustering.memberships.map(membership => membership?.cluster) == [0, 1, 0, 1, none, 0, 1]
-}
-
-test "strength falls toward a cluster's fringe" {
-  clustering = cluster([0.0, 1.0, 3.0, 7.0, 23.0, 25.0], apart, 2)
-  expect strengths(clustering) == [1.0, 1.0, 0.5, 0.25, 1.0, 1.0]
-  expect clustering.clusters[0]
-    == Cluster { members: [0, 1, 2, 3], persistence: 2.5, birth_distance: 16.0, peak_distance: 1.0 }
-}
-
-test "a short-lived split doesn't break up a cluster, but a lasting one does" {
-  expect members(cluster([0.0, 4.0, 9.0, 13.0, 100.0, 104.0], apart, 2)) == [[0, 1, 2, 3], [4, 5]]
-  expect members(cluster([0.0, 1.0, 9.0, 10.0, 100.0, 104.0], apart, 2)) == [[0, 1], [2, 3], [4, 5]]
-}
-
-test "a group that ties with its parts is kept whole, in any unit" {
-  // The first four items last from density 1/6 to 1/3, and their two pairs from 1/3 to 1/2.
-  unit = each(1.0, 3.0, 7.0, 1e9, 2.0.powi(-900), 2.0.powi(900))
-  points = [0.0, 2.0, 5.0, 7.0, 13.0, 15.0].map(point => point * unit)
-  expect members(cluster(points, apart, 2)) == [[0, 1, 2, 3], [4, 5]]
-}
-
-test "a tie is seen even if the groups are very short-lived" {
-  // These three distances are nearly equal, and their densities are evenly spaced.
-  n = F64(each(10_000..10_020))
-  (near, middle, far) = (n * (n - 1.0), n * n - 1.0, n * (n + 1.0))
-  gaps = [0.0, near, middle, near, far, near]
-  points = List.filled_by(gaps.size, item => gaps[..=item].sum())
-  expect members(cluster(points, apart, 2)) == [[0, 1, 2, 3], [4, 5]]
-}
-
-test "parts that only just outlast their group are chosen" {
-  points: List<F64> = [1e-12, 2.0, 5.0, 7.0, 13.0, 15.0]
-  expect members(cluster(points, apart, 2)) == [[0, 1], [2, 3], [4, 5]]
-}
-
-test "min_samples decides how many items make a crowd" {
-  points: List<F64> = [0.0, 1.0, 2.0, 20.0, 21.0, 22.0, 90.0, 91.0]
-  expect members(cluster(points, apart, 2)) == [[0, 1, 2], [3, 4, 5], [6, 7]]
-  expect cluster(points, apart, 2, min_samples: 3).noise == [6, 7]
-}
-
-test "too few items are all noise" {
-  count = each(0..4)
-  clustering = cluster(List.filled_by(count, at => F64(at)), apart, each(4, Int.max_value()))
-  expect clustering.clusters.is_empty() and clustering.noise.size == count
-}
-
-test "a collection that never splits is all noise" {
-  expect cluster([0.0, 1.0, 2.0, 3.0, 50.0], apart, 3).noise.size == 5
-  expect cluster([7.0, 7.0, 7.0, 7.0], apart, 2).noise.size == 4
-}
-
-test "if a single cluster is allowed, its strays are weak members" {
-  clustering = cluster([0.0, 1.0, 2.0, 3.0, 67.0], apart, 2, allow_single_cluster: true)
-  expect members(clustering) == [[0, 1, 2, 3, 4]]
-  expect strengths(clustering) == [1.0, 1.0, 1.0, 1.0, 1.0 / 64.0]
-}
-
-test "allowing a single cluster doesn't force one" {
-  expect cluster([0.0, 1.0, 50.0, 51.0], apart, 2, allow_single_cluster: true).clusters.size == 2
-  expect cluster([0.0, 1.0], apart, 3, min_samples: 1, allow_single_cluster: true).noise == [0, 1]
-}
-
-test "duplicates don't take away the other members' strength" {
-  clustering = cluster([0.0, 0.0, 1.0, 3.0, 50.0, 50.0], apart, 2)
-  expect members(clustering) == [[0, 1, 2, 3], [4, 5]]
-  expect strengths(clustering) == [1.0, 1.0, 1.0, 0.5, 1.0, 1.0]
-}
-
-test "beside a heart of duplicates, even a distant stray has full strength" {
-  (third, strength) = each((0.0, 1.0), (1.0, 0.001))
-  clustering = cluster([0.0, 0.0, third, 1000.0], apart, 3, allow_single_cluster: true)
-  expect strengths(clustering) == [1.0, 1.0, 1.0, strength]
-}
-
-test "duplicates break up a cloud, unless they're too few to make a crowd" {
-  points: List<F64> = [0.0, 0.0, 1.0, 2.0, 2.0, 100.0, 101.0, 102.0]
-  expect members(cluster(points, apart, 2)) == [[0, 1], [3, 4], [5, 6, 7]]
-  expect members(cluster(points, apart, 2, min_samples: 3)) == [[0, 1, 2, 3, 4], [5, 6, 7]]
-}
-
-test "items at an infinite distance are never linked" {
-  clustering = cluster([0.0, 1.0, 50.0, 90.0, 92.0], apart_or(_, _, 5.0, F64.infinity()), 2)
-  expect members(clustering) == [[0, 1], [3, 4]] and clustering.noise == [2]
-}
-
-test "a bad distance is reported, even if only one pair has it" {
-  distance = apart_or(_, _, 8.0, each(-1.0, -F64.infinity(), F64.nan()))
-  expect cluster([4.0, 0.0, 5.0, 9.0], distance, 2, min_samples: each(1, 2, 9)) fails BadDistance {
-    first: 1,
-    second: 3,
-    ..,
-  }
-}
-
-test "a bad distance's message names the pair" {
-  expect "{BadDistance { first: 1, second: 3, distance: -2.5 }}"
-    == "the distance between items 1 and 3 is -2.5, but it must be 0 or more"
-}
-
-fn apart_if_ascending(a: F64, b: F64) -> F64 {
-  if a < b { b - a } else { panic("{a} was measured against {b}") }
-}
-
-test "the earlier item is measured first, a new one last, and none against itself" {
-  clustering = cluster([0.0, 1.0, 8.0, 9.0], apart_if_ascending, 2)
-  expect clustering.place(11.0) == Membership { cluster: 1, strength: 1.0 / 3.0 }
-}
-
-test "distances can be of nearly any size" {
-  unit = each(1e-305, 1e305)
-  points = [0.0, 1.0, 9.0, 10.0, 100.0, 104.0].map(point => point * unit)
-  expect members(cluster(points, apart, 2)) == [[0, 1], [2, 3], [4, 5]]
-}
-
-test "lasting parts are chosen even if their persistence is too great for a float" {
-  points = [0.0, each(0.0, 1.0), 9.0, 10.0, 100.0, 104.0].map(point => point * 1e-320)
-  clustering = cluster(points, apart, 2)
-  expect members(clustering) == [[0, 1], [2, 3], [4, 5]]
-  expect clustering.clusters[0].persistence == F64.infinity()
-}
-
-// Each whole distance up to 12 becomes one of the largest floats, in the same order.
-fn apart_at_the_top(a: F64, b: F64) -> F64 {
-  F64.max_value() - (12.0 - apart(a, b)) * 2.0.powi(971)
-}
-
-test "lasting parts are chosen even if their persistence is too small for a float" {
-  // The first two pairs last for three steps, and the group of both for only one.
-  clustering = cluster([0.0, 1.0, 5.0, 6.0, 11.0, 12.0], apart_at_the_top, 2)
-  expect members(clustering) == [[0, 1], [2, 3], [4, 5]]
-
-  // It's really three quarters of the least float.
-  expect clustering.clusters[0].persistence == F64.from_bits(1)
-}
-
-fn apart_with_signed_zero(a: F64, b: F64) -> F64 {
-  if a == b { -0.0 } else { apart(a, b) }
-}
-
-test "a distance of minus zero is zero" {
-  points: List<F64> = [0.0, 0.0, 3.0, 3.0, 50.0, 50.0]
-  expect cluster(points, apart_with_signed_zero, 2).clusters == cluster(points, apart, 2).clusters
-}
-
-test "a bad distance to a new item is reported" {
-  clustering = cluster([0.0, 1.0, 8.0, 9.0], apart, 2)
-  expect clustering.place(F64.nan()) fails BadDistance { first: 0, second: 4, .. }
-}
-
-test "a least distance doesn't hide a bad distance" {
-  distance = apart_or(_, _, 10.0, each(-0.5, F64.nan()))
-  expect cluster([0.0, 5.0, 11.0], distance, 2, min_distance: 1.0) fails BadDistance {
-    first: 0,
-    second: 2,
-    ..,
-  }
-
-  clustering = cluster([0.0, 5.0], distance, 2, min_distance: 1.0)
-  expect clustering.place(11.0) fails BadDistance { first: 0, second: 2, .. }
-}
+// This test has to set a private field. Those that see only what a user does are in tests/.
+import ./tests/helpers { apart, rounded }
 
 fn never_measured(_a: F64, _b: F64) -> F64 { panic("a distance was measured") }
 
@@ -173,13 +7,4 @@ test "choosing again never calls the distance function" {
   distance = Frozen.of(Ruler { between: never_measured })
   first = Clustering { ..cluster(rounded, apart, 2), distance }
   expect first.choose_again(2, min_distance: 1.0).clusters.size == 2
-}
-
-unique type Token { position: F64 }
-
-fn tokens_apart(a: Token, b: Token) -> F64 { apart(a.position, b.position) }
-
-test "items that can't be copied can still be clustered and placed" {
-  clustering = cluster(five_and_two.map(position => Token { position }), tokens_apart, 2)
-  expect clustering.place(Token { position: 101.0 })?.cluster == 1
 }
