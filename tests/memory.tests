@@ -1,5 +1,4 @@
 // Checks that choosing again takes no memory for what the distance function carries.
-import hdbscan
 import random
 import sim
 import ./worlds { World }
@@ -18,14 +17,16 @@ fn load_of(size: Size) -> Load {
 
 fn loaded(a: Size, b: Size, world: World, _load: Load) -> F64 { worlds.look_up(a, b, world) }
 
-// Chooses again from the first clustering, and then from the result.
-fn bytes_to_choose_again(world: World, load: Load) -> Int {
-  first = hdbscan.cluster(world.items(), loaded(_, _, world, load), 2, world.min_samples)
-  sim.bytes_allocated(() => { _ = world.choose_again(world.choose_again(first)) })
+// Chooses with the settings of `next` from the first clustering, and then from the result.
+fn bytes_to_choose_again(world: World, next: World, load: Load) -> Int {
+  first = world.cluster_by(world.items(), loaded(_, _, world, load))
+  sim.bytes_allocated(() => { _ = next.choose_again(next.choose_again(first)) })
 }
 
 test "choosing again takes the same memory, whatever the distance carries" (seed: Int, size: u8) {
   var rng = random.new(seed)
-  world = worlds.generate(edit rng).steered(edit rng).with_a_fringe(edit rng)
-  expect bytes_to_choose_again(world, load_of(size)) == bytes_to_choose_again(world, load_of(0))
+  world = worlds.generate(edit rng)
+  next = world.steered(edit rng).with_a_fringe(edit rng)
+  expect bytes_to_choose_again(world, next, load_of(size))
+    == bytes_to_choose_again(world, next, load_of(0))
 }

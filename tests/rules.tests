@@ -24,6 +24,68 @@ fn strength_at(exit: Int, group: model.Group) -> F64 {
   if exit <= group.peak() { 1.0 } else { F64(group.peak()) / F64(exit) }
 }
 
+// Lists each item with the least item in its cluster, its strength and its cluster's persistence.
+fn without_order(clustering: Clustering<Size>) -> List<(Size, Size, F64, F64)> {
+  var rows = List<(Size, Size, F64, F64)>()
+  for at, item in clustering.items {
+    membership = clustering.memberships[at] else continue
+    found = clustering.clusters[membership.cluster]
+    least = found.members.map(member => clustering.items[member]).sorted()[0]
+    rows.push((item, least, membership.strength, found.persistence))
+  }
+
+  rows.sorted_by(row => row.0)
+}
+
+// The ways into the clusters that a new item had, and what the first of those made of it.
+pub data Placing { entries: List<model.Entry>, verdict: model.Verdict? }
+
+pub fn Placing.has_joined(self) -> Bool { @verdict?.admits() else false }
+
+// Clusters the old items, and expects each of the rest to be placed as the model says.
+pub fn check_placements(world: World) -> List<Placing> {
+  count = world.old_items().size
+  known = World { ..world, distances: world.distances[..count].map(row => copy row[..count]) }
+  clustering = world.cluster(known.items())
+  groups = model.findings(known).chosen.sorted_by(group => group.members[0])
+
+  var placings = List<Placing>()
+  for item in count..world.distances.size {
+    distances = world.distances[item][..count]
+    entries = model.entries(groups, distances, world)
+    verdict = entries.first().map(best => groups[best.cluster].verdict(best.exit, distances, world))
+    placing = Placing { entries, verdict }
+    var expected: hdbscan.Membership? = none
+    if placing.has_joined() and entries.first() is some(best) {
+      group = groups[best.cluster]
+      expected = hdbscan.Membership {
+        cluster: groups.count(other => other.kept(known)[0] < group.kept(known)[0]),
+        strength: strength_at(best.exit, group),
+      }
+    }
+
+    expect clustering.place(item) == expected
+    placings.push(placing)
+  }
+
+  expect clustering.memberships == known.cluster(known.items()).memberships
+  placings
+}
+
+// Clusters the old items, and places every item with and without the fringe.
+fn check_nothing_moves(world: World) {
+  known = world.old_items()
+  (plain, trimmed) = (World { ..world, fringe: 0 }.cluster(known), world.cluster(known))
+  for item in world.items() {
+    joined = trimmed.place(item) else continue
+    member = trimmed.clusters[joined.cluster].members[0]
+    expect plain.place(item)
+      == plain.memberships[member].map(own => hdbscan.Membership { ..joined, cluster: own.cluster })
+  }
+}
+
+// Clustering.
+
 test "the clusters are the most persistent groups, by the definition" (seed: Int) {
   var rng = random.new(seed)
   for world in some_worlds(edit rng) {
@@ -74,19 +136,6 @@ test "a group that ties with its parts is kept whole, however the sums round" {
   expect ties >= 20
 }
 
-// Lists each item with the least item in its cluster, its strength and its cluster's persistence.
-fn without_order(clustering: Clustering<Size>) -> List<(Size, Size, F64, F64)> {
-  var rows = List<(Size, Size, F64, F64)>()
-  for at, item in clustering.items {
-    membership = clustering.memberships[at] else continue
-    found = clustering.clusters[membership.cluster]
-    least = found.members.map(member => clustering.items[member]).sorted()[0]
-    rows.push((item, least, membership.strength, found.persistence))
-  }
-
-  rows.sorted_by(row => row.0)
-}
-
 test "shuffling the items changes nothing but the numbering" (seed: Int) {
   var rng = random.new(seed)
   for world in some_worlds(edit rng) {
@@ -94,106 +143,6 @@ test "shuffling the items changes nothing but the numbering" (seed: Int) {
     rng.shuffle(edit shuffled)
     expect without_order(world.cluster(shuffled)) == without_order(world.cluster(world.items()))
   }
-}
-
-test "placing an item that was clustered gives its own membership" (seed: Int) {
-  var rng = random.new(seed)
-  for world in some_worlds(edit rng) {
-    clustering = world.cluster(world.items())
-    expect world.items().map(item => clustering.place(item)) == clustering.memberships
-  }
-}
-
-// The ways into the clusters that a new item had, and what the first of those made of it.
-data Placing { entries: List<model.Entry>, verdict: model.Verdict? }
-
-fn Placing.has_joined(self) -> Bool { @verdict?.admits() else false }
-
-// Clusters two thirds of the items, and expects each of the rest to be placed as the model says.
-fn check_placements(world: World) -> List<Placing> {
-  count = world.old_items().size
-  known = World { ..world, distances: world.distances[..count].map(row => copy row[..count]) }
-  clustering = world.cluster(known.items())
-  groups = model.findings(known).chosen.sorted_by(group => group.members[0])
-
-  var placings = List<Placing>()
-  for item in count..world.distances.size {
-    distances = world.distances[item][..count]
-    entries = model.entries(groups, distances, world)
-    verdict = entries.first().map(best => groups[best.cluster].verdict(best.exit, distances, world))
-    placing = Placing { entries, verdict }
-    var expected: hdbscan.Membership? = none
-    if placing.has_joined() and entries.first() is some(best) {
-      group = groups[best.cluster]
-      expected = hdbscan.Membership {
-        cluster: groups.count(other => other.kept(known)[0] < group.kept(known)[0]),
-        strength: strength_at(best.exit, group),
-      }
-    }
-
-    expect clustering.place(item) == expected
-    placings.push(placing)
-  }
-
-  expect clustering.memberships == known.cluster(known.items()).memberships
-  placings
-}
-
-test "a new item joins the best cluster within reach, unless its fringe refuses" (seed: Int) {
-  var rng = random.new(seed)
-  for world in some_worlds(edit rng) { _ = check_placements(world) }
-}
-
-test "each rule for choosing among clusters often decides where a new item goes" {
-  set_time_limit(120s)
-
-  var rng = random.new(1), by_density = 0, by_nearness = 0, by_number = 0
-  for _ in 0..1500 {
-    for placing in check_placements(worlds.generate(edit rng)) {
-      [best, next, ..] = placing.entries else continue
-
-      // A rule only counts where the one after it would have chosen otherwise.
-      by_density += Int(best.distance > next.distance)
-      by_nearness += Int(best.exit == next.exit and best.cluster > next.cluster)
-      by_number += Int(best.exit == next.exit and best.distance == next.distance)
-    }
-  }
-
-  expect by_density >= 10 and by_nearness >= 10 and by_number >= 10
-}
-
-test "the generated collections often have clusters, noise and a choice to make" {
-  var rng = random.new(1), with_noise = 0, with_whole_kept = 0, with_whole_dropped = 0
-  for _ in 0..100 {
-    world = worlds.generate(edit rng)
-    clustering = world.cluster(world.items())
-    groups = model.findings(world).groups.map(group => group.members)
-    chosen = members(clustering)
-    with_noise += Int(chosen.size > 0 and clustering.noise.size > 0)
-    with_whole_kept += Int(chosen.any(outer => groups.any(inner => is_inside(inner, outer))))
-    with_whole_dropped += Int(groups.any(outer => chosen.any(inner => is_inside(inner, outer))))
-  }
-
-  expect with_noise >= 10 and with_whole_kept >= 5 and with_whole_dropped >= 5
-}
-
-fn is_inside(inner: [Size], outer: [Size]) -> Bool {
-  inner.size < outer.size and outer.has(inner[0])
-}
-
-test "each setting often changes the clusters, with or without the other" {
-  var rng = random.new(1), by_size = 0, by_distance = 0, by_both = 0
-  for _ in 0..300 {
-    world = worlds.generate(edit rng).steered(edit rng)
-    found = members(world.cluster(world.items()))
-    size_matters = found != members(World { ..world, max_size: none }.cluster(world.items()))
-    distance_matters = found != members(World { ..world, min_distance: 0 }.cluster(world.items()))
-    by_size += Int(size_matters)
-    by_distance += Int(distance_matters)
-    by_both += Int(size_matters and distance_matters)
-  }
-
-  expect by_size >= 30 and by_distance >= 30 and by_both >= 10
 }
 
 test "a cluster loses no more than its share, and only members weaker than the rest" (seed: Int) {
@@ -213,16 +162,19 @@ test "a cluster loses no more than its share, and only members weaker than the r
   }
 }
 
-// Clusters two thirds of the items, and places every item with and without the fringe.
-fn check_nothing_moves(world: World) {
-  known = world.old_items()
-  (plain, trimmed) = (World { ..world, fringe: 0 }.cluster(known), world.cluster(known))
-  for item in world.items() {
-    joined = trimmed.place(item) else continue
-    member = trimmed.clusters[joined.cluster].members[0]
-    expect plain.place(item)
-      == plain.memberships[member].map(own => hdbscan.Membership { ..joined, cluster: own.cluster })
+// Placing.
+
+test "placing an item that was clustered gives its own membership" (seed: Int) {
+  var rng = random.new(seed)
+  for world in some_worlds(edit rng) {
+    clustering = world.cluster(world.items())
+    expect world.items().map(item => clustering.place(item)) == clustering.memberships
   }
+}
+
+test "a new item joins the best cluster within reach, unless its fringe refuses" (seed: Int) {
+  var rng = random.new(seed)
+  for world in some_worlds(edit rng) { _ = check_placements(world) }
 }
 
 test "a fringe never moves a new item to another cluster, or changes its strength" (seed: Int) {
@@ -232,37 +184,7 @@ test "a fringe never moves a new item to another cluster, or changes its strengt
   }
 }
 
-test "a fringe often drops members, meets a tie, and turns a new item away" {
-  var rng = random.new(1), trimmed = 0, tied = 0, turned_away = 0
-  for _ in 0..300 {
-    plain = worlds.generate(edit rng)
-    world = plain.with_a_fringe(edit rng)
-    for group in model.findings(world).chosen {
-      lost = group.members.size - group.kept(world).size
-      trimmed += Int(lost > 0)
-      tied += Int(0 < lost < group.members.size * world.fringe / 100)
-    }
-
-    turned_away += check_placements(plain).count(placing => placing.has_joined())
-      - check_placements(world).count(placing => placing.has_joined())
-  }
-
-  expect trimmed >= 30 and tied >= 10 and turned_away >= 10
-}
-
-test "each rule for a trimmed cluster often decides whether a new item joins it" {
-  set_time_limit(120s)
-
-  var rng = random.new(1), verdicts = List<model.Verdict>()
-  for _ in 0..1000 {
-    plain = worlds.generate(edit rng).with_a_fringe(edit rng)
-    for world in [plain, plain.steered(edit rng)] {
-      verdicts += check_placements(world).filter_map(placing => placing.verdict)
-    }
-  }
-
-  for verdict in model.Verdict.all { expect verdicts.count(given => given == verdict) >= 10 }
-}
+// Choosing again.
 
 test "choosing again gives just what clustering afresh does, however often" (seed: Int) {
   var rng = random.new(seed), world = worlds.generate(edit rng).steered(edit rng)
