@@ -42,6 +42,12 @@ test "choosing again takes the fringe from the whole groups, and by default take
   expect [first.fringe, wider.fringe, plain.fringe] == [20, 40, 0]
 }
 
+test "choosing again from no items finds nothing" {
+  again = cluster(List<F64>(), apart, 2).choose_again(3, 3, 1.0, true, 50)
+  expect again.clusters.is_empty() and again.memberships.is_empty() and again.noise.is_empty()
+  expect again.place(1.0) is none
+}
+
 test "several tasks can choose again from one clustering, and share its distance's settings" {
   first = cluster(rounded, apart_or(_, _, 5.0, F64.infinity()), 2)
   simulate(only: [], () => {

@@ -1,10 +1,16 @@
 // Examples of which clusters are found, and how strong their members are.
-import hdbscan { Cluster, cluster }
-import ./helpers { apart, five_and_two, members, strengths }
+import hdbscan { Cluster, Membership, cluster }
+import ./helpers { apart, five_and_two, members, persistences, strengths }
 
 unique type Token { position: F64 }
 
 fn tokens_apart(a: Token, b: Token) -> F64 { apart(a.position, b.position) }
+
+fn differences(a: Text, b: Text) -> F64 {
+  var count = 0
+  for at, letter in a.bytes { count += Int(letter != b[at]) }
+  F64(count)
+}
 
 test "a tight clump and a loose cloud are both found, and a stray is left out" {
   clustering = cluster([0.0, 100.0, 0.1, 110.0, 900.0, 0.2, 120.0], apart, min_cluster_size: 3)
@@ -30,6 +36,27 @@ test "too few items are all noise" {
   count = each(0..4)
   clustering = cluster(List.filled_by(count, at => F64(at)), apart, each(4, Int.max_value()))
   expect clustering.clusters.is_empty() and clustering.noise.size == count
+}
+
+test "with too few items for a crowd, all are noise whatever the other settings" {
+  points: List<F64> = [0.0, 1.0, 2.0]
+  enough = cluster(points, apart, 2, min_samples: 3, allow_single_cluster: true)
+  expect members(enough) == [[0, 1, 2]] and persistences(enough) == [1.5]
+
+  too_few = cluster(points, apart, 2, min_samples: 4, allow_single_cluster: true)
+  again = too_few.choose_again(2, min_distance: 5.0, allow_single_cluster: true)
+  for clustering in [too_few, again] {
+    expect clustering.noise == [0, 1, 2] and clustering.place(1.0) is none
+  }
+}
+
+test "texts can be clustered and placed" {
+  words: List<Text> = ["cart", "card", "care", "milk", "silk", "mild", "oboe"]
+  clustering = cluster(words, differences, 3, min_samples: 2)
+  expect members(clustering) == [[0, 1, 2], [3, 4, 5]] and clustering.noise == [6]
+  expect clustering.place("cars") == Membership { cluster: 0, strength: 1.0 }
+  expect clustering.place("sink") == Membership { cluster: 1, strength: 0.5 }
+  expect clustering.place("fuzz") is none
 }
 
 test "items that can't be copied can still be clustered and placed" {

@@ -1,6 +1,6 @@
 // Examples of how the distance function is called, and of distances that are bad or extreme.
 import hdbscan { BadDistance, Membership, cluster }
-import ./helpers { apart, apart_or, members }
+import ./helpers { apart, apart_or, members, persistences, strengths }
 
 fn apart_if_ascending(a: F64, b: F64) -> F64 {
   if a < b { b - a } else { panic("{a} was measured against {b}") }
@@ -36,6 +36,12 @@ test "a bad distance to a new item is reported" {
   expect clustering.place(F64.nan()) fails BadDistance { first: 0, second: 4, .. }
 }
 
+test "a bad distance to a new item is reported even if there are no clusters" {
+  clustering = cluster([0.0, 1.0, 2.0], apart, 2)
+  expect clustering.noise == [0, 1, 2]
+  expect clustering.place(F64.nan()) fails BadDistance { first: 0, second: 3, .. }
+}
+
 test "a least distance doesn't hide a bad distance" {
   distance = apart_or(_, _, 10.0, each(-0.5, F64.nan()))
   expect cluster([0.0, 5.0, 11.0], distance, 2, min_distance: 1.0) fails BadDistance {
@@ -58,6 +64,19 @@ test "a bad distance's message names the pair" {
 test "items at an infinite distance are never linked" {
   clustering = cluster([0.0, 1.0, 50.0, 90.0, 92.0], apart_or(_, _, 5.0, F64.infinity()), 2)
   expect members(clustering) == [[0, 1], [3, 4]] and clustering.noise == [2]
+}
+
+test "one large part that can reach nothing else counts as the whole collection" {
+  points: List<F64> = [0.0, 1.0, 3.0, 50.0]
+  distance = apart_or(_, _, 5.0, F64.infinity())
+  expect cluster(points, distance, 2).noise == [0, 1, 2, 3]
+
+  single = cluster(points, distance, 2, allow_single_cluster: true)
+  expect members(single) == [[0, 1, 2]] and single.noise == [3]
+  expect strengths(single)[..3] == [1.0, 1.0, 0.5] and persistences(single) == [2.5]
+  expect single.clusters[0].birth_distance == F64.infinity()
+  expect single.place(4.0) == Membership { cluster: 0, strength: 1.0 / 3.0 }
+  expect single.place(each(7.0, 50.0)) is none
 }
 
 test "a distance of minus zero is zero" {

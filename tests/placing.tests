@@ -1,6 +1,6 @@
 // Examples of where a new item is placed.
 import hdbscan { Membership, cluster }
-import ./helpers { apart, as_one, five_and_two, members, stray_first, trailing_off }
+import ./helpers { apart, as_one, five_and_two, members, stray_first, strengths, trailing_off }
 
 const ten_in_a_row = List.filled_by(10, at => F64(at))
 
@@ -58,6 +58,16 @@ test "a cluster that lost no members reaches as far as it does without a fringe"
   expect as_one([0.0, 1.0, 2.0, 3.0, 4.0], fringe: 50).place(-7.0)?.strength == 0.125
 }
 
+test "a lost member still counts toward a new item's crowd" {
+  points: List<F64> = [0.0, 1.0, 2.0, 3.0, 4.0, 6.0]
+  trimmed = cluster(points, apart, 3, allow_single_cluster: true, fringe: 20)
+  expect members(trimmed) == [[0, 1, 2, 3, 4]]
+  expect trimmed.place(4.75) == Membership { cluster: 0, strength: 4.0 / 7.0 }
+
+  first_five = cluster(points[..5], apart, 3, allow_single_cluster: true)
+  expect first_five.place(4.75) == Membership { cluster: 0, strength: 4.0 / 11.0 }
+}
+
 test "a new item may be just as strong as the weakest member that a trimmed cluster kept" {
   clustering = as_one(trailing_off, fringe: 30)
   expect clustering.place(-7.0) == Membership { cluster: 0, strength: 0.125 }
@@ -77,6 +87,14 @@ test "inside is strictly nearer than where the weakest remaining member leaves" 
   clustering = as_one(trailing_off, fringe: 30)
   expect [-7.5, 24.0].map(item => clustering.place(item)?.strength) == [2.0 / 17.0, 1.0 / 9.0]
   expect clustering.place(each(-8.0, 26.0, 129.0)) is none
+}
+
+test "if the weakest remaining members leave at different distances, inside goes by the greatest" {
+  points: List<F64> = [0.0, 0.0, 0.0, 4.0, 100.0]
+  clustering = cluster(points, apart, 3, allow_single_cluster: true, fringe: 20)
+  expect members(clustering) == [[0, 1, 2, 3]] and strengths(clustering)[..4] == [1.0; 4]
+  expect [7.0, -4.0].map(item => clustering.place(item)?.strength) == [4.0 / 7.0, 1.0]
+  expect clustering.place(each(8.0, -5.0)) is none
 }
 
 test "inside goes by the distances as measured, even below the least distance" {

@@ -20,6 +20,17 @@ test "a clustering tells its settings, and one that's left out takes its default
   expect settings(first.choose_again(4, 5, 2.0, true, 20)) == (4, 1, 5, 2.0, true, 20)
 }
 
+test "all six settings work together" {
+  points: List<F64> = [0.0, 0.0, 1.0, 2.0, 4.0, 8.0, 13.0, 14.0, 15.0, 16.0, 20.0, 60.0]
+  clustering = cluster(points, apart, 3, 2, true, 6, 2.0, 20)
+  expect members(clustering) == [[0, 1, 2, 3, 4], [6, 7, 8, 9]]
+  expect persistences(clustering)[0].is_near(1.55, 1e-12)
+  expect persistences(clustering)[1].is_near(1.25, 1e-12)
+  expect clustering.place(5.0) == Membership { cluster: 0, strength: 2.0 / 3.0 }
+  expect clustering.place(7.0) is none
+  expect members(cluster(points, apart, 3, 2, true, 5, 2.0, 20)) == [[6, 7, 8, 9]]
+}
+
 // The largest size.
 
 test "a group of just the largest size may be chosen, and a new item may join it" {
@@ -73,6 +84,11 @@ test "a least distance can be of any other size" {
 }
 
 // Settings that are out of range.
+
+test "a minimum of 1 or a crowd of 0 is refused" {
+  (minimum, crowd, is_bad) = each((1, 1, true), (2, 0, true), (2, 1, false))
+  expect is_refused(() => cluster([0.0, 1.0, 2.0], apart, minimum, crowd)) == is_bad
+}
 
 test "a largest size below the minimum is refused" {
   most = each(-1, 0, 2, 3)
