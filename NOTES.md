@@ -37,7 +37,7 @@ These are the ones that neither SPEC.md nor README.md gives.
 - The fringe compares strengths as they're reported, so all members of strength 1 are equal. A cluster
   has at least the minimum of those.
 - The memory that choosing again takes doesn't grow with the number of pairs.
-- A cluster that was chosen over its parts still holds a new item while any group inside it does.
+- A cluster that was kept intact still holds a new item while any group inside it does.
 - A new item's distances count as at least the least distance too, but a tie in placing goes to the
   member that measures nearer.
 - Without a least distance, a new item has strength 0 in a cluster of nothing but duplicates, unless

@@ -60,18 +60,18 @@ pub type Clustering<Item: Owned> {
   // For each item, the least distance at which it's still in some group.
   exits: List<Distance>,
   // Each cluster with its fringe, which is what a new item is measured against.
-  wholes: List<Cluster>,
+  untrimmed: List<Cluster>,
   // For each cluster, how strong a new item has to be to join it from outside. This isn't a field
   // of Cluster, since callers build those and take them apart.
   least_strengths: List<F64>,
   stages: ProofOnly<Stages>,
 }
   where exits.size == memberships.size == items.size
-    and least_strengths.size == wholes.size == clusters.size
+    and least_strengths.size == untrimmed.size == clusters.size
     and visits.size == items.size
     and visits.all(visit => visit.item < visits.size)
     and clusters.all(found => found.members.all(member => member < items.size))
-    and wholes.all(whole => whole.members.all(member => member < items.size))
+    and untrimmed.all(found => found.members.all(member => member < items.size))
   // Each item is in the one cluster that its membership names, or else is noise.
   claim @memberships.size == @items.size and labeling.agree(@clusters, @memberships)
   claim labeling.lists_items(@noise, @items.size)
@@ -142,7 +142,7 @@ pub type Clustering<Item: Owned> {
   // and as many of those as it could. If it lost any, its weakest sets the least strength.
   claim trimming.are_left_of(@stages.trimmed, @stages.untrimmed, @exits, @fringe)
   claim identical(@clusters, trimming.clusters_of(@stages.trimmed))
-  claim identical(@wholes, trimming.wholes_of(@stages.trimmed))
+  claim identical(@untrimmed, trimming.untrimmed_of(@stages.trimmed))
   claim identical(@least_strengths, @stages.trimmed.map(trimmed => trimmed.least_strength))
 
   // Even with their fringes, the clusters share no items. And a fringe of 0 changes nothing.
@@ -320,8 +320,7 @@ fn Survey.choose(
   candidates = selection.candidates(tree.groups, max_cluster_size)
   chosen = selection.most_persistent(candidates)
   proof choice.no_group_is_lost(chosen, candidates)
-  labeled = labeling.clusters(chosen, visits)
-  spec untrimmed = labeled
+  untrimmed = labeling.clusters(chosen, visits)
   prove every found in untrimmed { min_distance <= found.peak_distance }
   prove if max_cluster_size is some(most) {
     every found in untrimmed { found.members.size <= most }
@@ -333,12 +332,13 @@ fn Survey.choose(
     every member in found.members { exits[member] >= min_distance }
   }
 
-  left = trimming.trim_all(labeled, exits, fringe)
+  spec before = untrimmed
+  left = trimming.trim_all(untrimmed, exits, fringe)
   spec trimmed = left
   proof trimming.enough_are_left(
-    trimmed, untrimmed, chosen, gaps, visits, exits, min_cluster_size, fringe,
+    trimmed, before, chosen, gaps, visits, exits, min_cluster_size, fringe,
   )
-  (clusters, wholes, least_strengths) = trimming.unzip(left)
+  (clusters, renumbered, least_strengths) = trimming.unzip(left)
   prove every found in clusters {
     every member in found.members { exits[member] >= min_distance }
   }
@@ -365,10 +365,10 @@ fn Survey.choose(
     cores,
     visits,
     exits,
-    wholes,
+    untrimmed: renumbered,
     least_strengths,
     stages: proof_only(
-      Stages { gaps, groups: tree.groups, candidates, chosen, untrimmed, trimmed }
+      Stages { gaps, groups: tree.groups, candidates, chosen, untrimmed: before, trimmed }
     ),
   }
 }
@@ -395,7 +395,7 @@ pub fn Clustering.place(self, item: Item) -> Membership? fails BadDistance {
   // fringe turns it away.
   claim if succeeds {
     core = density.core_distance(measured, @min_samples)
-    @arrival(measured, core).gets(result, @wholes, @remains())
+    @arrival(measured, core).gets(result, @untrimmed, @remains())
   }
 
   // It fails just when some item's distance is negative or NaN, and then names such an item.
@@ -416,7 +416,7 @@ pub fn Clustering.place(self, item: Item) -> Membership? fails BadDistance {
 
   // No exit is below `min_distance`, so these needn't be raised to it, and still show what's
   // nearest.
-  placement.place(@wholes, @least_strengths, @memberships, @exits, @min_samples, distances)
+  placement.place(@untrimmed, @least_strengths, @memberships, @exits, @min_samples, distances)
 }
 
 fn checked(first: Size, second: Size, distance: F64) -> Distance fails BadDistance {

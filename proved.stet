@@ -15,7 +15,7 @@ pub data Settings {
   min_size: MinClusterSize,
   max_size: Int?,
   min_distance: MinDistance,
-  allows_whole: Bool,
+  allow_single: Bool,
   fringe: Fringe,
 } where if max_size is some(most) { most >= min_size }
 
@@ -25,16 +25,16 @@ pub fn cluster_by_table(
   min_samples: MinSamples?,
   settings: Settings,
 ) -> Clustering<Int> fails BadDistance {
-  Settings { min_size, max_size, min_distance, allows_whole, fringe } = settings
+  Settings { min_size, max_size, min_distance, allow_single, fringe } = settings
   distance = look_up(_, _, answers)
   hdbscan.cluster(
-    items, distance, min_size, min_samples, allows_whole, max_size, min_distance, fringe,
+    items, distance, min_size, min_samples, allow_single, max_size, min_distance, fringe,
   )
 }
 
 pub fn choose_again_by_table(clustering: Clustering<Int>, settings: Settings) -> Clustering<Int> {
-  Settings { min_size, max_size, min_distance, allows_whole, fringe } = settings
-  clustering.choose_again(min_size, max_size, min_distance, allows_whole, fringe)
+  Settings { min_size, max_size, min_distance, allow_single, fringe } = settings
+  clustering.choose_again(min_size, max_size, min_distance, allow_single, fringe)
 }
 
 pub fn place_by_table(clustering: Clustering<Int>, item: Int) -> Membership? fails BadDistance {

@@ -18,24 +18,24 @@ internal proof fn places_alike<Item: Owned>(
   placed: Membership?,
 ) {
   require trimmed.has_the_groups_of(plain), plain.fringe == 0
-  require arrival.gets(joined, trimmed.wholes, trimmed.remains())
-  require arrival.gets(placed, plain.wholes, plain.remains())
+  require arrival.gets(joined, trimmed.untrimmed, trimmed.remains())
+  require arrival.gets(placed, plain.untrimmed, plain.remains())
   claim placed is some(unfringed)
     and unfringed.strength == joined.strength
     and every member in trimmed.clusters[joined.cluster].members {
       plain.clusters[unfringed.cluster].members.has(member)
     }
 
-  prove placement.are_the_same(trimmed.wholes, plain.wholes)
-  prove every this in trimmed.wholes, that in plain.wholes {
+  prove placement.are_the_same(trimmed.untrimmed, plain.untrimmed)
+  prove every this in trimmed.untrimmed, that in plain.untrimmed {
     identical(this, that) or labeling.share_nothing(this, that)
   }
 
-  prove identical(plain.clusters, plain.wholes)
+  prove identical(plain.clusters, plain.untrimmed)
   prove every index, found in trimmed.clusters {
-    every member in found.members { trimmed.wholes[index].members.has(member) }
+    every member in found.members { trimmed.untrimmed[index].members.has(member) }
   }
 
-  placement.none_is_refused(arrival, placed, plain.wholes, plain.remains())
-  placement.numbering_is_ignored(arrival, joined, trimmed.wholes, placed, plain.wholes)
+  placement.none_is_refused(arrival, placed, plain.untrimmed, plain.remains())
+  placement.numbering_is_ignored(arrival, joined, trimmed.untrimmed, placed, plain.untrimmed)
 }

@@ -58,7 +58,7 @@ pub spec fn of_parts(groups: [Group], at: Int, amounts: [F64]) -> [F64] {
 
 spec fn unit_of(groups: [Group], at: Int) -> units.Unit { groups.get(at)?.unit() else :small }
 
-// The most that can be had from each of the first `count` groups, whole or broken up.
+// The most that can be had from each of the first `count` groups, intact or broken up.
 pub spec fn best_of_each(groups: [Group], count: Int) -> [F64] {
   decreases (count, 0)
 
@@ -120,8 +120,8 @@ pub proof fn no_group_is_lost(chosen: [Group], groups: [Group]) {
   }
 }
 
-// The persistence that a group's inside has, if the picked groups are kept whole and the others are
-// broken up. It's added up part by part.
+// The persistence that a group's inside has, if the picked groups are kept intact and the others
+// are broken up. It's added up part by part.
 pub spec fn picked_inside(groups: [Group], picks: [Int], at: Int) -> F64 {
   decreases (at, 1)
 
@@ -151,7 +151,7 @@ pub proof fn no_choice_beats_the_best(groups: [Group], picks: [Int], at: Int) {
   total_of_parts_grows(groups, at, picked_of_each(groups, picks, at), best_of_each(groups, at))
 }
 
-// Those of the first `count` groups that are worth at least as much whole as broken up.
+// Those of the first `count` groups that are worth at least as much intact as broken up.
 pub spec fn best_picks(groups: [Group], count: Int) -> [Int] {
   claim every at in 0..groups.size {
     result.has(at) == (at < count and groups[at].persistence >= best_inside(groups, at))

@@ -48,7 +48,7 @@ pub data Hierarchy {
 
 data Newborn { span: Span, birth: Distance }
 
-pub fn build(gaps: [Distance], min_size: Int, include_whole: Bool = false) -> Hierarchy {
+pub fn build(gaps: [Distance], min_size: Int, allow_single: Bool = false) -> Hierarchy {
   require min_size >= 2
   claim result.exits.size == gaps.size
   claim every at, exit in result.exits { is_exit(gaps, min_size, at, exit) }
@@ -58,7 +58,7 @@ pub fn build(gaps: [Distance], min_size: Int, include_whole: Bool = false) -> Hi
   claim every group in result.groups { runs.has_a_heart(gaps, min_size, group) }
   claim every group in result.groups { has_gap_up_to(gaps, group.peak) }
   claim are_nested(result.groups)
-  claim runs.are_the_groups(result.groups, gaps, min_size, include_whole)
+  claim runs.are_the_groups(result.groups, gaps, min_size, allow_single)
 
   index = GapIndex(gaps)
   var exits = List.filled(gaps.size, out_of_reach)
@@ -72,7 +72,7 @@ pub fn build(gaps: [Distance], min_size: Int, include_whole: Bool = false) -> Hi
   proof the_rest_exit(pending, gaps, min_size, all, out_of_reach)
 
   // A group that has no rival stands for the whole collection, which usually isn't a finding.
-  if not include_whole and pending is [whole] {
+  if not allow_single and pending is [whole] {
     pending = follow(index, whole, min_size, edit exits).1
   }
 
@@ -81,15 +81,15 @@ pub fn build(gaps: [Distance], min_size: Int, include_whole: Bool = false) -> Hi
     invariant every group in groups { group.span.fits(min_size, gaps.size) }
     invariant every waiting in pending { is_large_run(gaps, min_size, waiting.span, waiting.birth) }
     invariant every waiting in pending {
-      is_born(gaps, min_size, include_whole, waiting.span, waiting.birth)
+      is_born(gaps, min_size, allow_single, waiting.span, waiting.birth)
     }
 
     invariant every group in groups {
-      is_born(gaps, min_size, include_whole, group.span, group.birth)
+      is_born(gaps, min_size, allow_single, group.span, group.birth)
     }
 
     invariant every span: Span, birth: Distance {
-      if is_born(gaps, min_size, include_whole, span, birth) {
+      if is_born(gaps, min_size, allow_single, span, birth) {
         lead_to(pending, span, birth)
           or any group in groups { group.span == span and group.birth == birth }
       }

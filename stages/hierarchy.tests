@@ -46,5 +46,5 @@ test "distances too small to divide by don't make a NaN" {
 test "a large group can lose its items one at a time, from either end" {
   var gaps = List.filled_by(200_000, at => Distance(F64(at + 1)))
   if each(false, true) { gaps.reverse() }
-  expect build(gaps, 2, include_whole: true).groups is [whole] and whole.peak <= 2.0
+  expect build(gaps, 2, allow_single: true).groups is [whole] and whole.peak <= 2.0
 }

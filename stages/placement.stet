@@ -10,10 +10,10 @@ part proofs/placement
 // which orders the clusters as they'd be with no fringe.
 data Link { cluster: Size, exit: F64, distance: F64, first: Size }
 
-// `wholes` has each cluster with its fringe. `distances` runs from the new item to each of the old
-// ones, and `exits` has the old ones' exits.
+// `clusters` has each cluster with its fringe. `distances` runs from the new item to each of the
+// old ones, and `exits` has the old ones' exits.
 pub fn place(
-  wholes: [Cluster],
+  clusters: [Cluster],
   least_strengths: [F64],
   memberships: [Membership?],
   exits: [Distance],
@@ -23,17 +23,17 @@ pub fn place(
   spec arrival = Arrival { distances, core: density.core_distance(distances, min_samples), exits }
 
   require min_samples >= 1, distances.size == exits.size == memberships.size
-  require least_strengths.size == wholes.size
-  require wholes.all(whole => whole.members.all(member => member < exits.size))
-  proved require every whole in wholes { whole.has_sound_numbers() }
-  claim arrival.gets(result, wholes, Remains { least_strengths, memberships })
+  require least_strengths.size == clusters.size
+  require clusters.all(untrimmed => untrimmed.members.all(member => member < exits.size))
+  proved require every untrimmed in clusters { untrimmed.has_sound_numbers() }
+  claim arrival.gets(result, clusters, Remains { least_strengths, memberships })
   claim if result is some(joined) {
-    joined.cluster < wholes.size and 0.0 <= joined.strength <= 1.0
+    joined.cluster < clusters.size and 0.0 <= joined.strength <= 1.0
   }
 
-  joined = try place_without_fringe(wholes, exits, min_samples, distances)
+  joined = try place_among_untrimmed(clusters, exits, min_samples, distances)
   is_admitted = joined.strength >= least_strengths[joined.cluster]
-    or is_inside(joined.cluster, wholes[joined.cluster], memberships, exits, distances)
+    or is_inside(joined.cluster, clusters[joined.cluster], memberships, exits, distances)
 
   if is_admitted { joined } else { none }
 }
@@ -41,15 +41,15 @@ pub fn place(
 // A new item can be weaker than all the members around it, since it isn't in its own crowd.
 fn is_inside(
   cluster: Size,
-  whole: Cluster,
+  untrimmed: Cluster,
   memberships: [Membership?],
   exits: [Distance],
   distances: [Distance],
 ) -> Bool {
   require distances.size == exits.size == memberships.size
-  require whole.members.all(member => member < exits.size)
+  require untrimmed.members.all(member => member < exits.size)
   claim if distances.size > 0 {
-    result == lies_inside(cluster, whole, memberships, exits, distances)
+    result == lies_inside(cluster, untrimmed, memberships, exits, distances)
   }
 
   var nearest = density.out_of_reach, is_kept = false
@@ -69,12 +69,13 @@ fn is_inside(
   }
 
   // No member stays in the cluster past its peak, though it may stay in a group inside it.
-  is_kept and whole.members.any(member => {
-    memberships[member]?.cluster == cluster and nearest < max(exits[member], whole.peak_distance)
+  is_kept and untrimmed.members.any(member => {
+    memberships[member]?.cluster == cluster
+      and nearest < max(exits[member], untrimmed.peak_distance)
   })
 }
 
-fn place_without_fringe(
+fn place_among_untrimmed(
   clusters: [Cluster],
   exits: [Distance],
   min_samples: Int,
@@ -130,37 +131,42 @@ pub spec data Arrival { distances: List<F64>, core: F64, exits: List<F64> }
 pub spec data Remains { least_strengths: List<F64>, memberships: List<Membership?> }
 
 // The new item gets what it would with no fringe, unless that cluster turns it away as noise.
-pub spec fn Arrival.gets(self, placed: Membership?, wholes: [Cluster], remains: Remains) -> Bool {
+pub spec fn Arrival.gets(self, placed: Membership?, clusters: [Cluster], remains: Remains) -> Bool {
   match placed {
-    some(joined) => @is_led_to(joined, wholes) and @is_admitted(joined, wholes, remains)
-    none => @is_led_to(none, wholes) or any refused: Membership {
-      @is_led_to(refused, wholes) and not @is_admitted(refused, wholes, remains)
+    some(joined) => @is_led_to(joined, clusters) and @is_admitted(joined, clusters, remains)
+    none => @is_led_to(none, clusters) or any refused: Membership {
+      @is_led_to(refused, clusters) and not @is_admitted(refused, clusters, remains)
     }
   }
 }
 
-spec fn Arrival.is_admitted(self, joined: Membership, wholes: [Cluster], remains: Remains) -> Bool {
+spec fn Arrival.is_admitted(
+  self,
+  joined: Membership,
+  clusters: [Cluster],
+  remains: Remains,
+) -> Bool {
   remains.least_strengths.get(joined.cluster) is some(least)
-    and wholes.get(joined.cluster) is some(whole)
+    and clusters.get(joined.cluster) is some(untrimmed)
     and (joined.strength >= least
-      or lies_inside(joined.cluster, whole, remains.memberships, @exits, @distances))
+      or lies_inside(joined.cluster, untrimmed, remains.memberships, @exits, @distances))
 }
 
 // Each of the nearest old items is a remaining member, and is nearer than the distance at which the
 // first of those leaves the cluster.
 spec fn lies_inside(
   cluster: Size,
-  whole: Cluster,
+  untrimmed: Cluster,
   memberships: [Membership?],
   exits: [F64],
   distances: [F64],
 ) -> Bool {
   every item, distance in distances {
     if every other in distances { distance <= other } {
-      keeps(cluster, item, memberships) and any member in whole.members {
+      keeps(cluster, item, memberships) and any member in untrimmed.members {
         keeps(cluster, member, memberships)
           and exits.get(member) is some(exit)
-          and distance < max(exit, whole.peak_distance)
+          and distance < max(exit, untrimmed.peak_distance)
       }
     }
   }

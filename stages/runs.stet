@@ -7,13 +7,13 @@ pub spec fn are_the_groups(
   groups: [Group],
   gaps: [Distance],
   min_size: Int,
-  include_whole: Bool,
+  allow_single: Bool,
 ) -> Bool {
   (every group in groups {
-    is_born(gaps, min_size, include_whole, group.span, group.birth)
+    is_born(gaps, min_size, allow_single, group.span, group.birth)
   })
     and every span: Span, birth: Distance {
-      if is_born(gaps, min_size, include_whole, span, birth) {
+      if is_born(gaps, min_size, allow_single, span, birth) {
         any group in groups { group.span == span and group.birth == birth }
       }
     }
@@ -22,12 +22,12 @@ pub spec fn are_the_groups(
 pub spec fn is_born(
   gaps: [Distance],
   min_size: Int,
-  include_whole: Bool,
+  allow_single: Bool,
   span: Span,
   cut: Distance,
 ) -> Bool {
   splits_off(gaps, min_size, span, cut)
-    or (include_whole and cut == out_of_reach and is_large_run(gaps, min_size, span, cut))
+    or (allow_single and cut == out_of_reach and is_large_run(gaps, min_size, span, cut))
 }
 
 // At just this distance, the span parts from another run that's large enough too.

@@ -29,7 +29,7 @@ pub fn candidates(groups: [Group], max_size: Int?) -> List<Group> {
   groups.filter(group => group.span.size() <= (max_size else Int.max_value()))
 }
 
-// The groups have to be in a Hierarchy's order. A group that ties with its parts is kept whole.
+// The groups have to be in a Hierarchy's order. A group that ties with its parts is kept intact.
 pub fn most_persistent(groups: [Group]) -> List<Group> {
   require every group in groups { group.span.start <= group.span.end }
   claim are_apart(result)

@@ -9,7 +9,7 @@ fn choose(groups: [(Size, Size, F64)]) -> List<(Size, Size)> {
   chosen.map(group => (group.span.start, group.span.end))
 }
 
-test "a group is kept whole unless its parts outlast it" {
+test "a group is kept intact unless its parts outlast it" {
   expect choose([(0, 2, 1.0), (2, 4, 2.0), (0, 5, each(3.0, 3.5))]) == [(0, 5)]
   expect choose([(0, 2, 1.0), (2, 4, 2.0), (0, 5, 2.5)]) == [(0, 2), (2, 4)]
 }
@@ -32,9 +32,9 @@ test "rounding can't tip a tie" {
 
 test "the order of the parts can't move the edge of a tie" {
   steps_below = each(0..40)
-  whole = F64.from_bits(0.6.bits() - u64(steps_below))
+  outer = F64.from_bits(0.6.bits() - u64(steps_below))
   for (a, b, c) in [(0.1, 0.2, 0.3), (0.3, 0.2, 0.1)] {
-    expect choose([(0, 2, a), (2, 4, b), (4, 6, c), (0, 6, whole)]).size
+    expect choose([(0, 2, a), (2, 4, b), (4, 6, c), (0, 6, outer)]).size
       == if steps_below <= 16 { 1 } else { 3 }
   }
 }

@@ -32,7 +32,7 @@ test "choosing again keeps the crowd, even if it came from the first minimum" {
   expect again.place(33.0) is none
 }
 
-test "choosing again takes the fringe from the whole groups, and by default takes none" {
+test "choosing again takes the fringe from the untrimmed groups, and by default takes none" {
   first = cluster(stray_first, apart, 2, fringe: 20)
   wider = first.choose_again(2, fringe: 40)
   expect members(wider) == [[1, 2, 3], [5, 6, 7]] and wider.noise == [0, 4, 8]

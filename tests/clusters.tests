@@ -19,7 +19,7 @@ test "a tight clump and a loose cloud are both found, and a stray is left out" {
   expect clustering.memberships.map(membership => membership?.cluster) == [0, 1, 0, 1, none, 0, 1]
 }
 
-test "strength falls toward a cluster's fringe" {
+test "strength falls toward a cluster's edge" {
   clustering = cluster([0.0, 1.0, 3.0, 7.0, 23.0, 25.0], apart, 2)
   expect strengths(clustering) == [1.0, 1.0, 0.5, 0.25, 1.0, 1.0]
   expect clustering.clusters[0]
@@ -71,7 +71,7 @@ test "a short-lived split doesn't break up a cluster, but a lasting one does" {
   expect members(cluster([0.0, 1.0, 9.0, 10.0, 100.0, 104.0], apart, 2)) == [[0, 1], [2, 3], [4, 5]]
 }
 
-test "a group that ties with its parts is kept whole, in any unit" {
+test "a group that ties with its parts is kept intact, in any unit" {
   // The first four items last from density 1/6 to 1/3, and their two pairs from 1/3 to 1/2.
   unit = each(1.0, 3.0, 7.0, 1e9, 2.0.powi(-900), 2.0.powi(900))
   points = [0.0, 2.0, 5.0, 7.0, 13.0, 15.0].map(point => point * unit)

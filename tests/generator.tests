@@ -11,18 +11,18 @@ fn is_inside(inner: [Size], outer: [Size]) -> Bool {
 }
 
 test "the generated collections often have clusters, noise and a choice to make" {
-  var rng = random.new(1), with_noise = 0, with_whole_kept = 0, with_whole_dropped = 0
+  var rng = random.new(1), with_noise = 0, with_intact = 0, with_broken_up = 0
   for _ in 0..100 {
     world = worlds.generate(edit rng)
     clustering = world.cluster(world.items())
     groups = model.findings(world).groups.map(group => group.members)
     chosen = members(clustering)
     with_noise += Int(chosen.size > 0 and clustering.noise.size > 0)
-    with_whole_kept += Int(chosen.any(outer => groups.any(inner => is_inside(inner, outer))))
-    with_whole_dropped += Int(groups.any(outer => chosen.any(inner => is_inside(inner, outer))))
+    with_intact += Int(chosen.any(outer => groups.any(inner => is_inside(inner, outer))))
+    with_broken_up += Int(groups.any(outer => chosen.any(inner => is_inside(inner, outer))))
   }
 
-  expect with_noise >= 10 and with_whole_kept >= 5 and with_whole_dropped >= 5
+  expect with_noise >= 10 and with_intact >= 5 and with_broken_up >= 5
 }
 
 test "each setting often changes the clusters, with or without the other" {

@@ -23,7 +23,7 @@ pub data Group {
 }
 
 // Every group that could be chosen, the most persistence that any choice of them has, and the
-// choice that has it. A group that ties with its parts is kept whole.
+// choice that has it. A group that ties with its parts is kept intact.
 pub data Findings { groups: List<Group>, best: Int, chosen: List<Group> }
 
 // The members of each cluster, which is a chosen group without its fringe.
@@ -34,7 +34,7 @@ pub fn Findings.chosen_members(self, world: World) -> List<List<Size>> {
 pub fn findings(world: World) -> Findings {
   tops = large_components(world, world.items(), farthest)
   if tops is [whole] {
-    return explore(world, whole, infinite, is_eligible: world.allows_whole)
+    return explore(world, whole, infinite, is_eligible: world.allow_single)
   }
 
   explore_all(world, tops, infinite)

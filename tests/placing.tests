@@ -20,8 +20,8 @@ test "a new item is placed by how near it is to a cluster's heart" {
 
 test "a new item between two clusters goes to the one that holds it longer" {
   // The item at 8 is nearer, but it has left its cluster by a distance of 7.
-  fringed = cluster([0.0, 1.0, 8.0, 18.0, 19.0], apart, 2, min_samples: 1)
-  expect fringed.place(12.0)?.cluster == 1 and fringed.place(10.0)?.cluster == 0
+  uneven = cluster([0.0, 1.0, 8.0, 18.0, 19.0], apart, 2, min_samples: 1)
+  expect uneven.place(12.0)?.cluster == 1 and uneven.place(10.0)?.cluster == 0
 
   // Both clusters hold these down to their core distance, so the nearer member decides.
   even = cluster([0.0, 1.0, 2.0, 12.0, 13.0, 14.0], apart, 3)
@@ -33,7 +33,7 @@ test "a tie in placing goes by the distances as measured, even below the least d
   expect [5.5, 6.0, 6.5].map(item => clustering.place(item)?.cluster) == [0, 0, 1]
 }
 
-test "a cluster that was kept whole holds a new item for as long as its parts do" {
+test "a cluster that was kept intact holds a new item for as long as its parts do" {
   // The first cluster splits at 7, but its part holds the new item down to 5.5, and the other
   // cluster only to 6.5.
   clustering = cluster([0.0, 5.5, 12.5, 17.5, 29.5, 30.5], apart, 2, min_samples: 1)
@@ -102,14 +102,14 @@ test "inside goes by the distances as measured, even below the least distance" {
   expect [4.5, 0.75, 0.5].map(item => clustering.place(item)?.strength) == [2.0 / 3.0, 0.8, none]
 }
 
-test "a member leaves a cluster that was kept whole where it splits, and not where its part ends" {
+test "a member leaves a cluster that was kept intact where it splits, and not where its part ends" {
   // The pairs last down to 2, but the first cluster splits at 3.
   clustering = cluster(five_and_two, apart, 2, fringe: 20)
   expect clustering.place(-2.5) == Membership { cluster: 0, strength: 3.0 / 4.5 }
   expect clustering.place(-3.0) is none
 }
 
-test "a tie at the cut leaves a cluster its whole reach, and losing both strays takes it away" {
+test "a tie at the cut leaves a cluster its full reach, and losing both strays takes it away" {
   points = ten_in_a_row[..8] + [-1000.0, 1007.0]
   tied = as_one(points, fringe: 10)
   expect tied.noise.is_empty() and tied.place(2007.0)?.strength == 0.0005

@@ -122,7 +122,7 @@ test "the clusters are the most persistent groups, by the definition" (seed: Int
 }
 
 // Few collections have such a tie, so the test above could miss them all.
-test "a group that ties with its parts is kept whole, however the sums round" {
+test "a group that ties with its parts is kept intact, however the sums round" {
   set_time_limit(120s)
 
   var rng = random.new(1), ties = 0
@@ -150,11 +150,12 @@ test "a cluster loses no more than its share, and only members weaker than the r
   for world in some_worlds(edit rng).filter(drawn => drawn.fringe > 0) {
     before = World { ..world, fringe: 0 }.cluster(world.items())
     after = world.cluster(world.items())
-    for whole in before.clusters {
-      lost = whole.members.filter(item => after.noise.has(item))
-      kept = whole.members.filter(item => not lost.has(item))
-      expect after.clusters.has(hdbscan.Cluster { ..whole, members: kept })
-      expect lost.size * 100 <= whole.members.size * world.fringe and kept.size >= world.min_size
+    for untrimmed in before.clusters {
+      lost = untrimmed.members.filter(item => after.noise.has(item))
+      kept = untrimmed.members.filter(item => not lost.has(item))
+      expect after.clusters.has(hdbscan.Cluster { ..untrimmed, members: kept })
+      expect lost.size * 100 <= untrimmed.members.size * world.fringe
+        and kept.size >= world.min_size
 
       strength_of = strengths(before)
       expect lost.all(item => kept.all(other => strength_of[item] < strength_of[other]))
@@ -191,7 +192,7 @@ test "choosing again gives just what clustering afresh does, however often" (see
   known = world.old_items()
   var again = world.cluster(known)
   for _ in 0..5 {
-    world = World { ..world, min_size: 2 + rng.below(5), allows_whole: rng.chance(0.5) }
+    world = World { ..world, min_size: 2 + rng.below(5), allow_single: rng.chance(0.5) }
     world = world.steered(edit rng).with_a_fringe(edit rng)
     again = world.choose_again(again)
     afresh = world.cluster(known)

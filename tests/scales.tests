@@ -10,16 +10,16 @@ const least_power = -1074
 
 // Turns a world's distances into floats, with no rounding. It adds `offset` to each, and then
 // counts those up to `last_near` in one unit, and the rest in another.
-data Ruler { offset: F64 = 0.0, last_near: Int = 0, near_unit: F64 = 1.0, far_unit: F64 = 1.0 }
+data Scale { offset: F64 = 0.0, last_near: Int = 0, near_unit: F64 = 1.0, far_unit: F64 = 1.0 }
 
-fn measure(a: Size, b: Size, world: World, ruler: Ruler) -> F64 {
-  unit = if world.distances[a][b] <= ruler.last_near { ruler.near_unit } else { ruler.far_unit }
-  (worlds.look_up(a, b, world) + ruler.offset) * unit
+fn measure(a: Size, b: Size, world: World, scale: Scale) -> F64 {
+  unit = if world.distances[a][b] <= scale.last_near { scale.near_unit } else { scale.far_unit }
+  (worlds.look_up(a, b, world) + scale.offset) * unit
 }
 
 // The least distance is counted in the far unit.
-fn cluster(world: World, ruler: Ruler) -> Clustering<Size> {
-  world.cluster_by(world.items(), measure(_, _, world, ruler), ruler.far_unit)
+fn cluster(world: World, scale: Scale) -> Clustering<Size> {
+  world.cluster_by(world.items(), measure(_, _, world, scale), scale.far_unit)
 }
 
 // `powi` can't reach the least floats in one step.
@@ -33,14 +33,14 @@ test "the unit of distance changes no membership, and only scales each persisten
   var rng = random.new(seed)
   unfringed = some_worlds(edit rng).flat_map(drawn => [drawn, drawn.steered(edit rng)])
   for world in unfringed + unfringed.map(drawn => drawn.with_a_fringe(edit rng)) {
-    plain = cluster(world, Ruler {})
+    plain = cluster(world, Scale {})
     expect members(plain) == model.findings(world).chosen_members(world)
 
     // The distances lie at the bottom of the range, on both sides of 1, at the top, and anywhere.
     anywhere = least_power + rng.below(1021 - least_power)
     for power in [least_power + rng.below(60), -1 - rng.below(3), 1020, anywhere] {
       unit = two_to(power)
-      scaled = cluster(world, Ruler { far_unit: unit })
+      scaled = cluster(world, Scale { far_unit: unit })
       expect scaled.memberships == plain.memberships
       expect world.items().map(item => scaled.place(item)) == plain.memberships
       expect persistences(scaled) == persistences(plain).map(persistence => persistence / unit)
@@ -54,8 +54,8 @@ test "one collection can have both the least and the greatest distances" (seed: 
     // With the large offset, the distances in each unit are as nearly equal as floats can be.
     for (offset, top_power) in [(0.0, 1020), (two_to(53) - 16.0, 971)] {
       last_near = rng.below(farthest / 2)
-      mild = Ruler { offset, last_near, near_unit: 1.0, far_unit: two_to(300) }
-      wild = Ruler { ..mild, near_unit: two_to(least_power), far_unit: two_to(top_power) }
+      mild = Scale { offset, last_near, near_unit: 1.0, far_unit: two_to(300) }
+      wild = Scale { ..mild, near_unit: two_to(least_power), far_unit: two_to(top_power) }
       expect members(cluster(world, wild)) == members(cluster(world, mild))
     }
   }

@@ -10,7 +10,7 @@ pub data World {
   distances: List<List<Int>>,
   min_size: Int,
   min_samples: Int,
-  allows_whole: Bool,
+  allow_single: Bool,
   max_size: Int? = none,
   min_distance: Int = 0,
   fringe: Int = 0,
@@ -37,7 +37,7 @@ pub fn World.cluster_by(
     distance,
     @min_size,
     @min_samples,
-    @allows_whole,
+    @allow_single,
     @max_size,
     F64(@min_distance) * unit,
     @fringe,
@@ -45,7 +45,7 @@ pub fn World.cluster_by(
 }
 
 pub fn World.choose_again(self, earlier: Clustering<Size>) -> Clustering<Size> {
-  earlier.choose_again(@min_size, @max_size, F64(@min_distance), @allows_whole, @fringe)
+  earlier.choose_again(@min_size, @max_size, F64(@min_distance), @allow_single, @fringe)
 }
 
 pub fn as_float(distance: Int) -> F64 {
@@ -61,7 +61,7 @@ pub fn generate(edit rng: random.Rng) -> World {
     distances,
     min_size: 2 + rng.below(3),
     min_samples: 1 + rng.below(4),
-    allows_whole: rng.chance(0.25),
+    allow_single: rng.chance(0.25),
   }
 }
 
@@ -86,7 +86,7 @@ pub fn on_a_line(edit rng: random.Rng) -> World {
     distances: points.map(a => points.map(b => (a - b).abs())),
     min_size: 2,
     min_samples: 1 + rng.below(2),
-    allows_whole: rng.chance(0.5),
+    allow_single: rng.chance(0.5),
   }
 }
 

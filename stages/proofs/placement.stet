@@ -36,12 +36,12 @@ pub proof fn numbering_is_ignored(
 pub proof fn none_is_refused(
   arrival: Arrival,
   placed: Membership?,
-  wholes: [Cluster],
+  clusters: [Cluster],
   remains: Remains,
 ) {
-  require remains.least_strengths.size == wholes.size
+  require remains.least_strengths.size == clusters.size
   require every least in remains.least_strengths { least == 0.0 }
-  require every whole in wholes { whole.has_sound_numbers() }
-  require arrival.gets(placed, wholes, remains)
-  claim arrival.is_led_to(placed, wholes)
+  require every untrimmed in clusters { untrimmed.has_sound_numbers() }
+  require arrival.gets(placed, clusters, remains)
+  claim arrival.is_led_to(placed, clusters)
 }
