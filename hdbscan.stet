@@ -1,6 +1,17 @@
 // Finds clusters of differing density and any shape by HDBSCAN, and leaves stray items unassigned.
 //
 //   clustering = hdbscan.cluster(points, distance, min_cluster_size: 5)
+//
+// The work is done by the modules in stages/, in this order:
+// 1. density finds how crowded each item's surroundings are.
+// 2. ordering lines the items up, so that every group is an unbroken run.
+// 3. hierarchy follows the groups as they split, with help from gap_index and units.
+// 4. selection chooses the most persistent of them.
+// 5. labeling turns those back into clusters of the caller's items.
+// 6. trimming drops each cluster's fringe, and labeling then gives each item its membership.
+//
+// Only the first two measure distances, so choosing again starts at the third. A new item goes
+// through placement alone. Nothing in stages/proofs/ ever runs.
 
 pub module
 
@@ -8,17 +19,17 @@ pub module
 must not panic
 must terminate
 
-import ./stages/choice
 import ./stages/density { Distance }
 import ./stages/hierarchy
 import ./stages/labeling
 import ./stages/ordering
 import ./stages/placement
-import ./stages/runs
+import ./stages/proofs/optimality
+import ./stages/proofs/runs
 import ./stages/selection
 import ./stages/trimming
 
-part proofs/fringe
+part stages/proofs/hdbscan
 
 pub type Cluster = labeling.Cluster
 pub type Membership = labeling.Membership
@@ -128,8 +139,8 @@ pub type Clustering<Item: Owned> {
   }
 
   // With their fringes, the clusters are the most persistent of the groups that aren't too large.
-  claim identical(@stages.candidates, choice.within_limit(@stages.groups, @max_cluster_size))
-  claim choice.are_most_persistent(@stages.chosen, @stages.candidates)
+  claim identical(@stages.candidates, optimality.within_limit(@stages.groups, @max_cluster_size))
+  claim optimality.are_most_persistent(@stages.chosen, @stages.candidates)
   claim labeling.stand_for(@stages.untrimmed, @stages.chosen, @visits)
 
   // None of those is passed over altogether, so if there's one, there's a cluster.
@@ -319,7 +330,7 @@ fn Survey.choose(
 
   candidates = selection.candidates(tree.groups, max_cluster_size)
   chosen = selection.most_persistent(candidates)
-  proof choice.no_group_is_lost(chosen, candidates)
+  proof optimality.no_group_is_lost(chosen, candidates)
   untrimmed = labeling.clusters(chosen, visits)
   prove every found in untrimmed { min_distance <= found.peak_distance }
   prove if max_cluster_size is some(most) {

@@ -3,7 +3,7 @@
 // An item's core distance is the radius of the smallest ball around it that holds `min_samples`
 // items, counting itself. It's small in a crowd, and infinite if too few items are within reach.
 import sorted
-import ./ranks { count_up_to }
+import ./proofs/ranks { count_up_to }
 
 part proofs/density
 

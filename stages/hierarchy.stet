@@ -4,7 +4,7 @@
 // the order that ordering.stet gives, and `gaps[at]` lies between positions `at - 1` and `at`.
 import ./density { Distance, out_of_reach }
 import ./gap_index { GapIndex }
-import ./runs { are_rivals, holds_together, is_born, is_exit, is_large_run, splits_off }
+import ./proofs/runs { are_rivals, holds_together, is_born, is_exit, is_large_run, splits_off }
 import ./units { Unit }
 
 part proofs/hierarchy

@@ -1,6 +1,6 @@
 // Chooses the groups whose total persistence is greatest, with none inside another.
-import ./choice { best_inside, is_inside, is_unbeaten, outermost }
 import ./hierarchy { Group, are_nested }
+import ./proofs/optimality { best_inside, is_inside, is_unbeaten, outermost }
 import ./units { Unit }
 
 part proofs/selection
@@ -20,7 +20,7 @@ pub spec fn are_apart(groups: [Group]) -> Bool {
 // The groups that may be chosen. Whatever is inside one of them is smaller still, so each keeps all
 // of its parts.
 pub fn candidates(groups: [Group], max_size: Int?) -> List<Group> {
-  claim identical(result, choice.within_limit(groups, max_size))
+  claim identical(result, optimality.within_limit(groups, max_size))
   claim if are_nested(groups) { are_nested(result) }
   claim every kept in result {
     any group in groups { identical(kept, group) }
@@ -37,7 +37,7 @@ pub fn most_persistent(groups: [Group]) -> List<Group> {
     any group in groups { identical(kept, group) }
   }
 
-  claim if are_nested(groups) { choice.are_most_persistent(result, groups) }
+  claim if are_nested(groups) { optimality.are_most_persistent(result, groups) }
 
   rivals = best_inside_each(groups)
   var chosen = List<Group>()
@@ -117,7 +117,7 @@ fn tie_limit(group: Group) -> F64 {
 
 // The parts are sorted so that the sum's rounding doesn't depend on the order of the items.
 fn add_up(parts: [F64]) -> F64 {
-  claim identical(result, choice.total(parts))
+  claim identical(result, optimality.total(parts))
 
   var total = 0.0
   for part in parts.sorted() { total += part }

@@ -3,8 +3,8 @@ import ./density { Distance }
 import ./hierarchy { Group, Span }
 import ./labeling { Cluster, are_disjoint, lists_items, strength }
 import ./ordering { Visit }
-import ./ranks
-import ./runs
+import ./proofs/ranks
+import ./proofs/runs
 
 part proofs/trimming
 

@@ -1,4 +1,4 @@
-// Lemmas that tie the stacks in selection.stet to the definition in choice.stet.
+// Lemmas that tie the stacks in selection.stet to the definition in optimality.stet.
 part of selection
 
 // A group is chosen so far, out of the first `count`.
@@ -32,7 +32,7 @@ proof fn parts_come_last(groups: [Group], at: Int, first: Int) {
 
   claim identical(
     best_inside(groups, at),
-    choice.total(branches[first..].map(branch => branch.best_in(groups[at].unit()))),
+    optimality.total(branches[first..].map(branch => branch.best_in(groups[at].unit()))),
   )
   claim identical(
     branches_of(groups, outermost(groups, at + 1)),
@@ -41,16 +41,16 @@ proof fn parts_come_last(groups: [Group], at: Int, first: Int) {
 
   outermost_are_in_a_row(groups, at)
   splits_at(open, first, part => is_inside(groups, part, at))
-  prove choice.parts(groups, at) == open[first..]
+  prove optimality.parts(groups, at) == open[first..]
   each_best(groups, at)
   prove identical(
     branches[first..].map(branch => branch.best_in(groups[at].unit())),
-    choice.of_parts(groups, at, choice.best_of_each(groups, at)),
+    optimality.of_parts(groups, at, optimality.best_of_each(groups, at)),
   )
 }
 
 proof fn each_best(groups: [Group], count: Int) {
-  spec bests = choice.best_of_each(groups, count)
+  spec bests = optimality.best_of_each(groups, count)
 
   require 0 <= count <= groups.size
 

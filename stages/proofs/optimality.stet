@@ -1,11 +1,11 @@
 // Defines which groups are the most persistent, for the claims. None of this runs.
 //
 // A group is known by its index in a Hierarchy's groups, where it comes after those inside it.
-import ./hierarchy { Group, are_nested }
+import ../hierarchy { Group, are_nested }
+import ../units
 import ./ranks { count_up_to }
-import ./units
 
-part proofs/choice
+part optimality_lemmas
 
 // All but the groups that have more than `max_size` items.
 pub spec fn within_limit(groups: [Group], max_size: Int?) -> [Group] {

@@ -1,5 +1,5 @@
-// Lemmas for the laws in choice.stet.
-part of choice
+// Lemmas for the laws in optimality.stet.
+part of optimality
 
 // A beaten group has parts, so going down leads to an unbeaten one.
 proof fn overlaps_a_chosen_group(chosen: [Group], groups: [Group], at: Int) {

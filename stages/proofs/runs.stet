@@ -1,6 +1,6 @@
 // Defines which groups there are, for the claims. None of this runs.
-import ./density { Distance, out_of_reach }
-import ./hierarchy { Group, Span }
+import ../density { Distance, out_of_reach }
+import ../hierarchy { Group, Span }
 
 // The groups are just the runs that split off, and the whole collection if that's wanted.
 pub spec fn are_the_groups(
