@@ -70,19 +70,15 @@ pub type Clustering<Item: Owned> {
   visits: List<ordering.Visit>,
   // For each item, the least distance at which it's still in some group.
   exits: List<Distance>,
-  // Each cluster with its fringe, which is what a new item is measured against.
-  untrimmed: List<Cluster>,
-  // For each cluster, how strong a new item has to be to join it from outside. This isn't a field
-  // of Cluster, since callers build those and take them apart.
-  least_strengths: List<F64>,
+  // The same clusters, with what `place` has to know of their fringes.
+  trimmed: List<trimming.Trimmed>,
   stages: ProofOnly<Stages>,
 }
   where exits.size == memberships.size == items.size
-    and least_strengths.size == untrimmed.size == clusters.size
     and visits.size == items.size
     and visits.all(visit => visit.item < visits.size)
     and clusters.all(found => found.members.all(member => member < items.size))
-    and untrimmed.all(found => found.members.all(member => member < items.size))
+    and trimmed.all(found => found.fits(items.size))
   // Each item is in the one cluster that its membership names, or else is noise.
   claim @memberships.size == @items.size and labeling.agree(@clusters, @memberships)
   claim labeling.lists_items(@noise, @items.size)
@@ -151,15 +147,13 @@ pub type Clustering<Item: Owned> {
 
   // Each cluster has lost no more than its share, only members that are weaker than all the rest,
   // and as many of those as it could. If it lost any, its weakest sets the least strength.
-  claim trimming.are_left_of(@stages.trimmed, @stages.untrimmed, @exits, @fringe)
-  claim identical(@clusters, trimming.clusters_of(@stages.trimmed))
-  claim identical(@untrimmed, trimming.untrimmed_of(@stages.trimmed))
-  claim identical(@least_strengths, @stages.trimmed.map(trimmed => trimmed.least_strength))
+  claim trimming.are_left_of(@trimmed, @stages.untrimmed, @exits, @fringe)
+  claim identical(@clusters, trimming.clusters_of(@trimmed))
 
   // Even with their fringes, the clusters share no items. And a fringe of 0 changes nothing.
   claim labeling.are_disjoint(@stages.untrimmed)
   claim if @fringe == 0 {
-    every trimmed in @stages.trimmed { trimmed.is_untouched() }
+    every trimmed in @trimmed { trimmed.remainder is none }
   }
 
 // The caller's distance function. Clusterings share it in a Frozen, since a copy would take with it
@@ -173,7 +167,6 @@ spec data Stages {
   candidates: List<hierarchy.Group>,
   chosen: List<hierarchy.Group>,
   untrimmed: List<Cluster>,
-  trimmed: List<trimming.Trimmed>,
 }
 
 // The items once they're measured. No other setting than `min_samples` has gone into this.
@@ -344,12 +337,11 @@ fn Survey.choose(
   }
 
   spec before = untrimmed
-  left = trimming.trim_all(untrimmed, exits, fringe)
-  spec trimmed = left
+  trimmed = trimming.trim_all(untrimmed, exits, fringe)
   proof trimming.enough_are_left(
     trimmed, before, chosen, gaps, visits, exits, min_cluster_size, fringe,
   )
-  (clusters, renumbered, least_strengths) = trimming.unzip(left)
+  clusters = trimmed.map(found => found.cluster())
   prove every found in clusters {
     every member in found.members { exits[member] >= min_distance }
   }
@@ -376,11 +368,8 @@ fn Survey.choose(
     cores,
     visits,
     exits,
-    untrimmed: renumbered,
-    least_strengths,
-    stages: proof_only(
-      Stages { gaps, groups: tree.groups, candidates, chosen, untrimmed: before, trimmed }
-    ),
+    trimmed,
+    stages: proof_only(Stages { gaps, groups: tree.groups, candidates, chosen, untrimmed: before }),
   }
 }
 
@@ -406,7 +395,7 @@ pub fn Clustering.place(self, item: Item) -> Membership? fails BadDistance {
   // fringe turns it away.
   claim if succeeds {
     core = density.core_distance(measured, @min_samples)
-    @arrival(measured, core).gets(result, @untrimmed, @remains())
+    @arrival(measured, core).gets(result, @trimmed)
   }
 
   // It fails just when some item's distance is negative or NaN, and then names such an item.
@@ -427,7 +416,7 @@ pub fn Clustering.place(self, item: Item) -> Membership? fails BadDistance {
 
   // No exit is below `min_distance`, so these needn't be raised to it, and still show what's
   // nearest.
-  placement.place(@untrimmed, @least_strengths, @memberships, @exits, @min_samples, distances)
+  placement.place(@trimmed, @exits, @min_samples, distances)
 }
 
 fn checked(first: Size, second: Size, distance: F64) -> Distance fails BadDistance {
@@ -438,10 +427,6 @@ fn checked(first: Size, second: Size, distance: F64) -> Distance fails BadDistan
 
 internal spec fn Clustering.arrival(self, distances: [F64], core: F64) -> placement.Arrival {
   placement.Arrival { distances, core, exits: @exits }
-}
-
-spec fn Clustering.remains(self) -> placement.Remains {
-  placement.Remains { least_strengths: @least_strengths, memberships: @memberships }
 }
 
 spec fn Clustering.has_settings(

@@ -69,23 +69,24 @@ pub proof fn a_fringe_never_moves_a_new_item(
 ) {
   spec no_fringe = Settings { ..settings, fringe: 0 }
 
-  claim if cluster_by_table(items, answers, min_samples, settings) returns trimmed
+  claim if cluster_by_table(items, answers, min_samples, settings) returns with_fringe
       and cluster_by_table(items, answers, min_samples, no_fringe) returns plain
-      and place_by_table(trimmed, item) returns some(joined)
+      and place_by_table(with_fringe, item) returns some(joined)
       and place_by_table(plain, item) returns placed {
-    placed is some(unfringed)
-      and unfringed.strength == joined.strength
-      and every member in trimmed.clusters[joined.cluster].members {
-        plain.clusters[unfringed.cluster].members.has(member)
+    placed is some(same)
+      and same.strength == joined.strength
+      and every member in with_fringe.clusters[joined.cluster].members {
+        plain.clusters[same.cluster].members.has(member)
       }
   }
 
-  if cluster_by_table(items, answers, min_samples, settings) returns trimmed
+  if cluster_by_table(items, answers, min_samples, settings) returns with_fringe
       and cluster_by_table(items, answers, min_samples, no_fringe) returns plain
-      and place_by_table(trimmed, item) returns some(joined)
+      and place_by_table(with_fringe, item) returns some(joined)
       and place_by_table(plain, item) returns placed {
     measured = items.map(known => look_up(known, item, answers))
-    arrival = trimmed.arrival(measured, density.core_distance(measured, trimmed.min_samples))
-    hdbscan.places_alike(trimmed, plain, arrival, joined, placed)
+    arrival =
+      with_fringe.arrival(measured, density.core_distance(measured, with_fringe.min_samples))
+    hdbscan.places_alike(with_fringe, plain, arrival, joined, placed)
   }
 }

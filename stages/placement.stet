@@ -2,6 +2,7 @@
 import ./density { Distance }
 import ./labeling { Cluster, Membership }
 import ./ordering
+import ./trimming { Trimmed, untrimmed_of }
 
 part proofs/placement
 
@@ -10,73 +11,9 @@ part proofs/placement
 // which orders the clusters as they'd be with no fringe.
 data Link { cluster: Size, exit: F64, distance: F64, first: Size }
 
-// `clusters` has each cluster with its fringe. `distances` runs from the new item to each of the
-// old ones, and `exits` has the old ones' exits.
+// `distances` runs from the new item to each of the old ones, and `exits` has the old ones' exits.
 pub fn place(
-  clusters: [Cluster],
-  least_strengths: [F64],
-  memberships: [Membership?],
-  exits: [Distance],
-  min_samples: Int,
-  distances: [Distance],
-) -> Membership? {
-  spec arrival = Arrival { distances, core: density.core_distance(distances, min_samples), exits }
-
-  require min_samples >= 1, distances.size == exits.size == memberships.size
-  require least_strengths.size == clusters.size
-  require clusters.all(untrimmed => untrimmed.members.all(member => member < exits.size))
-  proved require every untrimmed in clusters { untrimmed.has_sound_numbers() }
-  claim arrival.gets(result, clusters, Remains { least_strengths, memberships })
-  claim if result is some(joined) {
-    joined.cluster < clusters.size and 0.0 <= joined.strength <= 1.0
-  }
-
-  joined = try place_among_untrimmed(clusters, exits, min_samples, distances)
-  is_admitted = joined.strength >= least_strengths[joined.cluster]
-    or is_inside(joined.cluster, clusters[joined.cluster], memberships, exits, distances)
-
-  if is_admitted { joined } else { none }
-}
-
-// A new item can be weaker than all the members around it, since it isn't in its own crowd.
-fn is_inside(
-  cluster: Size,
-  untrimmed: Cluster,
-  memberships: [Membership?],
-  exits: [Distance],
-  distances: [Distance],
-) -> Bool {
-  require distances.size == exits.size == memberships.size
-  require untrimmed.members.all(member => member < exits.size)
-  claim if distances.size > 0 {
-    result == lies_inside(cluster, untrimmed, memberships, exits, distances)
-  }
-
-  var nearest = density.out_of_reach, is_kept = false
-  for item, distance in distances {
-    invariant every earlier in 0..item { nearest <= distances[earlier] }
-    invariant nearest == density.out_of_reach
-      or any earlier in 0..item { distances[earlier] == nearest }
-    invariant nearest == density.out_of_reach
-      or is_kept == every earlier in 0..item {
-        if distances[earlier] == nearest { keeps(cluster, earlier, memberships) }
-      }
-
-    if distance <= nearest {
-      is_kept = memberships[item]?.cluster == cluster and (is_kept or distance < nearest)
-      nearest = distance
-    }
-  }
-
-  // No member stays in the cluster past its peak, though it may stay in a group inside it.
-  is_kept and untrimmed.members.any(member => {
-    memberships[member]?.cluster == cluster
-      and nearest < max(exits[member], untrimmed.peak_distance)
-  })
-}
-
-fn place_among_untrimmed(
-  clusters: [Cluster],
+  clusters: [Trimmed],
   exits: [Distance],
   min_samples: Int,
   distances: [Distance],
@@ -84,9 +21,66 @@ fn place_among_untrimmed(
   spec arrival = Arrival { distances, core: density.core_distance(distances, min_samples), exits }
 
   require min_samples >= 1, distances.size == exits.size
-  require clusters.all(cluster => cluster.members.all(member => member < exits.size))
-  proved require every cluster in clusters { cluster.has_sound_numbers() }
-  claim arrival.is_led_to(result, clusters)
+  require clusters.all(trimmed => trimmed.fits(exits.size))
+  proved require every trimmed in clusters {
+    trimmed.untrimmed.has_sound_numbers()
+      and labeling.lists_items(trimmed.cluster().members, exits.size)
+  }
+
+  claim arrival.gets(result, clusters)
+  claim if result is some(joined) {
+    joined.cluster < clusters.size and 0.0 <= joined.strength <= 1.0
+  }
+
+  joined = try place_among_untrimmed(clusters, exits, min_samples, distances)
+  trimmed = clusters[joined.cluster]
+  remainder = trimmed.remainder else return joined
+  is_admitted = joined.strength >= remainder.least_strength
+    or is_inside(remainder.members, trimmed.untrimmed.peak_distance, exits, distances)
+
+  if is_admitted { joined } else { none }
+}
+
+// A new item can be weaker than all the members around it, since it isn't in its own crowd.
+fn is_inside(kept: [Size], peak: F64, exits: [Distance], distances: [Distance]) -> Bool {
+  require distances.size == exits.size, kept.all(member => member < exits.size)
+  proved require labeling.lists_items(kept, exits.size)
+  claim if distances.size > 0 { result == lies_inside(kept, peak, exits, distances) }
+
+  var nearest = density.out_of_reach
+  for member in kept {
+    if distances[member] < nearest { nearest = distances[member] }
+  }
+
+  for item, distance in distances {
+    if distance <= nearest and not is_among(item, kept) { return false }
+  }
+
+  // No member stays in the cluster past its peak, though it may stay in a group inside it.
+  kept.any(member => nearest < max(exits[member], peak))
+}
+
+fn is_among(item: Size, members: [Size]) -> Bool {
+  proved require members.is_sorted()
+  claim result == members.has(item)
+
+  members.get(members.partition_point(member => member < item)) == item
+}
+
+// Finds the membership that a new item would have if no cluster had lost its fringe.
+fn place_among_untrimmed(
+  clusters: [Trimmed],
+  exits: [Distance],
+  min_samples: Int,
+  distances: [Distance],
+) -> Membership? {
+  spec arrival = Arrival { distances, core: density.core_distance(distances, min_samples), exits }
+  spec untrimmed = untrimmed_of(clusters)
+
+  require min_samples >= 1, distances.size == exits.size
+  require clusters.all(trimmed => trimmed.fits(exits.size))
+  proved require every trimmed in clusters { trimmed.untrimmed.has_sound_numbers() }
+  claim arrival.is_led_to(result, untrimmed)
   claim if result is some(joined) {
     joined.cluster < clusters.size and 0.0 <= joined.strength <= 1.0
   }
@@ -96,10 +90,13 @@ fn place_among_untrimmed(
   core = density.core_distance(distances, min_samples)
 
   var best: Link? = none
-  for index, cluster in clusters {
+  for index, trimmed in clusters {
+    cluster = trimmed.untrimmed
     for at, member in cluster.members {
-      invariant arrival.is_offered(best, clusters) and arrival.prefers(best, clusters, index, at)
-      invariant every i in 0..index { arrival.prefers(best, clusters, i, clusters[i].members.size) }
+      invariant arrival.is_offered(best, untrimmed) and arrival.prefers(best, untrimmed, index, at)
+      invariant every i in 0..index {
+        arrival.prefers(best, untrimmed, i, untrimmed[i].members.size)
+      }
 
       // A member leads into the cluster only until its own exit, which is never below its core
       // distance.
@@ -112,7 +109,7 @@ fn place_among_untrimmed(
   link = try best
   Membership {
     cluster: link.cluster,
-    strength: labeling.strength(clusters[link.cluster], link.exit),
+    strength: labeling.strength(clusters[link.cluster].untrimmed, link.exit),
   }
 }
 
@@ -126,54 +123,40 @@ fn Link.beats(self, rival: Link?) -> Bool {
 // A new item's distances to the old items, its core distance, and the old items' exits.
 pub spec data Arrival { distances: List<F64>, core: F64, exits: List<F64> }
 
-// What the fringe has left: the strength that each cluster asks for, and the old items'
-// memberships.
-pub spec data Remains { least_strengths: List<F64>, memberships: List<Membership?> }
-
 // The new item gets what it would with no fringe, unless that cluster turns it away as noise.
-pub spec fn Arrival.gets(self, placed: Membership?, clusters: [Cluster], remains: Remains) -> Bool {
+pub spec fn Arrival.gets(self, placed: Membership?, clusters: [Trimmed]) -> Bool {
+  untrimmed = untrimmed_of(clusters)
   match placed {
-    some(joined) => @is_led_to(joined, clusters) and @is_admitted(joined, clusters, remains)
-    none => @is_led_to(none, clusters) or any refused: Membership {
-      @is_led_to(refused, clusters) and not @is_admitted(refused, clusters, remains)
+    some(joined) => @is_led_to(joined, untrimmed) and @is_admitted(joined, clusters)
+    none => @is_led_to(none, untrimmed) or any refused: Membership {
+      @is_led_to(refused, untrimmed) and not @is_admitted(refused, clusters)
     }
   }
 }
 
-spec fn Arrival.is_admitted(
-  self,
-  joined: Membership,
-  clusters: [Cluster],
-  remains: Remains,
-) -> Bool {
-  remains.least_strengths.get(joined.cluster) is some(least)
-    and clusters.get(joined.cluster) is some(untrimmed)
-    and (joined.strength >= least
-      or lies_inside(joined.cluster, untrimmed, remains.memberships, @exits, @distances))
+spec fn Arrival.is_admitted(self, joined: Membership, clusters: [Trimmed]) -> Bool {
+  clusters.get(joined.cluster) is some(trimmed)
+    and if trimmed.remainder is some(remainder) {
+      joined.strength >= remainder.least_strength
+        or lies_inside(
+          trimmed.cluster().members,
+          trimmed.cluster().peak_distance,
+          @exits,
+          @distances,
+        )
+    }
 }
 
 // Each of the nearest old items is a remaining member, and is nearer than the distance at which the
 // first of those leaves the cluster.
-spec fn lies_inside(
-  cluster: Size,
-  untrimmed: Cluster,
-  memberships: [Membership?],
-  exits: [F64],
-  distances: [F64],
-) -> Bool {
+spec fn lies_inside(kept: [Size], peak: F64, exits: [F64], distances: [F64]) -> Bool {
   every item, distance in distances {
     if every other in distances { distance <= other } {
-      keeps(cluster, item, memberships) and any member in untrimmed.members {
-        keeps(cluster, member, memberships)
-          and exits.get(member) is some(exit)
-          and distance < max(exit, untrimmed.peak_distance)
+      kept.has(item) and any member in kept {
+        exits.get(member) is some(exit) and distance < max(exit, peak)
       }
     }
   }
-}
-
-spec fn keeps(cluster: Size, item: Int, memberships: [Membership?]) -> Bool {
-  memberships.get(item) is some(some(member)) and member.cluster == cluster
 }
 
 // With no fringe, the new item is noise just if no member leads it into a cluster. Otherwise it

@@ -11,21 +11,35 @@ part proofs/trimming
 // A percentage of each cluster's members.
 pub type Fringe = Int where 0 <= it <= 50
 
+// A chosen cluster, and what dropping its fringe did to it.
 pub data Trimmed {
-  cluster: Cluster,
-  // The same cluster with its fringe.
+  // A new item is measured against all of these members, even the lost ones.
   untrimmed: Cluster,
-  // A new item from outside has to be this strong to join. It's 0 if the cluster lost no members.
-  least_strength: F64,
+  // This is none if the cluster lost no members.
+  remainder: Remainder?,
+}
+
+// The members that are left, and the strength of the weakest one.
+pub data Remainder { members: List<Size>, least_strength: F64 }
+
+// The cluster as the caller sees it.
+pub fn Trimmed.cluster(self) -> Cluster { Cluster { ..@untrimmed, members: @kept() } }
+
+fn Trimmed.kept(self) -> [Size] {
+  if @remainder is some(remainder) { remainder.members } else { @untrimmed.members }
+}
+
+pub fn Trimmed.fits(self, count: Int) -> Bool {
+  @untrimmed.members.all(member => member < count) and @kept().all(member => member < count)
 }
 
 // What's left is numbered in the order of the first members.
 pub fn trim_all(take clusters: List<Cluster>, exits: [Distance], fringe: Fringe) -> List<Trimmed> {
   proved require every untrimmed in clusters { can_be_trimmed(untrimmed, exits) }
   claim are_left_of(result, old clusters, exits, fringe)
-  claim every trimmed in result { can_be_trimmed(trimmed.cluster, exits) }
+  claim every trimmed in result { can_be_trimmed(trimmed.cluster(), exits) }
   claim if fringe == 0 {
-    every trimmed in result { trimmed.is_untouched() }
+    every trimmed in result { trimmed.remainder is none }
   }
 
   claim labeling.are_in_order(clusters_of(result))
@@ -41,10 +55,12 @@ pub fn trim_all(take clusters: List<Cluster>, exits: [Distance], fringe: Fringe)
   }
 
   prove if are_disjoint(old clusters) {
-    every j in 0..left.size, i in 0..j { labeling.share_nothing(left[i].cluster, left[j].cluster) }
+    every j in 0..left.size, i in 0..j {
+      labeling.share_nothing(left[i].cluster(), left[j].cluster())
+    }
   }
 
-  left.sort_by(trimmed => trimmed.cluster.members[0])
+  left.sort_by(trimmed => trimmed.kept()[0])
   left
 }
 
@@ -54,13 +70,13 @@ pub fn trim_all(take clusters: List<Cluster>, exits: [Distance], fringe: Fringe)
 fn trim(take untrimmed: Cluster, exits: [Distance], fringe: Fringe) -> Trimmed {
   proved require can_be_trimmed(untrimmed, exits)
   claim result.is_left_of(old untrimmed, exits, fringe)
-  claim can_be_trimmed(result.cluster, exits)
-  claim if fringe == 0 { result.is_untouched() }
+  claim can_be_trimmed(result.cluster(), exits)
+  claim if fringe == 0 { result.remainder is none }
 
   most_lost = untrimmed.members.size * fringe / 100
   if most_lost == 0 {
     proof no_room_means_no_loss(untrimmed, exits, fringe)
-    return Trimmed { cluster: untrimmed, untrimmed, least_strength: 0.0 }
+    return Trimmed { untrimmed, remainder: none }
   }
 
   strengths = untrimmed.members.map(member => strength(untrimmed, exits[member]))
@@ -68,40 +84,24 @@ fn trim(take untrimmed: Cluster, exits: [Distance], fringe: Fringe) -> Trimmed {
   proof sorting_finds_the_cutoff(untrimmed, exits, most_lost)
   cutoff = strengths.sorted()[most_lost]
   members = untrimmed.members.filter(member => strength(untrimmed, exits[member]) >= cutoff)
-  least_strength = if members.size < untrimmed.members.size { cutoff } else { 0.0 }
-  trimmed = Trimmed { cluster: Cluster { ..untrimmed, members }, untrimmed, least_strength }
-  prove trimmed.cluster.members == as_strong_as(cutoff, old untrimmed, exits)
+  lost_any = members.size < untrimmed.members.size
+  remainder: Remainder? = if lost_any {
+    Remainder { members, least_strength: cutoff }
+  } else {
+    none
+  }
+
+  trimmed = Trimmed { untrimmed, remainder }
+  prove trimmed.cluster().members == as_strong_as(cutoff, old untrimmed, exits)
   proof cutting_there_trims(trimmed, old untrimmed, exits, fringe, cutoff)
   trimmed
 }
 
-// This moves each list of members, where `map` would copy it.
-pub fn unzip(take all: List<Trimmed>) -> (List<Cluster>, List<Cluster>, List<F64>) {
-  claim result.0.size == result.1.size == result.2.size
-  claim identical(result.0, clusters_of(old all)) and identical(result.1, untrimmed_of(old all))
-  claim identical(result.2, (old all).map(trimmed => trimmed.least_strength))
-
-  least_strengths = all.map(trimmed => trimmed.least_strength)
-  var clusters = List<Cluster>(), untrimmed = List<Cluster>()
-  clusters.reserve(all.size)
-  untrimmed.reserve(all.size)
-  for trimmed in take all {
-    clusters.push(trimmed.cluster)
-    untrimmed.push(trimmed.untrimmed)
-  }
-
-  (clusters, untrimmed, least_strengths)
-}
-
 // The claims are written in terms of these definitions.
 
-pub spec fn clusters_of(all: [Trimmed]) -> [Cluster] { all.map(trimmed => trimmed.cluster) }
+pub spec fn clusters_of(all: [Trimmed]) -> [Cluster] { all.map(trimmed => trimmed.cluster()) }
 
 pub spec fn untrimmed_of(all: [Trimmed]) -> [Cluster] { all.map(trimmed => trimmed.untrimmed) }
-
-pub spec fn Trimmed.is_untouched(self) -> Bool {
-  identical(@cluster, @untrimmed) and @least_strength == 0.0
-}
 
 pub spec fn can_be_trimmed(untrimmed: Cluster, exits: [Distance]) -> Bool {
   untrimmed.has_sound_numbers()
@@ -125,10 +125,10 @@ pub spec fn are_left_of(
 }
 
 spec fn Trimmed.is_left_of(self, untrimmed: Cluster, exits: [Distance], fringe: Int) -> Bool {
-  kept = @cluster.members
+  kept = @cluster().members
   lost_count = untrimmed.members.size - kept.size
 
-  only_loses_members = identical(@cluster, Cluster { ..untrimmed, members: kept })
+  only_loses_members = identical(@cluster(), Cluster { ..untrimmed, members: kept })
     and every member in kept { untrimmed.members.has(member) }
 
   loses_no_more_than_its_share = 0 <= lost_count * 100 <= untrimmed.members.size * fringe
@@ -156,13 +156,13 @@ spec fn Trimmed.stops_at_its_weakest(
 ) -> Bool {
   opaque
 
-  any weakest in @cluster.members {
+  any weakest in @cluster().members {
     least = strength_in(untrimmed, exits, weakest)
-    (every other in @cluster.members { least <= strength_in(untrimmed, exits, other) })
+    (every other in @cluster().members { least <= strength_in(untrimmed, exits, other) })
       and ranks.count_up_to(strengths_in(untrimmed, exits), least) * 100
         > untrimmed.members.size * fringe
-      and @least_strength
-        == if @cluster.members.size < untrimmed.members.size { least } else { 0.0 }
+      and @remainder?.least_strength
+        == if @cluster().members.size < untrimmed.members.size { least } else { none }
   }
 }
 

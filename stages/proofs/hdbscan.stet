@@ -11,31 +11,35 @@ internal spec fn Clustering.has_the_groups_of(self, other: Clustering<Item>) -> 
 }
 
 internal proof fn places_alike<Item: Owned>(
-  trimmed: Clustering<Item>,
+  with_fringe: Clustering<Item>,
   plain: Clustering<Item>,
   arrival: placement.Arrival,
   joined: Membership,
   placed: Membership?,
 ) {
-  require trimmed.has_the_groups_of(plain), plain.fringe == 0
-  require arrival.gets(joined, trimmed.untrimmed, trimmed.remains())
-  require arrival.gets(placed, plain.untrimmed, plain.remains())
-  claim placed is some(unfringed)
-    and unfringed.strength == joined.strength
-    and every member in trimmed.clusters[joined.cluster].members {
-      plain.clusters[unfringed.cluster].members.has(member)
+  spec these = trimming.untrimmed_of(with_fringe.trimmed)
+  spec those = trimming.untrimmed_of(plain.trimmed)
+
+  require with_fringe.has_the_groups_of(plain), plain.fringe == 0
+  require arrival.gets(joined, with_fringe.trimmed)
+  require arrival.gets(placed, plain.trimmed)
+
+  claim placed is some(same)
+    and same.strength == joined.strength
+    and every member in with_fringe.clusters[joined.cluster].members {
+      plain.clusters[same.cluster].members.has(member)
     }
 
-  prove placement.are_the_same(trimmed.untrimmed, plain.untrimmed)
-  prove every this in trimmed.untrimmed, that in plain.untrimmed {
+  prove placement.are_the_same(these, those)
+  prove every this in these, that in those {
     identical(this, that) or labeling.share_nothing(this, that)
   }
 
-  prove identical(plain.clusters, plain.untrimmed)
-  prove every index, found in trimmed.clusters {
-    every member in found.members { trimmed.untrimmed[index].members.has(member) }
+  prove identical(plain.clusters, those)
+  prove every index, found in with_fringe.clusters {
+    every member in found.members { these[index].members.has(member) }
   }
 
-  placement.none_is_refused(arrival, placed, plain.untrimmed, plain.remains())
-  placement.numbering_is_ignored(arrival, joined, trimmed.untrimmed, placed, plain.untrimmed)
+  placement.none_is_refused(arrival, placed, plain.trimmed)
+  placement.numbering_is_ignored(arrival, joined, these, placed, those)
 }

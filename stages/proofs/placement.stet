@@ -32,16 +32,9 @@ pub proof fn numbering_is_ignored(
     and identical(those[other.cluster], these[joined.cluster])
 }
 
-// Clusters that ask for no strength turn nothing away.
-pub proof fn none_is_refused(
-  arrival: Arrival,
-  placed: Membership?,
-  clusters: [Cluster],
-  remains: Remains,
-) {
-  require remains.least_strengths.size == clusters.size
-  require every least in remains.least_strengths { least == 0.0 }
-  require every untrimmed in clusters { untrimmed.has_sound_numbers() }
-  require arrival.gets(placed, clusters, remains)
-  claim arrival.is_led_to(placed, clusters)
+// Clusters that lost no members turn nothing away.
+pub proof fn none_is_refused(arrival: Arrival, placed: Membership?, clusters: [Trimmed]) {
+  require every trimmed in clusters { trimmed.remainder is none }
+  require arrival.gets(placed, clusters)
+  claim arrival.is_led_to(placed, untrimmed_of(clusters))
 }

@@ -36,16 +36,16 @@ proof fn cutting_there_trims(
   fringe: Fringe,
   cutoff: F64,
 ) {
-  spec kept = trimmed.cluster.members
+  spec kept = trimmed.cluster().members
 
   require can_be_trimmed(untrimmed, exits)
   require is_cutoff(cutoff, untrimmed, exits, untrimmed.members.size * fringe / 100)
   require identical(trimmed.untrimmed, untrimmed)
-  require identical(trimmed.cluster, Cluster { ..untrimmed, members: kept })
   require kept == as_strong_as(cutoff, untrimmed, exits)
-  require trimmed.least_strength == if kept.size < untrimmed.members.size { cutoff } else { 0.0 }
+  require trimmed.remainder?.least_strength
+    == if kept.size < untrimmed.members.size { cutoff } else { none }
 
-  claim trimmed.is_left_of(untrimmed, exits, fringe) and can_be_trimmed(trimmed.cluster, exits)
+  claim trimmed.is_left_of(untrimmed, exits, fringe) and can_be_trimmed(trimmed.cluster(), exits)
 
   prove every member in untrimmed.members { 0.0 <= strength_in(untrimmed, exits, member) <= 1.0 }
   prove (untrimmed.members.size - kept.size) * 100 <= untrimmed.members.size * fringe
@@ -55,7 +55,7 @@ proof fn cutting_there_trims(
 }
 
 proof fn no_room_means_no_loss(untrimmed: Cluster, exits: [Distance], fringe: Fringe) {
-  spec untouched = Trimmed { cluster: untrimmed, untrimmed, least_strength: 0.0 }
+  spec untouched = Trimmed { untrimmed, remainder: none }
 
   require can_be_trimmed(untrimmed, exits), untrimmed.members.size * fringe / 100 == 0
 
@@ -83,10 +83,10 @@ pub proof fn enough_are_left(
   fringe: Int,
 ) {
   require are_left_of(all, clusters, exits, fringe), labeling.stand_for(clusters, groups, visits)
-  require every trimmed in all { can_be_trimmed(trimmed.cluster, exits) }
+  require every trimmed in all { can_be_trimmed(trimmed.cluster(), exits) }
   require every group in groups { runs.has_a_heart(gaps, min_size, group) }
   require ordering.is_tour(visits), are_the_exits(exits, gaps, visits, min_size)
-  claim every trimmed in all { trimmed.cluster.members.size >= min_size }
+  claim every trimmed in all { trimmed.cluster().members.size >= min_size }
 
   prove every trimmed in all, untrimmed in clusters, group in groups {
     every heart: Span {
@@ -94,7 +94,7 @@ pub proof fn enough_are_left(
           and labeling.stands_for(untrimmed, group, visits)
           and group.span.contains(heart)
           and runs.lasts_until(gaps, min_size, heart, group.peak) {
-        trimmed.cluster.members.size >= min_size
+        trimmed.cluster().members.size >= min_size
       }
     }
   } by {
@@ -113,24 +113,24 @@ proof fn the_heart_is_left(
   min_size: Int,
   fringe: Int,
 ) {
-  require trimmed.is_left_of(untrimmed, exits, fringe), can_be_trimmed(trimmed.cluster, exits)
+  require trimmed.is_left_of(untrimmed, exits, fringe), can_be_trimmed(trimmed.cluster(), exits)
   require labeling.stands_for(untrimmed, group, visits), group.span.contains(heart)
   require min_size >= 2, runs.lasts_until(gaps, min_size, heart, group.peak)
   require ordering.is_tour(visits), are_the_exits(exits, gaps, visits, min_size)
-  claim trimmed.cluster.members.size >= min_size
+  claim trimmed.cluster().members.size >= min_size
 
   prove every at in heart.start..heart.end { exits[visits[at].item] <= group.peak } by {
     prove runs.is_exit(gaps, min_size, at, exits[visits[at].item])
     prove heart.has(at) and not runs.holds_together(gaps, heart, exits[visits[at].item])
   }
 
-  prove strength_in(untrimmed, exits, trimmed.cluster.members[0]) <= 1.0
-  prove every at in heart.start..heart.end { trimmed.cluster.members.has(visits[at].item) } by {
+  prove strength_in(untrimmed, exits, trimmed.cluster().members[0]) <= 1.0
+  prove every at in heart.start..heart.end { trimmed.cluster().members.has(visits[at].item) } by {
     prove untrimmed.members.has(visits[at].item)
       and strength_in(untrimmed, exits, visits[at].item) == 1.0
   }
 
-  pigeonhole(visits[heart.start..heart.end], visit => visit.item, trimmed.cluster.members)
+  pigeonhole(visits[heart.start..heart.end], visit => visit.item, trimmed.cluster().members)
 }
 
 spec fn are_the_exits(exits: [Distance], gaps: [Distance], visits: [Visit], min_size: Int) -> Bool {
