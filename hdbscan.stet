@@ -160,6 +160,15 @@ pub type Clustering<Item: Owned> {
 // all the settings that it carries, which may be a table of every pair.
 type Ruler<Item: Owned> { between: fn(Item, Item) -> F64 }
 
+// The settings that go into choosing the clusters, and so may change in choosing again.
+internal data Settings {
+  min_cluster_size: MinClusterSize,
+  max_cluster_size: Int?,
+  min_distance: MinDistance,
+  allow_single_cluster: Bool,
+  fringe: Fringe,
+} where if max_cluster_size is some(most) { most >= min_cluster_size }
+
 // What each stage of choosing found, for the claims.
 spec data Stages {
   gaps: List<Distance>,
@@ -213,10 +222,13 @@ pub fn cluster<Item: Owned>(
   require if max_cluster_size is some(most) { most >= min_cluster_size }
   claim terminates
   claim if succeeds {
-    identical(result.items, old items)
-      and result.has_settings(
-        min_cluster_size, max_cluster_size, min_distance, allow_single_cluster, fringe,
-      )
+    identical(result.items, old items) and result.has_settings(Settings {
+      min_cluster_size,
+      max_cluster_size,
+      min_distance,
+      allow_single_cluster,
+      fringe,
+    })
   }
 
   // `place` will measure a new item in the same way as these.
@@ -254,7 +266,13 @@ pub fn cluster<Item: Owned>(
   }
 
   survey = measure(items, distance, min_samples else min_cluster_size)
-  survey.choose(min_cluster_size, max_cluster_size, min_distance, allow_single_cluster, fringe)
+  survey.choose(Settings {
+    min_cluster_size,
+    max_cluster_size,
+    min_distance,
+    allow_single_cluster,
+    fringe,
+  })
 }
 
 // Returns what `cluster` would give for the same items and `min_samples` with these settings, but
@@ -271,14 +289,24 @@ pub fn Clustering.choose_again<Item: Owned + Copy>(
 ) -> Clustering<Item> {
   require if max_cluster_size is some(most) { most >= min_cluster_size }
   claim terminates
-  claim result.has_settings(
-    min_cluster_size, max_cluster_size, min_distance, allow_single_cluster, fringe,
-  )
+  claim result.has_settings(Settings {
+    min_cluster_size,
+    max_cluster_size,
+    min_distance,
+    allow_single_cluster,
+    fringe,
+  })
 
   // It has the same items, distance function, crowd and measurements.
   claim identical(result.survey(), @survey())
 
-  @survey().choose(min_cluster_size, max_cluster_size, min_distance, allow_single_cluster, fringe)
+  @survey().choose(Settings {
+    min_cluster_size,
+    max_cluster_size,
+    min_distance,
+    allow_single_cluster,
+    fringe,
+  })
 }
 
 fn Clustering.survey<Item: Owned + Copy>(self) -> Survey<Item> {
@@ -306,14 +334,9 @@ fn measure<Item: Owned>(
   Survey { items, distance: ruler, min_samples, cores: proof_only(cores), visits }
 }
 
-fn Survey.choose(
-  take self,
-  min_cluster_size: MinClusterSize,
-  max_cluster_size: Int?,
-  min_distance: MinDistance,
-  allow_single_cluster: Bool,
-  fringe: Fringe,
-) -> Clustering<Item> {
+fn Survey.choose(take self, settings: Settings) -> Clustering<Item> {
+  Settings { min_cluster_size, max_cluster_size, min_distance, allow_single_cluster, fringe } =
+    settings
   Survey { items, distance, min_samples, cores, visits } = take self
 
   // Raising the small distances keeps them in order, so it's enough to raise the gaps.
@@ -429,17 +452,10 @@ internal spec fn Clustering.arrival(self, distances: [F64], core: F64) -> placem
   placement.Arrival { distances, core, exits: @exits }
 }
 
-spec fn Clustering.has_settings(
-  self,
-  min_cluster_size: Int,
-  max_cluster_size: Int?,
-  min_distance: F64,
-  allow_single_cluster: Bool,
-  fringe: Int,
-) -> Bool {
-  @min_cluster_size == min_cluster_size
-    and @max_cluster_size == max_cluster_size
-    and @min_distance == min_distance
-    and @allow_single_cluster == allow_single_cluster
-    and @fringe == fringe
+spec fn Clustering.has_settings(self, settings: Settings) -> Bool {
+  @min_cluster_size == settings.min_cluster_size
+    and @max_cluster_size == settings.max_cluster_size
+    and @min_distance == settings.min_distance
+    and @allow_single_cluster == settings.allow_single_cluster
+    and @fringe == settings.fringe
 }

@@ -1,23 +1,12 @@
 // A generic function is only proved for the types and functions that it's given. Any distance
 // function, on any items, gives a table of answers, so these calls have the claims proved for every
 // such table, even one that's lopsided or has bad distances in it.
-import ./hdbscan {
-  BadDistance, Clustering, Fringe, Membership, MinClusterSize, MinDistance, MinSamples,
-}
+import ./hdbscan { BadDistance, Clustering, Membership, MinSamples, Settings }
 import ./stages/density
 
 fn look_up(first: Int, second: Int, answers: Map<(Int, Int), F64>) -> F64 {
   answers.get((first, second)) else F64.infinity()
 }
-
-// The settings that may change in choosing again.
-pub data Settings {
-  min_size: MinClusterSize,
-  max_size: Int?,
-  min_distance: MinDistance,
-  allow_single: Bool,
-  fringe: Fringe,
-} where if max_size is some(most) { most >= min_size }
 
 pub fn cluster_by_table(
   items: [Int],
@@ -25,16 +14,23 @@ pub fn cluster_by_table(
   min_samples: MinSamples?,
   settings: Settings,
 ) -> Clustering<Int> fails BadDistance {
-  Settings { min_size, max_size, min_distance, allow_single, fringe } = settings
-  distance = look_up(_, _, answers)
   hdbscan.cluster(
-    items, distance, min_size, min_samples, allow_single, max_size, min_distance, fringe,
+    items,
+    look_up(_, _, answers),
+    settings.min_cluster_size,
+    min_samples,
+    settings.allow_single_cluster,
+    settings.max_cluster_size,
+    settings.min_distance,
+    settings.fringe,
   )
 }
 
 pub fn choose_again_by_table(clustering: Clustering<Int>, settings: Settings) -> Clustering<Int> {
-  Settings { min_size, max_size, min_distance, allow_single, fringe } = settings
-  clustering.choose_again(min_size, max_size, min_distance, allow_single, fringe)
+  clustering.choose_again(
+    settings.min_cluster_size, settings.max_cluster_size, settings.min_distance,
+    settings.allow_single_cluster, settings.fringe,
+  )
 }
 
 pub fn place_by_table(clustering: Clustering<Int>, item: Int) -> Membership? fails BadDistance {
@@ -53,7 +49,7 @@ pub proof fn choosing_again_is_clustering_afresh(
   claim if cluster_by_table(items, answers, min_samples, first) returns earlier {
     identical(
       choose_again_by_table(earlier, next),
-      cluster_by_table(items, answers, min_samples else first.min_size, next),
+      cluster_by_table(items, answers, min_samples else first.min_cluster_size, next),
     )
   }
 }
