@@ -65,18 +65,14 @@ pub type Clustering<Item: Owned> {
   pub readonly max_cluster_size: Int?,
   pub readonly min_distance: MinDistance,
   pub readonly fringe: Fringe,
-  distance: Frozen<Ruler<Item>>,
-  cores: ProofOnly<List<Distance>>,
-  visits: List<ordering.Visit>,
+  survey: Frozen<Survey<Item>>,
   // For each item, the least distance at which it's still in some group.
   exits: List<Distance>,
   // The same clusters, with what `place` has to know of their fringes.
   trimmed: List<trimming.Trimmed>,
   stages: ProofOnly<Stages>,
 }
-  where exits.size == memberships.size == items.size
-    and visits.size == items.size
-    and visits.all(visit => visit.item < visits.size)
+  where survey.visits.size == exits.size == memberships.size == items.size
     and clusters.all(found => found.members.all(member => member < items.size))
     and trimmed.all(found => found.fits(items.size))
   // Each item is in the one cluster that its membership names, or else is noise.
@@ -116,28 +112,25 @@ pub type Clustering<Item: Owned> {
     every member in found.members { @exits.get(member) is some(exit) and exit >= @min_distance }
   }
 
-  // The visits take in each item once.
-  claim ordering.is_tour(@visits)
-
   // The groups are all the large enough runs that split off from another, and no others.
   claim runs.are_the_groups(@stages.groups, @stages.gaps, @min_cluster_size, @allow_single_cluster)
 
   // In those runs, a gap below the least distance counts as the least distance.
-  claim @stages.gaps.size == @visits.size
-    and every at, visit in @visits { @stages.gaps[at] == max(visit.gap, @min_distance) }
+  claim @stages.gaps.size == @survey.visits.size
+    and every at, visit in @survey.visits { @stages.gaps[at] == max(visit.gap, @min_distance) }
 
   // Each group's peak is the last distance, other than 0, at which it loses items.
   claim every group in @stages.groups { runs.has_its_peak(@stages.gaps, @min_cluster_size, group) }
 
   // Each item's exit is the least distance at which it's in a large enough run.
-  claim every at, visit in @visits {
+  claim every at, visit in @survey.visits {
     @exits.get(visit.item) is some(exit) and runs.is_exit(@stages.gaps, @min_cluster_size, at, exit)
   }
 
   // With their fringes, the clusters are the most persistent of the groups that aren't too large.
   claim identical(@stages.candidates, optimality.within_limit(@stages.groups, @max_cluster_size))
   claim optimality.are_most_persistent(@stages.chosen, @stages.candidates)
-  claim labeling.stand_for(@stages.untrimmed, @stages.chosen, @visits)
+  claim labeling.stand_for(@stages.untrimmed, @stages.chosen, @survey.visits)
 
   // None of those is passed over altogether, so if there's one, there's a cluster.
   claim @clusters.is_empty() == @stages.candidates.is_empty()
@@ -155,10 +148,6 @@ pub type Clustering<Item: Owned> {
   claim if @fringe == 0 {
     every trimmed in @trimmed { trimmed.remainder is none }
   }
-
-// The caller's distance function. Clusterings share it in a Frozen, since a copy would take with it
-// all the settings that it carries, which may be a table of every pair.
-type Ruler<Item: Owned> { between: fn(Item, Item) -> F64 }
 
 // The settings that go into choosing the clusters, and so may change in choosing again.
 internal data Settings {
@@ -178,14 +167,15 @@ spec data Stages {
   untrimmed: List<Cluster>,
 }
 
-// The items once they're measured. No other setting than `min_samples` has gone into this.
+// What measuring the items found. No other setting than `min_samples` has gone into it, so choosing
+// again shares it, in a Frozen. A copy would take with it all that the distance function carries,
+// which may be a table of every pair.
 type Survey<Item: Owned> {
-  items: List<Item>,
-  distance: Frozen<Ruler<Item>>,
-  min_samples: MinSamples,
+  distance: fn(Item, Item) -> F64,
   cores: ProofOnly<List<Distance>>,
   visits: List<ordering.Visit>,
-} where visits.size == items.size and visits.all(visit => visit.item < visits.size)
+} where visits.all(visit => visit.item < visits.size)
+  // The visits take in each item once.
   claim ordering.is_tour(@visits)
 
 // Finds the most persistent groups of at least `min_cluster_size` items.
@@ -232,26 +222,35 @@ pub fn cluster<Item: Owned>(
   }
 
   // `place` will measure a new item in the same way as these.
-  claim if succeeds { identical(result.distance.between, old distance) }
+  claim if succeeds { identical(result.survey.distance, old distance) }
 
   // Each item's core distance is the least that takes in a crowd.
   claim if succeeds {
     result.min_samples == (min_samples else min_cluster_size)
-      and density.are_cores(result.cores, items.size, result.min_samples, (first, second) => {
-        if max(first, second) < items.size {
-          checked(first, second, distance(items[first], items[second]))
-        } else {
-          0.0
-        }
-      })
+      and density.are_cores(
+        result.survey.cores,
+        items.size,
+        result.min_samples,
+        (first, second) => {
+          if max(first, second) < items.size {
+            checked(first, second, distance(items[first], items[second]))
+          } else {
+            0.0
+          }
+        },
+      )
   }
 
   // The items are lined up so that the runs between wide gaps are the connected groups.
   claim if succeeds {
-    result.cores.size == items.size
-      and ordering.runs_are_connected_groups(result.visits, result.cores, (first, second) => {
-        if max(first, second) < items.size { distance(items[first], items[second]) } else { 0.0 }
-      })
+    result.survey.cores.size == items.size
+      and ordering.runs_are_connected_groups(
+        result.survey.visits,
+        result.survey.cores,
+        (first, second) => {
+          if max(first, second) < items.size { distance(items[first], items[second]) } else { 0.0 }
+        },
+      )
   }
 
   // It fails just when some pair's distance is negative or NaN, and then names such a pair.
@@ -265,8 +264,9 @@ pub fn cluster<Item: Owned>(
       and not (bad.distance >= 0.0)
   }
 
-  survey = measure(items, distance, min_samples else min_cluster_size)
-  survey.choose(Settings {
+  crowd = min_samples else min_cluster_size
+  survey = Frozen.of(measure(items, distance, crowd))
+  choose(items, crowd, survey, Settings {
     min_cluster_size,
     max_cluster_size,
     min_distance,
@@ -298,9 +298,10 @@ pub fn Clustering.choose_again<Item: Owned + Copy>(
   })
 
   // It has the same items, distance function, crowd and measurements.
-  claim identical(result.survey(), @survey())
+  claim identical(result.items, @items) and identical(result.survey, @survey)
+  claim result.min_samples == @min_samples
 
-  @survey().choose(Settings {
+  choose(@items, @min_samples, @survey, Settings {
     min_cluster_size,
     max_cluster_size,
     min_distance,
@@ -309,18 +310,8 @@ pub fn Clustering.choose_again<Item: Owned + Copy>(
   })
 }
 
-fn Clustering.survey<Item: Owned + Copy>(self) -> Survey<Item> {
-  Survey {
-    items: @items,
-    distance: @distance,
-    min_samples: @min_samples,
-    cores: @cores,
-    visits: @visits,
-  }
-}
-
 fn measure<Item: Owned>(
-  take items: List<Item>,
+  items: [Item],
   take distance: fn(Item, Item) -> F64,
   min_samples: MinSamples,
 ) -> Survey<Item> fails BadDistance {
@@ -330,14 +321,20 @@ fn measure<Item: Owned>(
 
   // Every pair has been checked by now, and a stored function always gives the same answer.
   visits = ordering.visit_all(cores, (first, second) => distance(items[first], items[second]))
-  ruler = Frozen.of(Ruler { between: distance })
-  Survey { items, distance: ruler, min_samples, cores: proof_only(cores), visits }
+  Survey { distance, cores: proof_only(cores), visits }
 }
 
-fn Survey.choose(take self, settings: Settings) -> Clustering<Item> {
+fn choose<Item: Owned>(
+  take items: List<Item>,
+  min_samples: MinSamples,
+  take survey: Frozen<Survey<Item>>,
+  settings: Settings,
+) -> Clustering<Item> {
+  require survey.visits.size == items.size
+
   Settings { min_cluster_size, max_cluster_size, min_distance, allow_single_cluster, fringe } =
     settings
-  Survey { items, distance, min_samples, cores, visits } = take self
+  visits = survey.visits
 
   // Raising the small distances keeps them in order, so it's enough to raise the gaps.
   gaps = visits.map(visit => density.at_least(visit.gap, min_distance))
@@ -387,9 +384,7 @@ fn Survey.choose(take self, settings: Settings) -> Clustering<Item> {
     max_cluster_size,
     min_distance,
     fringe,
-    distance,
-    cores,
-    visits,
+    survey,
     exits,
     trimmed,
     stages: proof_only(Stages { gaps, groups: tree.groups, candidates, chosen, untrimmed: before }),
@@ -407,7 +402,7 @@ fn Survey.choose(take self, settings: Settings) -> Clustering<Item> {
 // and isn't inside. It's inside if each old item that's nearest to it is one that the cluster kept,
 // and is nearer than the distance at which that weakest one leaves.
 pub fn Clustering.place(self, item: Item) -> Membership? fails BadDistance {
-  spec measured = @items.map(known => @distance.between(known, item))
+  spec measured = @items.map(known => @survey.distance(known, item))
 
   // The cluster that it names exists, and the strength is from 0 to 1.
   claim if succeeds and result is some(member) {
@@ -422,11 +417,11 @@ pub fn Clustering.place(self, item: Item) -> Membership? fails BadDistance {
   }
 
   // It fails just when some item's distance is negative or NaN, and then names such an item.
-  claim succeeds == every known in @items { @distance.between(known, item) >= 0.0 }
+  claim succeeds == every known in @items { @survey.distance(known, item) >= 0.0 }
   claim if fails bad {
     bad.first < bad.second
       and bad.second == @items.size
-      and identical(bad.distance, @distance.between(@items[bad.first], item))
+      and identical(bad.distance, @survey.distance(@items[bad.first], item))
       and not (bad.distance >= 0.0)
   }
 
@@ -434,7 +429,7 @@ pub fn Clustering.place(self, item: Item) -> Membership? fails BadDistance {
   for index, known in @items {
     invariant identical(distances, measured[..index])
 
-    distances.push(checked(index, @items.size, @distance.between(known, item)))
+    distances.push(checked(index, @items.size, @survey.distance(known, item)))
   }
 
   // No exit is below `min_distance`, so these needn't be raised to it, and still show what's

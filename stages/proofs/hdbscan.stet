@@ -4,7 +4,7 @@ part of hdbscan
 // The two were alike until their fringes were dropped.
 internal spec fn Clustering.has_the_groups_of(self, other: Clustering<Item>) -> Bool {
   identical(@items, other.items)
-    and identical(@distance, other.distance)
+    and identical(@survey.distance, other.survey.distance)
     and @min_samples == other.min_samples
     and identical(@exits, other.exits)
     and identical(@stages.untrimmed, other.stages.untrimmed)
