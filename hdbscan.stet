@@ -324,6 +324,7 @@ fn measure<Item: Owned>(
   Survey { distance, cores: proof_only(cores), visits }
 }
 
+// Runs the stages that measure nothing.
 fn choose<Item: Owned>(
   take items: List<Item>,
   min_samples: MinSamples,
@@ -339,38 +340,23 @@ fn choose<Item: Owned>(
   // Raising the small distances keeps them in order, so it's enough to raise the gaps.
   gaps = visits.map(visit => density.at_least(visit.gap, min_distance))
   tree = hierarchy.build(gaps, min_cluster_size, allow_single_cluster)
-  prove every gap in gaps { gap >= min_distance }
-
   candidates = selection.candidates(tree.groups, max_cluster_size)
   chosen = selection.most_persistent(candidates)
-  proof optimality.no_group_is_lost(chosen, candidates)
   untrimmed = labeling.clusters(chosen, visits)
-  prove every found in untrimmed { min_distance <= found.peak_distance }
-  prove if max_cluster_size is some(most) {
-    every found in untrimmed { found.members.size <= most }
-  }
-
   exits = labeling.by_item(tree.exits, visits)
-  prove every visit in visits { exits[visit.item] >= min_distance }
-  prove every found in untrimmed {
-    every member in found.members { exits[member] >= min_distance }
-  }
-
-  spec before = untrimmed
+  spec stages = Stages { gaps, groups: tree.groups, candidates, chosen, untrimmed }
   trimmed = trimming.trim_all(untrimmed, exits, fringe)
-  proof trimming.enough_are_left(
-    trimmed, before, chosen, gaps, visits, exits, min_cluster_size, fringe,
-  )
   clusters = trimmed.map(found => found.cluster())
-  prove every found in clusters {
-    every member in found.members { exits[member] >= min_distance }
-  }
-
-  prove every found in clusters { labeling.lists_items(found.members, exits.size) }
 
   // allow(slow-guard): the call goes through every member anyway.
   memberships = labeling.memberships(clusters, exits)
   noise = labeling.noise(memberships)
+
+  proof optimality.no_group_is_lost(chosen, candidates)
+  proof trimming.enough_are_left(
+    trimmed, stages.untrimmed, chosen, gaps, visits, exits, min_cluster_size, fringe,
+  )
+  proof the_limits_hold(trimmed, stages, visits, exits, settings)
 
   // allow(slow-guard): the clusters have just been gone through, with their fringes.
   Clustering {
@@ -387,7 +373,7 @@ fn choose<Item: Owned>(
     survey,
     exits,
     trimmed,
-    stages: proof_only(Stages { gaps, groups: tree.groups, candidates, chosen, untrimmed: before }),
+    stages: proof_only(stages),
   }
 }
 

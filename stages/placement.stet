@@ -48,11 +48,18 @@ fn is_inside(kept: [Size], peak: F64, exits: [Distance], distances: [Distance]) 
   claim if distances.size > 0 { result == lies_inside(kept, peak, exits, distances) }
 
   var nearest = density.out_of_reach
-  for member in kept {
+  for at, member in kept {
+    invariant every earlier in kept[..at] { nearest <= distances[earlier] }
+    invariant nearest == density.out_of_reach
+      or any earlier in kept[..at] { distances[earlier] == nearest }
+
     if distances[member] < nearest { nearest = distances[member] }
   }
 
+  proof some_item_is_nearest(distances)
   for item, distance in distances {
+    invariant every earlier in 0..item { distances[earlier] > nearest or kept.has(earlier) }
+
     if distance <= nearest and not is_among(item, kept) { return false }
   }
 

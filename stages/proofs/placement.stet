@@ -1,6 +1,14 @@
 // Lemmas for placement.stet.
 part of placement
 
+proof fn some_item_is_nearest(distances: [Distance]) {
+  claim distances.size == 0 or any item in 0..distances.size {
+    every other in distances { distances[item] <= other }
+  }
+
+  if distances.size > 0 { some_item_is_nearest(distances[..distances.size - 1]) }
+}
+
 // Each of these clusters is one of those, and the other way round.
 pub spec fn are_the_same(these: [Cluster], those: [Cluster]) -> Bool {
   (every this in these {

@@ -133,7 +133,12 @@ proof fn the_heart_is_left(
   pigeonhole(visits[heart.start..heart.end], visit => visit.item, trimmed.cluster().members)
 }
 
-spec fn are_the_exits(exits: [Distance], gaps: [Distance], visits: [Visit], min_size: Int) -> Bool {
+pub spec fn are_the_exits(
+  exits: [Distance],
+  gaps: [Distance],
+  visits: [Visit],
+  min_size: Int,
+) -> Bool {
   min_size >= 2 and every at, visit in visits {
     exits.get(visit.item) is some(exit) and runs.is_exit(gaps, min_size, at, exit)
   }
