@@ -75,6 +75,7 @@ pub type Clustering<Item: Owned> {
   where survey.visits.size == exits.size == memberships.size == items.size
     and clusters.all(found => found.members.all(member => member < items.size))
     and trimmed.all(found => found.fits(items.size))
+  // First come the promises about what a caller can see.
   // Each item is in the one cluster that its membership names, or else is noise.
   claim @memberships.size == @items.size and labeling.agree(@clusters, @memberships)
   claim labeling.lists_items(@noise, @items.size)
@@ -111,6 +112,8 @@ pub type Clustering<Item: Owned> {
   claim every found in @clusters {
     every member in found.members { @exits.get(member) is some(exit) and exit >= @min_distance }
   }
+
+  // The rest go through the stages in order, to say that these are the right clusters.
 
   // The groups are all the large enough runs that split off from another, and no others.
   claim runs.are_the_groups(@stages.groups, @stages.gaps, @min_cluster_size, @allow_single_cluster)
