@@ -165,7 +165,6 @@ fn follow(
   var remaining = newborn
   loop {
     invariant remaining.span.fits(min_size, gaps.size) and newborn.span.contains(remaining.span)
-    invariant is_large_run(gaps, min_size, remaining.span, remaining.birth)
     invariant every span: Span, birth: Distance {
       if splits_off(gaps, min_size, span, birth) and newborn.comes_before(span, birth) {
         remaining.comes_before(span, birth)

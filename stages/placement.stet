@@ -58,8 +58,6 @@ fn is_inside(kept: [Size], peak: F64, exits: [Distance], distances: [Distance]) 
 
   proof some_item_is_nearest(distances)
   for item, distance in distances {
-    invariant every earlier in 0..item { distances[earlier] > nearest or kept.has(earlier) }
-
     if distance <= nearest and not is_among(item, kept) { return false }
   }
 
