@@ -1,6 +1,7 @@
 #!/bin/sh
 # Adds the package to a new project, as a user would. They must be told of no guard or loop, and be
-# able to release a program whose own distance function could panic.
+# able to release a program whose own distance function could panic. Each program in README.md
+# must print what's shown there.
 set -eu
 
 package=$PWD
@@ -11,6 +12,19 @@ stet new "$folder/user" tool empty
 cd "$folder/user"
 stet add "$package" local/hdbscan > ../added 2>&1 || { cat ../added; exit 1; }
 if grep -E 'guard|panic|terminate' ../added; then exit 1; fi
+
+awk '
+  /^```stet$/ { file = "../example" ++count ".stet"; next }
+  /^```text$/ { file = "../example" count ".txt"; next }
+  /^```$/ { file = "" }
+  file { print > file }
+' "$package/README.md"
+
+for example in ../example*.stet; do
+  cp "$example" src/main.stet
+  stet run src/main.stet > ../printed
+  diff "${example%.stet}.txt" ../printed
+done
 
 cat > src/main.stet <<'END'
 import local/hdbscan
