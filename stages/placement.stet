@@ -22,12 +22,15 @@ pub fn place(
 
   require min_samples >= 1, distances.size == exits.size
   require clusters.all(trimmed => trimmed.fits(exits.size))
-  proved require every trimmed in clusters {
-    trimmed.untrimmed.has_sound_numbers()
-      and labeling.lists_items(trimmed.cluster().members, exits.size)
+  proved require every trimmed in clusters { trimmed.untrimmed.has_sound_numbers() }
+
+  // Were the members' order a `proved require`, every user's release would have to prove it again.
+  claim if every trimmed in clusters {
+    labeling.lists_items(trimmed.cluster().members, exits.size)
+  } {
+    arrival.gets(result, clusters)
   }
 
-  claim arrival.gets(result, clusters)
   claim if result is some(joined) {
     joined.cluster < clusters.size and 0.0 <= joined.strength <= 1.0
   }
@@ -44,8 +47,9 @@ pub fn place(
 // A new item can be weaker than all the members around it, since it isn't in its own crowd.
 fn is_inside(kept: [Size], peak: F64, exits: [Distance], distances: [Distance]) -> Bool {
   require distances.size == exits.size, kept.all(member => member < exits.size)
-  proved require labeling.lists_items(kept, exits.size)
-  claim if distances.size > 0 { result == lies_inside(kept, peak, exits, distances) }
+  claim if distances.size > 0 and labeling.lists_items(kept, exits.size) {
+    result == lies_inside(kept, peak, exits, distances)
+  }
 
   var nearest = density.out_of_reach
   for at, member in kept {
@@ -66,8 +70,7 @@ fn is_inside(kept: [Size], peak: F64, exits: [Distance], distances: [Distance]) 
 }
 
 fn is_among(item: Size, members: [Size]) -> Bool {
-  proved require members.is_sorted()
-  claim result == members.has(item)
+  claim if members.is_sorted() { result == members.has(item) }
 
   members.get(members.partition_point(member => member < item)) == item
 }
