@@ -318,6 +318,8 @@ fn measure<Item: Owned>(
   take distance: fn(Item, Item) -> F64,
   min_samples: MinSamples,
 ) -> Survey<Item> fails BadDistance {
+  claim if succeeds { result.visits.size == items.size }
+
   cores = density.core_distances(items.size, min_samples, (first, second) => {
     checked(first, second, distance(items[first], items[second]))
   })
